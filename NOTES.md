@@ -1,0 +1,18 @@
+# Notes
+
+## Open questions about the spec
+- **Does "killed" include a power cut?** We take it that it does, and that a cut may tear a page as
+  it's written. So every new page passes through the progress record, and the scratch space can't be
+  zero: the least is a little over two pages.
+- **May the database be read while it's being patched?** We assume not. Until the patch finishes it's
+  a mix of old and new pages, and only programs that respect `flock` are kept out.
+- **Could a patch be forged?** We assume that the link damages patches but doesn't forge them. They
+  have a checksum, and no signature.
+
+## Rules that must always hold
+1. When patching says that it has finished, my file is the new one, byte for byte, and stays so.
+2. However often patching is killed, running it again finishes the job.
+3. No page is overwritten while a later step still needs its old bytes.
+4. A patch that's for another file, or was damaged on the way, is refused before anything changes.
+5. Patching takes no more disk than the larger of the two files, plus the scratch space that I chose.
+6. Old bytes are only sent again to break a circular dependency that doesn't fit in the scratch space.
