@@ -1,0 +1,65 @@
+// What a patch says: which file it starts from, which it ends with, and how to build each page that
+// differs. Nothing here refers to scratch space by address. A piece always names an old page, and
+// the schedule keeps that page intact for as long as it's needed.
+
+pub const max_page_size = 1 << 24
+
+pub type PageSize = Int where 1 <= it <= max_page_size
+
+// An offset or a number of bytes within one page.
+pub type InPage = Int where 0 <= it <= max_page_size
+
+pub type Digest = [u8; 32]
+
+// Identifies a file's contents.
+pub data Fingerprint { size: Size, sha256: Digest }
+
+// Some bytes that lie within one page of the old file.
+pub data Source { page: Size, offset: InPage, size: InPage }
+
+pub type Piece = copied(Source) | fresh(List<u8>) | zeros(InPage)
+
+// Builds one page of the new file, by joining its pieces.
+pub data Step { page: Size, pieces: List<Piece> }
+
+// A page that has no step is the same in both files.
+pub data Patch {
+  page_size: PageSize,
+  room: Size,  // how many new pages the progress record may hold
+  old_file: Fingerprint,
+  new_file: Fingerprint,
+  steps: List<Step>,  // in the order that they're built
+}
+
+pub fn Piece.size(self) -> Size {
+  match self {
+    :copied(source) => source.size
+    :fresh(bytes) => bytes.size
+    :zeros(size) => size
+  }
+}
+
+// Where a page begins, and how many bytes it has. Only a file's last page may be short.
+pub data Extent { start: Size, size: InPage }
+
+// Returns none if the file has no such page.
+pub fn extent_of(page: Int, page_size: PageSize, file_size: Size) -> Extent? {
+  claim (result is not none) == (0 <= page and page * page_size < file_size)
+  claim if result is some(extent) {
+    extent.start == page * page_size
+      and extent.start + extent.size == min((page + 1) * page_size, file_size)
+  }
+
+  start = try page.checked_mul(page_size)
+  if start < 0 or start >= file_size { return none }
+  Extent { start, size: min(page_size, file_size - start) }
+}
+
+test extent_of {
+  0, 16, 40       => Extent { start: 0, size: 16 }
+  2, 16, 40       => Extent { start: 32, size: 8 }
+  2, 16, 32       => none
+  0, 16, 0        => none
+  -1, 16, 40      => none
+  1 << 62, 16, 40 => none
+}

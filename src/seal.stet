@@ -1,0 +1,32 @@
+// The envelope of a patch file or a progress record: a tag that names the format, the contents, and
+// the SHA-256 of both.
+import sha256
+
+const digest_size = 32
+
+pub type Broken = wrong_tag | wrong_checksum
+
+// Appends the checksum to bytes that already begin with their tag.
+pub fn close(edit bytes: List<u8>) { bytes.extend(sha256.sha256(bytes)) }
+
+// Returns the contents, without the tag or the checksum.
+pub fn open(bytes: [u8], tag: Str) -> [u8] {
+  from bytes
+
+  if not bytes.starts_with(tag) { fail Broken.wrong_tag }
+  end = bytes.size - digest_size
+  if end < tag.size or sha256.sha256(bytes[..end]) != bytes[end..] { fail Broken.wrong_checksum }
+  bytes[tag.size..end]
+}
+
+test "contents read back, unless a byte is changed or missing" {
+  var bytes = copy "TAGcontents".bytes
+  close(edit bytes)
+  expect open(bytes, "TAG") == "contents".bytes
+  expect open(bytes, "GAT") fails :wrong_tag
+
+  at = each(3..43)
+  expect open(bytes[..at], "TAG") fails :wrong_checksum
+  bytes[at] ^= 1
+  expect open(bytes, "TAG") fails :wrong_checksum
+}
