@@ -1,0 +1,96 @@
+// Says when each old page may be overwritten. The vessel works this out for itself from what the
+// steps read, so no mistake in ordering them on shore can destroy a source.
+//
+// Steps are built in order. A new page that can't be written yet *waits* in the progress record,
+// until the last step that reads its old bytes has been built.
+import ./patch { Patch, Step }
+
+pub type Unworkable = page_built_twice | page_never_built | scratch_too_small
+
+// A patch whose steps can be taken within its scratch space.
+pub type Schedule {
+  pub readonly patch: Patch,
+  step_of: Map<Size, Size>,      // for a page, the step that builds it
+  last_reader: Map<Size, Size>,  // for an old page, the last step that reads it
+}
+  claim are_last_readers(@last_reader, @patch.steps)
+
+pub spec fn reads(step: Step, page: Int) -> Bool {
+  any piece in step.pieces { piece is :copied(source) and source.page == page }
+}
+
+spec fn are_last_readers(last_reader: Map<Size, Size>, steps: [Step]) -> Bool {
+  (every page, last in last_reader { last < steps.size and reads(steps[last], page) })
+    and every index, step in steps {
+      every piece in step.pieces {
+        if piece is :copied(source) { last_reader.get(source.page) is some(last) and index <= last }
+      }
+    }
+}
+
+pub fn Schedule.new(take patch: Patch) -> Schedule fails Unworkable {
+  claim if succeeds { result.patch == old patch }
+
+  step_of = index_steps(patch)
+  last_reader = find_last_readers(patch.steps)
+  schedule = Schedule { patch, step_of, last_reader }
+
+  // A round can only build a page if the pages that wait leave room for one.
+  if schedule.most_waiting() >= schedule.patch.room { fail :scratch_too_small }
+  schedule
+}
+
+fn index_steps(patch: Patch) -> Map<Size, Size> fails Unworkable {
+  var step_of = Map<Size, Size>()
+  for index, step in patch.steps {
+    if step_of.put(step.page, index) is not none { fail :page_built_twice }
+  }
+
+  if patch.new_file.size > patch.old_file.size {
+    for page in patch.old_file.size / patch.page_size
+        ..patch.new_file.size.ceil_div(patch.page_size) {
+      if not step_of.has(page) { fail :page_never_built }
+    }
+  }
+
+  step_of
+}
+
+fn find_last_readers(steps: [Step]) -> Map<Size, Size> {
+  claim are_last_readers(result, steps)
+
+  var last_reader = Map<Size, Size>()
+  for index, step in steps {
+    for piece in step.pieces {
+      if piece is :copied(source) { last_reader[source.page] = index }
+    }
+  }
+
+  last_reader
+}
+
+// Returns none for a page that the patch leaves as it is.
+pub fn Schedule.step_that_builds(self, page: Size) -> Size? { @step_of.get(page) }
+
+// Whether this page has to keep its old bytes, once the first `built` steps have been built.
+pub fn Schedule.is_needed(self, page: Size, built: Size) -> Bool {
+  claim result == any later in built..@patch.steps.size { reads(@patch.steps[later], page) }
+
+  @last_reader.get(page) is some(last) and last >= built
+}
+
+// The largest number of pages that ever wait at once.
+pub fn Schedule.most_waiting(self) -> Int {
+  var released_by = List.filled(@patch.steps.size, 0), waiting = 0, most = 0
+  for index, step in @patch.steps {
+    waiting -= released_by[index]
+    if @last_reader.get(step.page) is some(last) and last > index {
+      waiting += 1
+      released_by[last] += 1
+    }
+
+    most = max(most, waiting)
+  }
+
+  most
+}
