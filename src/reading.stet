@@ -1,0 +1,34 @@
+// Reads parts of a file whose size is already known. Files may be far larger than memory.
+import io
+import sha256
+import ./patch { Fingerprint, PageSize, Source }
+
+const usual_chunk_size = 1 << 20
+
+// How many bytes to read at a time, so that each read is a whole number of units.
+pub fn chunk_size(unit: Int) -> Int {
+  require 1 <= unit <= 1 << 56
+
+  max(usual_chunk_size / unit, 1) * unit
+}
+
+// If the file ends first, something else has cut it since its size was taken.
+pub fn exactly(file: io.File, at: Int, size: Int) -> List<u8> {
+  claim if succeeds { result.size == size }
+
+  file.read_exact(at, size) else fail file.error(:changed)
+}
+
+pub fn source(file: io.File, page_size: PageSize, source: Source) -> List<u8> {
+  exactly(file, source.page * page_size + source.offset, source.size)
+}
+
+// Identifies the file's first `size` bytes.
+pub fn fingerprint(file: io.File, size: Size) -> Fingerprint {
+  var hash = sha256.Sha256.new()
+  for at in 0..size by usual_chunk_size {
+    hash.add(exactly(file, at, min(usual_chunk_size, size - at)))
+  }
+
+  Fingerprint { size, sha256: hash.digest() }
+}
