@@ -1,0 +1,73 @@
+import io
+import random
+import system { FakeDisk }
+
+with Fs, Disk, FileInfo, FileControl = FakeDisk.new()
+
+fn noise(size: Size) -> List<u8> {
+  var rng = random.new(1)
+  rng.bytes(size)
+}
+
+// Describes `bytes` as page 1 of the new file, and checks that the pieces add up to them.
+fn describe(contents: [u8], bytes: [u8]) -> List<Piece> {
+  Fs.files["old"] = contents
+  file = io.open("old")
+  index = BlockIndex(file, contents.size, page_size: 100)
+  var matcher = Matcher(index, OldFile(file, contents.size), page_size: 100)
+  pieces = matcher.describe(100, bytes)
+
+  expect pieces.all(piece => piece.size() > 0)
+  expect pieces.all(piece => piece is not :copied(source) or source.offset + source.size <= 100)
+  expect bytes == pieces.flat_map(piece => match piece {
+    :copied(source) => copy contents[source.page * 100 + source.offset..][..source.size]
+    :fresh(fresh) => copy fresh
+    :zeros(size) => List.filled(size, u8(0))
+  })
+
+  pieces
+}
+
+fn copied(page: Size, offset: Int, size: Int) -> Piece { :copied(Source { page, offset, size }) }
+
+test "bytes that moved are found, and split where the old pages are" {
+  contents = noise(5000)
+  expect describe(contents, contents[4030..4130]) == [copied(40, 30, 70), copied(41, 0, 30)]
+}
+
+test "only the edited bytes are fresh, even in a page that moved" {
+  contents = noise(500)
+  page = each(1, 3)
+  var bytes = copy contents[page * 100..][..100]
+  for at in [8, 90] { bytes[at] ^= 1 }
+  expect describe(contents, bytes) == [
+    copied(page, 0, 8),
+    :fresh([bytes[8]]),
+    copied(page, 9, 81),
+    :fresh([bytes[90]]),
+    copied(page, 91, 9),
+  ]
+}
+
+test "zeros are neither sent nor copied" {
+  contents = each(List<u8>(), List.filled(300, u8(0)))
+  expect describe(contents, concat(["new", List.filled(97, u8(0))]))
+    == [:fresh("new".bytes), :zeros(97)]
+}
+
+test "bytes that repeat are taken from the page's own place" {
+  expect describe("x".repeat(300), "x".repeat(99) + "y") == [copied(1, 0, 99), :fresh("y".bytes)]
+}
+
+test "any page is described exactly" (seed: u32) {
+  // With few different bytes, there are many overlapping matches.
+  var rng = random.new(seed), bytes = List<u8>()
+  alphabet = 1 + rng.below(4)
+  contents = List.filled_by(rng.below(400), _ => u8(rng.below(alphabet)))
+  while bytes.size < 100 {
+    bytes.extend(contents[rng.below(contents.size + 1)..].first_items(rng.below(60)))
+    bytes.extend(rng.bytes(rng.below(3)))
+  }
+
+  _ = describe(contents, bytes[..1 + rng.below(100)])
+}

@@ -1,0 +1,53 @@
+// Compares new bytes with any part of the old file, through a small cache.
+import io
+import ./reading
+
+const line_size = 4096
+const line_count = 64
+
+type Line { start: Int = -1, bytes: List<u8> = [] }
+
+pub type OldFile { file: read io.File, size: Size, lines: List<Line> }
+
+pub fn OldFile.new(file: io.File, size: Size) -> OldFile {
+  OldFile { file, size, lines: List.filled(line_count, Line {}) }
+}
+
+// Returns the place in `lines` of the line that has this offset.
+inline fn OldFile.load(edit self, at: Int) -> Int {
+  slot = at / line_size % line_count
+  start = at - at % line_size
+  if @lines[slot].start != start {
+    @lines[slot] = Line { start, bytes: reading.exactly(@file, start, min(line_size, @size - start)) }
+  }
+
+  slot
+}
+
+// How many of the first `bytes` are also in the old file from `start` on. That may be outside it.
+pub fn OldFile.match_after(edit self, start: Int, bytes: [u8]) -> Int {
+  var count = 0
+  while count < bytes.size and 0 <= start + count < @size {
+    slot = @load(start + count)
+    for byte in @lines[slot].bytes[(start + count) % line_size..] {
+      if count == bytes.size or bytes[count] != byte { return count }
+      count += 1
+    }
+  }
+
+  count
+}
+
+// How many of the last `bytes` are also in the old file just before `end`.
+pub fn OldFile.match_before(edit self, end: Int, bytes: [u8]) -> Int {
+  var count = 0
+  while count < bytes.size and 0 < end - count <= @size {
+    slot = @load(end - count - 1)
+    for byte in reverse @lines[slot].bytes[..(end - count - 1) % line_size + 1] {
+      if count == bytes.size or bytes[bytes.size - 1 - count] != byte { return count }
+      count += 1
+    }
+  }
+
+  count
+}
