@@ -1,0 +1,60 @@
+// The progress record, which is also the scratch space. It says how many steps have been built, and
+// holds each page of theirs that may not be safely in the database yet.
+//
+// It's replaced whole, and never edited, so a crash leaves the old record or the new one. While
+// it's being replaced, both are on the disk.
+import bytes { Bytes }
+import io
+import ./patch { Digest, PageSize }
+import ./seal
+
+const tag = "pagepatch progress\n"
+
+// Upper limits on what the format adds to a record, and to each page in it.
+const record_overhead = 256
+const page_overhead = 16
+
+pub data NewPage { number: Size, contents: List<u8> }
+
+pub data Record {
+  patch: Digest,  // the SHA-256 of the patch file
+  step_count: Size,
+  built: Size = 0,
+  pages: List<NewPage> = [],  // in the order that they were built
+}
+
+pub Record is Bytes { is_saved = true }
+
+pub data Damaged {}
+
+// The most disk that records of up to this many pages take.
+pub fn scratch_for(room: Size, page_size: PageSize) -> Int {
+  2 * (record_overhead + room * (page_size + page_overhead))
+}
+
+// The most pages that a record may hold in this much disk. It's none if not even one fits.
+pub fn room_in(scratch: Size, page_size: PageSize) -> Size? {
+  claim if result is some(room) { room >= 1 and scratch_for(room, page_size) <= scratch }
+  claim (result is none) == (scratch < scratch_for(1, page_size))
+
+  room = (scratch / 2 - record_overhead) / (page_size + page_overhead)
+  if room >= 1 { room } else { none }
+}
+
+// Returns none if no patch is in progress.
+pub fn load(path: Path) -> Record? fails io.Error | Damaged {
+  saved = io.read(path) catch io.Error { reason: :missing, .. } { return none }
+  contents = seal.open(saved, tag) catch _ { fail Damaged {} }
+  bytes.try_decode<Record>(contents) else fail Damaged {}
+}
+
+// The record survives a power cut once this returns.
+pub fn save(path: Path, record: Record) fails io.Error {
+  claim if succeeds {
+    any io.save(saved, _, durable) returned _ { saved == path and durable }
+  }
+
+  var sealed = concat([tag, bytes.encode(record)])
+  seal.close(edit sealed)
+  io.save(path, sealed)
+}
