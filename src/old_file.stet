@@ -18,7 +18,10 @@ inline fn OldFile.load(edit self, at: Int) -> Int {
   slot = at / line_size % line_count
   start = at - at % line_size
   if @lines[slot].start != start {
-    @lines[slot] = Line { start, bytes: reading.exactly(@file, start, min(line_size, @size - start)) }
+    @lines[slot] = Line {
+      start,
+      bytes: reading.exactly(@file, start, min(line_size, @size - start)),
+    }
   }
 
   slot

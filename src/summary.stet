@@ -1,0 +1,34 @@
+// Describes a patch for a person.
+import codec
+import ./patch { Fingerprint }
+import ./progress
+import ./schedule { Schedule }
+
+pub fn of_file(file: Fingerprint) -> Text {
+  "{file.size.with_commas()} bytes, SHA-256 {codec.hex(file.sha256)}"
+}
+
+pub fn of_patch(schedule: Schedule, size: Size) -> Text {
+  patch = schedule.patch
+  var copied = 0, zeros = 0, fresh = 0
+  for step in patch.steps {
+    for piece in step.pieces {
+      match piece {
+        :copied(_) => copied += piece.size()
+        :zeros(_) => zeros += piece.size()
+        :fresh(_) => fresh += piece.size()
+      }
+    }
+  }
+
+  pages = patch.new_file.size.ceil_div(patch.page_size)
+  scratch = progress.scratch_for(min(patch.room, patch.steps.size), patch.page_size)
+  """
+    from     {of_file(patch.old_file)}
+    to       {of_file(patch.new_file)}
+    pages    {patch.steps.size.with_commas()} of {pages.with_commas()} change, at {patch.page_size.with_commas()} bytes each
+    bytes    {copied.with_commas()} copied, {zeros.with_commas()} zeros, {fresh.with_commas()} sent
+    scratch  {scratch.with_commas()} bytes, with up to {schedule.most_waiting().with_noun("page", "pages")} waiting
+    patch    {size.with_commas()} bytes
+    """
+}
