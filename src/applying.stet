@@ -6,28 +6,33 @@
 // record.
 import io
 import ./building
-import ./patch { Digest, Fingerprint, Patch }
-import ./progress { NewPage, Record }
+import ./patch { Digest, Patch }
+import ./progress { Record }
 import ./reading
 import ./schedule { Schedule }
-
-// Why a patch wasn't applied. Nothing has changed.
-pub type Refusal = different_file(found: Fingerprint, expected: Fingerprint)
+import ./survey
 
 // Every step was taken, but the disk or another program has changed some bytes.
 pub data WrongResult {}
 
 pub type Outcome = already_new | patched
 
+// Starts the patch, or resumes it. `id` is the SHA-256 of the patch's file.
 pub fn apply(database: io.File, record_path: Path, schedule: Schedule, id: Digest) -> Outcome {
   patch = schedule.patch
-  found = reading.fingerprint(database, database.size())
-  if found == patch.new_file { return :already_new }
-  if found != patch.old_file { fail Refusal.different_file(found, expected: patch.old_file) }
+  var record = match take survey.survey(database, record_path, schedule, id) {
+    :from_old_file => Record { patch: id, step_count: patch.steps.size }
+    :from_record(saved) => saved
+    :already_new => {
+      finish(database, record_path)
+      return :already_new
+    }
+  }
 
-  var record = Record { patch: id, step_count: patch.steps.size }
-  progress.save(record_path, record)
-  prepare(database, patch)
+  // The last run may have stopped anywhere in its round, even before its record was durable, so the
+  // whole round is done again.
+  commit(database, record_path, schedule, record)
+  if record.built == 0 { grow(database, patch) }
 
   while record.built < patch.steps.size {
     advance(edit record, database, schedule)
@@ -35,20 +40,21 @@ pub fn apply(database: io.File, record_path: Path, schedule: Schedule, id: Diges
   }
 
   database.resize(patch.new_file.size)
-  database.sync()
   if reading.fingerprint(database, database.size()) != patch.new_file { fail WrongResult {} }
-  io.remove(record_path)
+  finish(database, record_path)
   :patched
 }
 
-// Makes the old file durable, and grows it with zeros. All later writes are then to space that the
-// file already has, so a full disk can't stop one halfway.
-fn prepare(database: io.File, patch: Patch) {
-  if patch.new_file.size > patch.old_file.size {
-    zeros = List.filled(min(patch.new_file.size - patch.old_file.size, 1 << 20), u8(0))
-    for at in patch.old_file.size..patch.new_file.size by zeros.size {
-      database.write_at(at, zeros.first_items(patch.new_file.size - at))
-    }
+// Fills the new part of the file with zeros. Every page is then written to space that the file
+// already has, so it's always enough to write one again.
+fn grow(database: io.File, patch: Patch) {
+  if patch.new_file.size <= patch.old_file.size { return }
+
+  // Blocks that were added before a failed sync stay lost until they're cut off.
+  database.resize(patch.old_file.size)
+  zeros = List.filled(min(patch.new_file.size - patch.old_file.size, 1 << 20), u8(0))
+  for at in patch.old_file.size..patch.new_file.size by zeros.size {
+    database.write_at(at, zeros.first_items(patch.new_file.size - at))
   }
 
   database.sync()
@@ -77,4 +83,9 @@ fn commit(database: io.File, record_path: Path, schedule: Schedule, record: Reco
   }
 
   database.sync()
+}
+
+fn finish(database: io.File, record_path: Path) {
+  database.sync()
+  io.remove(record_path)
 }

@@ -1,23 +1,25 @@
 // The command line: reads the arguments, runs a command, and words its outcome.
 import cli
+import codec
 import file_details
 import io
 import settings
 import sha256
 import system
-import ./applying { Refusal, WrongResult }
+import ./applying { WrongResult }
 import ./making
 import ./patch { Digest, PageSize }
 import ./patch_format { Unreadable }
 import ./progress
 import ./schedule { Schedule, Unworkable }
 import ./summary
+import ./survey { Refusal }
 
 // Patches a database in place, without room for a second copy.
 type Command =
   | make(old_file: cli.File, new_file: cli.File, patch: cli.File, MakeOptions)  // compare two files
   | show(patch: cli.File)  // describe a patch
-  | apply(database: cli.File, patch: cli.File)  // patch the database
+  | apply(database: cli.File, patch: cli.File)  // start or resume patching
 
 data MakeOptions {
   page_size: PageSize = 4096,  // the size of the database's pages
@@ -83,6 +85,10 @@ fn explain_refusal(refusal: Refusal) -> Text {
       "the patch is for a file of {summary.of_file(expected)}, "
         + "but the database has {summary.of_file(found)}"
     }
+    :false_patch => "the patch's steps don't give the file that it names"
+    :other_patch(id) => "another patch is unfinished, whose SHA-256 is {codec.hex(id)}"
+    :damaged_record => "the progress record is damaged, so restore the database and remove it"
+    :changed_since_record => "the database has changed since the patch stopped, so restore it"
   }
 }
 

@@ -1,6 +1,6 @@
 // These tests run the real main on a simulated machine.
 import random
-import server/scenarios { CommandResult, read_file_bytes, run_command, write_file }
+import server/scenarios { CommandResult, power_loss, read_file_bytes, run_command, write_file }
 
 // With pages of 8 bytes: the first three rotate, the fourth is edited, the fifth stays, and the
 // file grows.
@@ -143,5 +143,18 @@ test "apply doesn't create a missing database" with scenarios {
     _ = make_patch(room: 2)
     expect run_command("apply gone patch") == failure(3, "\"gone\": no such file or folder")
     expect read_file_bytes("gone") is none
+  })
+}
+
+test "whatever fails, running apply again finishes the patch for good" with scenarios {
+  new_bytes = new_text.bytes[..each(46, 27)]
+  with_files(old_text, new_bytes, () => {
+    _ = make_patch(room: 2)
+    if simulate(() => run_command("apply db patch")).exit_code != 0 {
+      expect run_command("apply db patch").exit_code == 0
+    }
+
+    power_loss()
+    expect_patched(new_bytes)
   })
 }

@@ -1,0 +1,176 @@
+// These tests stop the patch at each of its changes to a simulated disk.
+import random
+import sha256
+import system { FakeDisk }
+import ./making
+import ./survey { Refusal }
+
+with Fs, Disk, FileInfo, FileControl = FakeDisk.new()
+
+// A write of this size can be torn, and some pages share a block of the disk.
+const page_size = 1536
+
+type Resizing = grows | shrinks
+
+data Update { old_bytes: List<u8>, new_bytes: List<u8>, schedule: Schedule, id: Digest }
+
+// Saves the old file as db. The new file has a cycle of five pages, a page that's rotated in place,
+// a page that stays, and a short last page.
+fn set_up(resizing: Resizing, room: Size) -> Update {
+  var rng = random.new(1)
+  old_bytes = rng.bytes(9 * page_size + 100)
+  var new_bytes = concat([
+    old_bytes[page_size..5 * page_size],
+    old_bytes[..page_size],
+    old_bytes[5 * page_size + 700..6 * page_size],
+    old_bytes[5 * page_size..][..700],
+    old_bytes[6 * page_size..7 * page_size],
+    old_bytes[8 * page_size..][..900],
+  ])
+
+  if resizing is :grows {
+    new_bytes.extend(concat([rng.bytes(5000), old_bytes[..3000]]))
+  }
+
+  io.save("db", old_bytes)
+  io.save("new", new_bytes)
+  made = making.make(io.open("db"), io.open("new"), page_size, room)
+  io.remove("new")
+  Update { old_bytes, new_bytes, schedule: made.schedule, id: sha256.sha256(made.bytes) }
+}
+
+fn run(update: Update) -> Outcome {
+  apply(io.open_to_write("db", create: false), "db.progress", update.schedule, update.id)
+}
+
+// Returns false if the disk failed. A refusal fails the test.
+fn try_run(update: Update) -> Bool {
+  _ = run(update) catch io.Error(_) { return false }
+  true
+}
+
+// Checks that only the new file is left, and that it survives a power cut.
+fn expect_finished(update: Update) {
+  Disk.restart(0)
+  expect Fs.files["db"] == update.new_bytes
+  expect not Fs.files.has("db.progress")
+}
+
+// More than any of these runs makes.
+const max_changes = 120
+
+test "the faults in these tests reach the end of the longest run" {
+  update = set_up(:grows, room: 1)
+  before = Disk.changes_tried
+  _ = run(update)
+  expect Disk.changes_tried - before < max_changes
+}
+
+test "a power cut at any change is survived, whatever it tears" {
+  update = set_up(each(Resizing.all), room: each(1, 3))
+  Disk.garbles_torn_writes = true
+  Disk.power_loss_after = each(0..max_changes)
+  has_finished = try_run(update)
+  Disk.restart(each(0..4))
+  if not has_finished { _ = run(update) }
+  expect_finished(update)
+}
+
+test "a failure at any change is mended by the next run, even if what it lost still reads back" {
+  update = set_up(each(Resizing.all), room: each(1, 3))
+  Disk.failing_changes = [each(0..max_changes)]
+  if not try_run(update) {
+    if each(false, true) { Disk.drop_cache() }
+    _ = run(update)
+  }
+
+  expect_finished(update)
+}
+
+test "the patch finishes however often it's stopped" (seed: u32, resizing: Resizing) {
+  var rng = random.new(seed)
+  update = set_up(resizing, room: 1 + rng.below(4))
+  Disk.garbles_torn_writes = true
+  for _ in 0..rng.below(25) {
+    if rng.chance(0.5) {
+      Disk.power_loss_after = rng.below(20)
+      _ = try_run(update)
+      Disk.restart(rng.below(1000))
+    } else {
+      Disk.failing_changes = [rng.below(20)]
+      _ = try_run(update)
+      Disk.failing_changes = []
+    }
+  }
+
+  _ = run(update)
+  expect_finished(update)
+}
+
+// Stops the patch when the database is neither the old file nor the new one.
+fn stop_halfway() -> Update {
+  update = set_up(:shrinks, room: 2)
+  Disk.failing_changes = [25]
+  expect not try_run(update)
+  expect Fs.files["db"] != update.old_bytes and Fs.files["db"] != update.new_bytes
+  update
+}
+
+fn refusal_of(update: Update) -> Refusal? {
+  before = Disk.changes_tried
+  _ = run(update) catch Refusal(refusal) {
+    expect Disk.changes_tried == before
+    return refusal
+  }
+
+  none
+}
+
+test "a database that's replaced by the old file or the new one needs no other repair" {
+  update = stop_halfway()
+  io.save("db", if each(false, true) { update.old_bytes } else { update.new_bytes })
+  _ = run(update)
+  expect_finished(update)
+}
+
+test "a database that changed while the patch was stopped is refused" {
+  update = stop_halfway()
+  at = each(6 * page_size, 8 * page_size, update.old_bytes.size)
+  io.open_to_write("db").write_at(at, "a kept page, a source or the size")
+  expect refusal_of(update) == :changed_since_record
+}
+
+test "another patch has to wait for the unfinished one" {
+  update = stop_halfway()
+  expect refusal_of(Update { ..update, id: [0; 32] }) == :other_patch(update.id)
+}
+
+test "a half-patched database is refused without its record" {
+  update = stop_halfway()
+  io.save("db.progress", Fs.files["db.progress"][..100].map(byte => byte))
+  expect refusal_of(update) == :damaged_record
+  io.remove("db.progress")
+  expect refusal_of(update) is some(:different_file(_, _))
+}
+
+test "a record that doesn't fit the patch is refused, though its checksum is right" {
+  update = stop_halfway()
+  var record = progress.load("db.progress") else panic("the patch was stopped halfway")
+  match each(0..5) {
+    0 => record.built = 99
+    1 => record.built = 0
+    2 => record.pages[0].number = 6
+    3 => record.pages[0].contents.push(0)
+    else => record.pages.reverse()
+  }
+
+  progress.save("db.progress", record)
+  expect refusal_of(update) == :damaged_record
+}
+
+test "a patch whose steps are wrong is refused before the first of them" {
+  update = set_up(:grows, room: 2)
+  var patch = copy update.schedule.patch
+  patch.steps[3].pieces = [:zeros(page_size)]
+  expect refusal_of(Update { ..update, schedule: Schedule(patch) }) == :false_patch
+}

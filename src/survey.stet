@@ -1,0 +1,69 @@
+// Decides whether a patch may go ahead, and from where. It only reads.
+import io
+import ./building
+import ./patch { Digest, Fingerprint, Patch, extent_of }
+import ./progress { Record }
+import ./reading
+import ./schedule { Schedule }
+
+pub type Start = already_new | from_old_file | from_record(Record)
+
+// Why a patch can't be applied. Nothing has changed.
+pub type Refusal =
+  | different_file(found: Fingerprint, expected: Fingerprint)
+  | false_patch          // Its steps don't give the file that it names.
+  | other_patch(Digest)  // That one is unfinished.
+  | damaged_record
+  | changed_since_record
+
+// `id` is the SHA-256 of the patch's file.
+pub fn survey(database: io.File, record_path: Path, schedule: Schedule, id: Digest) -> Start {
+  patch = schedule.patch
+  saved = progress.load(record_path) catch progress.Damaged(_) { fail Refusal.damaged_record }
+
+  // The record comes first, even if the database reads as the new file. After a failed sync, its
+  // last pages may read back without being on the disk.
+  if saved is some(record) {
+    if record.patch != id { fail Refusal.other_patch(record.patch) }
+    if not fits(record, schedule) { fail Refusal.damaged_record }
+    if is_possible_size(database.size(), patch, record.built)
+        and building.forecast(database, schedule, record.built, record.pages) == patch.new_file {
+      return :from_record(record)
+    }
+  }
+
+  // If there's a record here, someone has replaced the database, perhaps from a backup.
+  found = reading.fingerprint(database, database.size())
+  if found == patch.new_file { return :already_new }
+  if found != patch.old_file {
+    if saved is not none { fail Refusal.changed_since_record }
+    fail Refusal.different_file(found, expected: patch.old_file)
+  }
+
+  if building.forecast(database, schedule) != patch.new_file { fail Refusal.false_patch }
+  :from_old_file
+}
+
+// Whether the record holds only whole pages of steps that it has built, in their order.
+fn fits(record: Record, schedule: Schedule) -> Bool {
+  patch = schedule.patch
+  if record.built > patch.steps.size or record.pages.size > patch.room { return false }
+
+  var previous = -1
+  for page in record.pages {
+    step = schedule.step_that_builds(page.number) else return false
+    extent = extent_of(page.number, patch.page_size, patch.new_file.size) else return false
+    if not previous < step < record.built or page.contents.size != extent.size { return false }
+    previous = step
+  }
+
+  true
+}
+
+// The database grows before the first step, and shrinks after the last.
+fn is_possible_size(size: Size, patch: Patch, built: Size) -> Bool {
+  largest = max(patch.old_file.size, patch.new_file.size)
+  size == largest
+    or (built == 0 and patch.old_file.size <= size <= largest)
+    or (built == patch.steps.size and size == patch.new_file.size)
+}
