@@ -15,34 +15,43 @@ import ./survey
 // Every step was taken, but the disk or another program has changed some bytes.
 pub data WrongResult {}
 
+// The disk failed partway, and the patch has to be applied again.
+pub data Stopped { cause: io.Error }
+
 pub type Outcome = already_new | patched
 
-// Starts the patch, or resumes it. `id` is the SHA-256 of the patch's file.
-pub fn apply(database: io.File, record_path: Path, schedule: Schedule, id: Digest) -> Outcome {
-  patch = schedule.patch
-  var record = match take survey.survey(database, record_path, schedule, id) {
-    :from_old_file => Record { patch: id, step_count: patch.steps.size }
+// Starts the patch, or resumes it. `path` is the database's, and `id` is the SHA-256 of the patch's
+// file.
+pub fn apply(database: io.File, path: Path, schedule: Schedule, id: Digest) -> Outcome {
+  record = match take survey.survey(database, path, schedule, id) {
+    :from_old_file => Record { patch: id, step_count: schedule.patch.steps.size }
     :from_record(saved) => saved
     :already_new => {
-      finish(database, record_path)
+      finish(database, path)
       return :already_new
     }
   }
 
+  carry_on(database, path, schedule, record) catch io.Error(cause) { fail Stopped { cause } }
+  :patched
+}
+
+fn carry_on(database: io.File, path: Path, schedule: Schedule, take record: Record) {
+  patch = schedule.patch
+
   // The last run may have stopped anywhere in its round, even before its record was durable, so the
   // whole round is done again.
-  commit(database, record_path, schedule, record)
+  commit(database, path, schedule, record)
   if record.built == 0 { grow(database, patch) }
 
   while record.built < patch.steps.size {
     advance(edit record, database, schedule)
-    commit(database, record_path, schedule, record)
+    commit(database, path, schedule, record)
   }
 
   database.resize(patch.new_file.size)
   if reading.fingerprint(database, database.size()) != patch.new_file { fail WrongResult {} }
-  finish(database, record_path)
-  :patched
+  finish(database, path)
 }
 
 // Fills the new part of the file with zeros. Every page is then written to space that the file
@@ -74,8 +83,8 @@ fn advance(edit record: Record, database: io.File, schedule: Schedule) {
 }
 
 // Saves the record, and then writes those of its pages that needn't wait.
-fn commit(database: io.File, record_path: Path, schedule: Schedule, record: Record) {
-  progress.save(record_path, record)
+fn commit(database: io.File, path: Path, schedule: Schedule, record: Record) {
+  progress.save(path, record)
   for page in record.pages {
     if not schedule.is_needed(page.number, record.built) {
       database.write_at(page.number * schedule.patch.page_size, page.contents)
@@ -85,7 +94,7 @@ fn commit(database: io.File, record_path: Path, schedule: Schedule, record: Reco
   database.sync()
 }
 
-fn finish(database: io.File, record_path: Path) {
+fn finish(database: io.File, path: Path) {
   database.sync()
-  io.remove(record_path)
+  progress.remove(path)
 }

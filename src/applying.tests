@@ -40,12 +40,16 @@ fn set_up(resizing: Resizing, room: Size) -> Update {
 }
 
 fn run(update: Update) -> Outcome {
-  apply(io.open_to_write("db", create: false), "db.progress", update.schedule, update.id)
+  apply(io.open_to_write("db", create: false), "db", update.schedule, update.id)
 }
 
 // Returns false if the disk failed. A refusal fails the test.
 fn try_run(update: Update) -> Bool {
-  _ = run(update) catch io.Error(_) { return false }
+  _ = run(update) catch e {
+    expect e is io.Error(_) | Stopped(_)
+    return false
+  }
+
   true
 }
 
@@ -53,11 +57,11 @@ fn try_run(update: Update) -> Bool {
 fn expect_finished(update: Update) {
   Disk.restart(0)
   expect Fs.files["db"] == update.new_bytes
-  expect not Fs.files.has("db.progress")
+  expect io.list_names(".") == ["db"]
 }
 
 // More than any of these runs makes.
-const max_changes = 120
+const max_changes = 140
 
 test "the faults in these tests reach the end of the longest run" {
   update = set_up(:grows, room: 1)
@@ -155,7 +159,7 @@ test "a half-patched database is refused without its record" {
 
 test "a record that doesn't fit the patch is refused, though its checksum is right" {
   update = stop_halfway()
-  var record = progress.load("db.progress") else panic("the patch was stopped halfway")
+  var record = progress.load("db") else panic("the patch was stopped halfway")
   match each(0..5) {
     0 => record.built = 99
     1 => record.built = 0
@@ -164,7 +168,7 @@ test "a record that doesn't fit the patch is refused, though its checksum is rig
     else => record.pages.reverse()
   }
 
-  progress.save("db.progress", record)
+  progress.save("db", record)
   expect refusal_of(update) == :damaged_record
 }
 
@@ -173,4 +177,19 @@ test "a patch whose steps are wrong is refused before the first of them" {
   var patch = copy update.schedule.patch
   patch.steps[3].pieces = [:zeros(page_size)]
   expect refusal_of(Update { ..update, schedule: Schedule(patch) }) == :false_patch
+}
+
+test "a patch fits in the space that it asks for, and is refused with a byte less" {
+  update = set_up(each(Resizing.all), room: each(1, 3))
+  needed = max(update.new_bytes.size - update.old_bytes.size, 0) + update.schedule.scratch_size()
+  Fs.free_bytes = needed - 1
+  expect refusal_of(update) == :no_space(needed, free: needed - 1)
+
+  // What a power cut leaves behind mustn't take the space that the next run needs.
+  Fs.free_bytes = needed
+  Disk.power_loss_after = each(0..max_changes)
+  _ = try_run(update)
+  Disk.restart(1)
+  _ = run(update)
+  expect_finished(update)
 }

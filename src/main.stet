@@ -6,7 +6,7 @@ import io
 import settings
 import sha256
 import system
-import ./applying { WrongResult }
+import ./applying { Stopped, WrongResult }
 import ./making
 import ./patch { Digest, PageSize }
 import ./patch_format { Unreadable }
@@ -66,7 +66,7 @@ fn show(patch_path: Path) {
 fn apply(database_path: Path, patch_path: Path) {
   (schedule, id) = load_patch(patch_path)
   database = io.open_to_write(database_path, create: false)
-  Console.print(match applying.apply(database, record_path(database_path), schedule, id) {
+  Console.print(match applying.apply(database, database_path, schedule, id) {
     :already_new => "already up to date"
     :patched => "patched"
   })
@@ -76,8 +76,6 @@ fn load_patch(path: Path) -> (Schedule, Digest) {
   bytes = io.read(path)
   (Schedule(patch_format.decode(bytes)), sha256.sha256(bytes))
 }
-
-fn record_path(database_path: Path) -> Path { "{database_path}.progress" }
 
 fn explain_refusal(refusal: Refusal) -> Text {
   match refusal {
@@ -89,6 +87,9 @@ fn explain_refusal(refusal: Refusal) -> Text {
     :other_patch(id) => "another patch is unfinished, whose SHA-256 is {codec.hex(id)}"
     :damaged_record => "the progress record is damaged, so restore the database and remove it"
     :changed_since_record => "the database has changed since the patch stopped, so restore it"
+    :no_space(needed, free) => {
+      "the patch needs {needed.with_commas()} bytes of disk, but only {free.with_commas()} are free"
+    }
   }
 }
 
@@ -127,6 +128,7 @@ fn main() -> u8 {
       Refusal(refusal) => refuse(explain_refusal(refusal))
       Usage(usage) => report(2, usage.message)
       io.Error(problem) => io.report(3, "pagepatch: {problem}")
+      Stopped(stop) => io.report(3, "pagepatch: {stop.cause}; apply the patch again to finish it")
       WrongResult(_) => report(4, "the database was changed during the patch, so restore it")
     }
   }

@@ -1,6 +1,8 @@
 // These tests run the real main on a simulated machine.
 import random
-import server/scenarios { CommandResult, power_loss, read_file_bytes, run_command, write_file }
+import server/scenarios {
+  CommandResult, main_host, power_loss, read_file_bytes, run_command, write_file,
+}
 
 // With pages of 8 bytes: the first three rotate, the fourth is edited, the fifth stays, and the
 // file grows.
@@ -156,5 +158,26 @@ test "whatever fails, running apply again finishes the patch for good" with scen
 
     power_loss()
     expect_patched(new_bytes)
+  })
+}
+
+// Makes the disk fail when the database is neither the old file nor the new one.
+fn stop_halfway() -> CommandResult {
+  main_host().edit_disk((edit disk) => disk.failing_changes = [28])
+  result = run_command("apply db patch")
+  expect read_file_bytes("db") is some(mixed)
+    and not mixed.starts_with(old_text)
+    and mixed != new_text.bytes
+  result
+}
+
+test "a failure partway says to apply the patch again" with scenarios {
+  with_files(old_text, new_text, () => {
+    _ = make_patch(room: 2)
+    stopped = stop_halfway()
+    expect stopped.exit_code == 3
+      and stopped.stderr.ends_with("apply the patch again to finish it\n")
+    expect run_command("apply db patch") == CommandResult { stdout: "patched\n" }
+    expect_patched(new_text)
   })
 }

@@ -4,6 +4,7 @@
 // It's replaced whole, and never edited, so a crash leaves the old record or the new one. While
 // it's being replaced, both are on the disk.
 import bytes { Bytes }
+import file_details
 import io
 import ./patch { Digest, PageSize }
 import ./seal
@@ -41,20 +42,41 @@ pub fn room_in(scratch: Size, page_size: PageSize) -> Size? {
   if room >= 1 { room } else { none }
 }
 
-// Returns none if no patch is in progress.
-pub fn load(path: Path) -> Record? fails io.Error | Damaged {
-  saved = io.read(path) catch io.Error { reason: :missing, .. } { return none }
+fn record_path(database: Path) -> Path { "{database}.progress" }
+
+// The next record is written here. The name is fixed, so that what a crash leaves can be found.
+fn draft_path(database: Path) -> Path { "{database}.progress.new" }
+
+// Returns none if no patch of this database is in progress.
+pub fn load(database: Path) -> Record? fails io.Error | Damaged {
+  saved = io.read(record_path(database)) catch io.Error { reason: :missing, .. } { return none }
   contents = seal.open(saved, tag) catch _ { fail Damaged {} }
   bytes.try_decode<Record>(contents) else fail Damaged {}
 }
 
 // The record survives a power cut once this returns.
-pub fn save(path: Path, record: Record) fails io.Error {
+pub fn save(database: Path, record: Record) fails io.Error {
   claim if succeeds {
-    any io.save(saved, _, durable) returned _ { saved == path and durable }
+    any io.rename(_, _, durable) returned _ { durable }
   }
 
   var sealed = concat([tag, bytes.encode(record)])
   seal.close(edit sealed)
-  io.save(path, sealed)
+  io.remove(draft_path(database), durable: false)
+
+  // It holds the database's pages, so it gets the database's permissions.
+  io.stage(database, sealed, at: draft_path(database))
+  io.rename(draft_path(database), record_path(database))
+}
+
+pub fn remove(database: Path) fails io.Error {
+  io.remove(draft_path(database), durable: false)
+  io.remove(record_path(database))
+}
+
+// How much of the scratch space is already taken by what an earlier run left.
+pub fn space_held(database: Path) -> Int fails io.Error {
+  [record_path(database), draft_path(database)].sum(path => {
+    if file_details.metadata(path, follow: false) is some(file) { file.blocks * 512 } else { 0 }
+  })
 }

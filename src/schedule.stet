@@ -4,6 +4,7 @@
 // Steps are built in order. A new page that can't be written yet *waits* in the progress record,
 // until the last step that reads its old bytes has been built.
 import ./patch { Patch, Step }
+import ./progress
 
 pub type Unworkable = page_built_twice | page_never_built | scratch_too_small
 
@@ -93,4 +94,9 @@ pub fn Schedule.most_waiting(self) -> Int {
   }
 
   most
+}
+
+// The most disk that the progress records take.
+pub fn Schedule.scratch_size(self) -> Int {
+  progress.scratch_for(min(@patch.room, @patch.steps.size), @patch.page_size)
 }

@@ -1,7 +1,6 @@
 // Describes a patch for a person.
 import codec
 import ./patch { Fingerprint }
-import ./progress
 import ./schedule { Schedule }
 
 pub fn of_file(file: Fingerprint) -> Text {
@@ -22,7 +21,7 @@ pub fn of_patch(schedule: Schedule, size: Size) -> Text {
   }
 
   pages = patch.new_file.size.ceil_div(patch.page_size)
-  scratch = progress.scratch_for(min(patch.room, patch.steps.size), patch.page_size)
+  scratch = schedule.scratch_size()
   """
     from     {of_file(patch.old_file)}
     to       {of_file(patch.new_file)}

@@ -1,5 +1,6 @@
 // Decides whether a patch may go ahead, and from where. It only reads.
 import io
+import system { Disk }
 import ./building
 import ./patch { Digest, Fingerprint, Patch, extent_of }
 import ./progress { Record }
@@ -15,11 +16,12 @@ pub type Refusal =
   | other_patch(Digest)  // That one is unfinished.
   | damaged_record
   | changed_since_record
+  | no_space(needed: Int, free: Int)
 
-// `id` is the SHA-256 of the patch's file.
-pub fn survey(database: io.File, record_path: Path, schedule: Schedule, id: Digest) -> Start {
+// `path` is the database's, and `id` is the SHA-256 of the patch's file.
+pub fn survey(database: io.File, path: Path, schedule: Schedule, id: Digest) -> Start {
   patch = schedule.patch
-  saved = progress.load(record_path) catch progress.Damaged(_) { fail Refusal.damaged_record }
+  saved = progress.load(path) catch progress.Damaged(_) { fail Refusal.damaged_record }
 
   // The record comes first, even if the database reads as the new file. After a failed sync, its
   // last pages may read back without being on the disk.
@@ -41,7 +43,20 @@ pub fn survey(database: io.File, record_path: Path, schedule: Schedule, id: Dige
   }
 
   if building.forecast(database, schedule) != patch.new_file { fail Refusal.false_patch }
+  check_space(database, path, schedule)
   :from_old_file
+}
+
+// A disk that fills up does no lasting harm, but leaves the database unusable until there's room.
+fn check_space(database: io.File, path: Path, schedule: Schedule) {
+  patch = schedule.patch
+  growth = max(patch.new_file.size - patch.old_file.size, 0)
+  needed = growth + schedule.scratch_size() - progress.space_held(path)
+  match Disk.free_space(database.handle) {
+    :ok(free) => if free < needed { fail Refusal.no_space(needed, free) }
+    :failed(:unsupported) => {}
+    :failed(reason) => fail database.error(reason)
+  }
 }
 
 // Whether the record holds only whole pages of steps that it has built, in their order.
