@@ -19,7 +19,9 @@ import ./survey { Refusal }
 type Command =
   | make(old_file: cli.File, new_file: cli.File, patch: cli.File, MakeOptions)  // compare two files
   | show(patch: cli.File)  // describe a patch
+  | check(database: cli.File, patch: cli.File)  // say what apply would do, and change nothing
   | apply(database: cli.File, patch: cli.File)  // start or resume patching
+  | status(database: cli.File)  // say whether a patch is unfinished
 
 data MakeOptions {
   page_size: PageSize = 4096,  // the size of the database's pages
@@ -33,6 +35,9 @@ MakeOptions is cli.Cli {
 }
 
 data Usage { message: Text }
+
+// Another program has locked the database.
+data InUse {}
 
 fn make(old_path: Path, new_path: Path, patch_path: Path, options: MakeOptions) {
   room = room_for(options)
@@ -63,13 +68,43 @@ fn show(patch_path: Path) {
   Console.print(summary.of_patch(Schedule(patch_format.decode(bytes)), bytes.size))
 }
 
+fn check(database_path: Path, patch_path: Path) {
+  (schedule, id) = load_patch(patch_path)
+  database = file_details.open_regular_file(database_path)
+  lock(database, shared: true)
+  Console.print(match survey.survey(database, database_path, schedule, id) {
+    :already_new => "already up to date"
+    :from_old_file => "ready to patch"
+    :from_record(record) => "ready to resume, with {summary.of_progress(record)}"
+  })
+}
+
 fn apply(database_path: Path, patch_path: Path) {
   (schedule, id) = load_patch(patch_path)
   database = io.open_to_write(database_path, create: false)
+  lock(database, shared: false)
   Console.print(match applying.apply(database, database_path, schedule, id) {
     :already_new => "already up to date"
     :patched => "patched"
   })
+}
+
+// It takes no lock, so that it can watch a patch that's running. Returns the exit code.
+fn status(database_path: Path) -> u8 {
+  if not io.exists(database_path) { fail io.error(database_path, :missing) }
+  saved = progress.load(database_path) catch progress.Damaged(_) { fail Refusal.damaged_record }
+  record = saved else {
+    Console.print("no patch is in progress")
+    return 0
+  }
+
+  Console.print("patch {codec.hex(record.patch)} is unfinished, with {summary.of_progress(record)}")
+  1
+}
+
+// The lock lasts until the file is closed.
+fn lock(database: io.File, shared: Bool) {
+  database.lock(wait: 0s, shared) catch io.Error { reason: :busy, .. } { fail InUse {} }
 }
 
 fn load_patch(path: Path) -> (Schedule, Digest) {
@@ -119,13 +154,16 @@ fn main() -> u8 {
         make(old_file.path(), new_file.path(), patch.path(), options)
       }
       :show(patch) => show(patch.path())
+      :check(database, patch) => check(database.path(), patch.path())
       :apply(database, patch) => apply(database.path(), patch.path())
+      :status(database) => return status(database.path())
     }
   } catch e {
     return match e {
       Unreadable(problem) => refuse(explain_unreadable(problem))
       Unworkable(problem) => refuse(explain_unworkable(problem))
       Refusal(refusal) => refuse(explain_refusal(refusal))
+      InUse(_) => refuse("the database is in use")
       Usage(usage) => report(2, usage.message)
       io.Error(problem) => io.report(3, "pagepatch: {problem}")
       Stopped(stop) => io.report(3, "pagepatch: {stop.cause}; apply the patch again to finish it")

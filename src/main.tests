@@ -1,7 +1,7 @@
 // These tests run the real main on a simulated machine.
 import random
 import server/scenarios {
-  CommandResult, main_host, power_loss, read_file_bytes, run_command, write_file,
+  CommandResult, check_concurrent, main_host, power_loss, read_file_bytes, run_command, write_file,
 }
 
 // With pages of 8 bytes: the first three rotate, the fourth is edited, the fifth stays, and the
@@ -179,5 +179,64 @@ test "a failure partway says to apply the patch again" with scenarios {
       and stopped.stderr.ends_with("apply the patch again to finish it\n")
     expect run_command("apply db patch") == CommandResult { stdout: "patched\n" }
     expect_patched(new_text)
+  })
+}
+
+test "check and status say how far the patch has got" with scenarios {
+  with_files(old_text, new_text, () => {
+    _ = make_patch(room: 2)
+    expect run_command("check db patch") == CommandResult { stdout: "ready to patch\n" }
+    expect run_command("status db") == CommandResult { stdout: "no patch is in progress\n" }
+    expect read_file_bytes("db") == old_text.bytes
+
+    _ = stop_halfway()
+    id = codec.hex(sha256.sha256(read_file_bytes("patch") else panic("the patch was made")))
+    expect run_command("check db patch")
+      == CommandResult { stdout: "ready to resume, with 2 of 5 pages built\n" }
+    expect run_command("status db") == CommandResult {
+      exit_code: 1,
+      stdout: "patch {id} is unfinished, with 2 of 5 pages built\n",
+    }
+
+    _ = run_command("apply db patch")
+    expect run_command("check db patch") == CommandResult { stdout: "already up to date\n" }
+    expect run_command("status db") == CommandResult { stdout: "no patch is in progress\n" }
+    expect run_command("status gone") == failure(3, "\"gone\": no such file or folder")
+  })
+}
+
+test "check refuses what apply would" with scenarios {
+  with_files(old_text, new_text, () => {
+    _ = make_patch(room: 2)
+    _ = run_command("make old db other")
+    _ = stop_halfway()
+    for command in ["check", "apply"] {
+      expect_refusal("{command} db other", "another patch is unfinished")
+      expect_refusal("{command} db old", "this isn't a patch")
+    }
+
+    write_file("db", "something else")
+    expect_refusal("check db patch", "the database has changed since the patch stopped")
+    write_file("db.progress", "")
+    expect_refusal("status db", "the progress record is damaged")
+  })
+}
+
+// Both patches start from the old file.
+table Concurrent | arguments: Str {
+  apply          | "apply db patch"
+  apply_other    | "apply db other"
+  check          | "check db patch"
+}
+
+test "two commands at once act as if one ran after the other" (
+  first: Concurrent,
+  second: Concurrent,
+) with scenarios {
+  with_files(old_text, new_text, () => {
+    _ = make_patch(room: 3)
+    write_file("third", "Eelgrass")
+    expect run_command("make old third other").exit_code == 0
+    check_concurrent(first.arguments, second.arguments, busy: ["in use"])
   })
 }

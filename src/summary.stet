@@ -1,6 +1,7 @@
-// Describes a patch for a person.
+// Describes a file, a patch or its progress for a person.
 import codec
 import ./patch { Fingerprint }
+import ./progress { Record }
 import ./schedule { Schedule }
 
 pub fn of_file(file: Fingerprint) -> Text {
@@ -30,4 +31,8 @@ pub fn of_patch(schedule: Schedule, size: Size) -> Text {
     scratch  {scratch.with_commas()} bytes, with up to {schedule.most_waiting().with_noun("page", "pages")} waiting
     patch    {size.with_commas()} bytes
     """
+}
+
+pub fn of_progress(record: Record) -> Text {
+  "{record.built.with_commas()} of {record.step_count.with_noun("page", "pages")} built"
 }
