@@ -15,4 +15,4 @@
 3. No page is overwritten while a later step still needs its old bytes.
 4. A patch that's for another file, or was damaged on the way, is refused before anything changes.
 5. Patching takes no more disk than the larger of the two files, plus the scratch space that I chose.
-6. Old bytes are only sent again to break a circular dependency that doesn't fit in the scratch space.
+6. Ordering the overwrites adds no bytes to the patch, except to break a circular dependency.

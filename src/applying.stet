@@ -9,8 +9,8 @@ import ./building
 import ./patch { Digest, Patch }
 import ./progress { Record }
 import ./reading
-import ./schedule { Schedule }
-import ./survey
+import ./schedule { Schedule, reads }
+import ./survey { Refusal }
 
 // Every step was taken, but the disk or another program has changed some bytes.
 pub data WrongResult {}
@@ -23,6 +23,20 @@ pub type Outcome = already_new | patched
 // Starts the patch, or resumes it. `path` is the database's, and `id` is the SHA-256 of the patch's
 // file.
 pub fn apply(database: io.File, path: Path, schedule: Schedule, id: Digest) -> Outcome {
+  // Nothing changes until the survey has passed, and so a refusal changes nothing.
+  claim never uses files except [files.read, carry_on, finish]
+  claim before carry_on(_, _, _, _) { survey.survey returned _ }
+  claim before finish(_, _) { survey.survey returned _ }
+  claim if fails Refusal(_) { carry_on never called and finish never called }
+
+  // No record has more pages than the patch allows.
+  claim before progress.save(_, saved) { saved.pages.size <= schedule.patch.room }
+
+  // It only succeeds if the database, as it last read it, had the new file's size and hash.
+  claim if succeeds {
+    last reading.fingerprint returned found and found == schedule.patch.new_file
+  }
+
   record = match take survey.survey(database, path, schedule, id) {
     :from_old_file => Record { patch: id, step_count: schedule.patch.steps.size }
     :from_record(saved) => saved
@@ -36,7 +50,38 @@ pub fn apply(database: io.File, path: Path, schedule: Schedule, id: Digest) -> O
   :patched
 }
 
+spec fn may_write(schedule: Schedule, record: Record, at: Int, contents: [u8]) -> Bool {
+  steps = schedule.patch.steps
+  any page in record.pages {
+    at == page.number * schedule.patch.page_size
+      and contents == page.contents
+      and every later in record.built..steps.size { not reads(steps[later], page.number) }
+  }
+}
+
 fn carry_on(database: io.File, path: Path, schedule: Schedule, take record: Record) {
+  // An old byte is only overwritten by a page in the last record that was saved, and only if none
+  // of the steps that this record has yet to build reads that page.
+  claim before io.File.write_at(_, at, contents) {
+    at >= schedule.patch.old_file.size
+      or (last progress.save(_, saved) returned _ and may_write(schedule, saved, at, contents))
+  }
+
+  // Those are the only steps that are built from then on.
+  claim before building.build(_, _, step) {
+    last progress.save(_, saved) returned _
+      and any later in saved.built..schedule.patch.steps.size {
+        step == schedule.patch.steps[later]
+      }
+  }
+
+  // The file is only cut to its old size before the first step, or to its new size after the last.
+  claim before io.File.resize(_, size) {
+    last progress.save(_, saved) returned _
+      and ((size == schedule.patch.old_file.size and saved.built == 0)
+        or (size == schedule.patch.new_file.size and saved.built >= schedule.patch.steps.size))
+  }
+
   patch = schedule.patch
 
   // The last run may have stopped anywhere in its round, even before its record was durable, so the
@@ -71,6 +116,11 @@ fn grow(database: io.File, patch: Patch) {
 
 // Drops the pages that the last round wrote, and builds more in their place.
 fn advance(edit record: Record, database: io.File, schedule: Schedule) {
+  // A page that's waiting is never dropped.
+  claim every page in old record.pages {
+    if schedule.is_needed(page.number, old record.built) { record.pages.has(page) }
+  }
+
   patch = schedule.patch
   built = record.built
   record.pages.retain(page => schedule.is_needed(page.number, built))
@@ -84,6 +134,20 @@ fn advance(edit record: Record, database: io.File, schedule: Schedule) {
 
 // Saves the record, and then writes those of its pages that needn't wait.
 fn commit(database: io.File, path: Path, schedule: Schedule, record: Record) {
+  // It leaves out no such page, and they're all durable when it returns.
+  claim if succeeds {
+    every page in record.pages {
+      schedule.is_needed(page.number, record.built)
+        or any io.File.write_at(_, at, contents) returned _ {
+          at == page.number * schedule.patch.page_size and contents == page.contents
+        }
+    }
+  }
+
+  claim if succeeds {
+    after io.File.write_at(_, _, _) returned _ { io.File.sync returned _ }
+  }
+
   progress.save(path, record)
   for page in record.pages {
     if not schedule.is_needed(page.number, record.built) {

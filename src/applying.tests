@@ -193,3 +193,12 @@ test "a patch fits in the space that it asks for, and is refused with a byte les
   _ = run(update)
   expect_finished(update)
 }
+
+test "a change by another program after the survey isn't reported as success" {
+  update = set_up(:shrinks, room: 2)
+  database = io.open_to_write("db")
+  database.write_at(6 * page_size, "meddling")
+  record = Record { patch: update.id, step_count: update.schedule.patch.steps.size }
+  expect carry_on(database, "db", update.schedule, record) fails WrongResult {}
+  expect Fs.files.has("db.progress")
+}

@@ -20,6 +20,27 @@ pub type Refusal =
 
 // `path` is the database's, and `id` is the SHA-256 of the patch's file.
 pub fn survey(database: io.File, path: Path, schedule: Schedule, id: Digest) -> Start {
+  claim never uses files except [files.read]
+
+  // A patch only starts on a file that has the old one's size and hash.
+  claim if succeeds and result is :from_old_file {
+    any reading.fingerprint(_, size) returned found {
+      found == schedule.patch.old_file and io.File.size returned size
+    }
+  }
+
+  // It only resumes from its own record.
+  claim if succeeds and result is :from_record(record) { record.patch == id }
+
+  // Either way, it has been rehearsed, and gave the new file.
+  claim if succeeds and result is not :already_new {
+    last building.forecast returned outcome and outcome == schedule.patch.new_file
+  }
+
+  claim if succeeds and result is :already_new {
+    last reading.fingerprint returned found and found == schedule.patch.new_file
+  }
+
   patch = schedule.patch
   saved = progress.load(path) catch progress.Damaged(_) { fail Refusal.damaged_record }
 
