@@ -102,6 +102,9 @@ fn status(database_path: Path) -> u8 {
   1
 }
 
+// Follows a symbolic link, so that the progress record is found by either name.
+fn locate(database: cli.File) -> Path { file_details.resolve_link(database.path()) }
+
 // The lock lasts until the file is closed.
 fn lock(database: io.File, shared: Bool) {
   database.lock(wait: 0s, shared) catch io.Error { reason: :busy, .. } { fail InUse {} }
@@ -154,9 +157,9 @@ fn main() -> u8 {
         make(old_file.path(), new_file.path(), patch.path(), options)
       }
       :show(patch) => show(patch.path())
-      :check(database, patch) => check(database.path(), patch.path())
-      :apply(database, patch) => apply(database.path(), patch.path())
-      :status(database) => return status(database.path())
+      :check(database, patch) => check(locate(database), patch.path())
+      :apply(database, patch) => apply(locate(database), patch.path())
+      :status(database) => return status(locate(database))
     }
   } catch e {
     return match e {

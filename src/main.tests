@@ -222,6 +222,17 @@ test "check refuses what apply would" with scenarios {
   })
 }
 
+test "a patch is resumed through a link to the database" with scenarios {
+  with_files(old_text, new_text, () => {
+    _ = make_patch(room: 2)
+    _ = stop_halfway()
+    main_host().run_function(() => file_details.make_symlink("db", at: "link"))
+    expect run_command("status link").exit_code == 1
+    expect run_command("apply link patch") == CommandResult { stdout: "patched\n" }
+    expect_patched(new_text)
+  })
+}
+
 // Both patches start from the old file.
 table Concurrent | arguments: Str {
   apply          | "apply db patch"
