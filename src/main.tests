@@ -140,6 +140,24 @@ test "a different starting file is refused, even if the patch doesn't read the d
   })
 }
 
+test "a patch whose order would destroy a source is refused" with scenarios {
+  with_files(old_text, new_text, () => {
+    _ = make_patch(room: 2)
+    var patch = patch_format.decode(read_file_bytes("patch") else panic("the patch was made"))
+    patch.room = 1
+    write_file("patch", patch_format.encode(patch))
+    expect_refusal("apply db patch", "the patch's steps don't fit in its scratch space")
+  })
+}
+
+test "a disk that's too full is refused" with scenarios {
+  with_files(old_text, new_text, () => {
+    _ = make_patch(room: 2)
+    main_host().edit_disk((edit disk) => disk.free_bytes = 600)
+    expect_refusal("apply db patch", "the patch needs 614 bytes of disk, but only 600 are free")
+  })
+}
+
 test "apply doesn't create a missing database" with scenarios {
   with_files(old_text, new_text, () => {
     _ = make_patch(room: 2)

@@ -59,6 +59,22 @@ test "bytes that repeat are taken from the page's own place" {
   expect describe("x".repeat(300), "x".repeat(99) + "y") == [copied(1, 0, 99), :fresh("y".bytes)]
 }
 
+test "a longer match replaces one that was found first" {
+  var contents = noise(500)
+  contents.copy_items(203, 0, 16)
+  expect describe(contents, contents[203..303]) == [copied(2, 3, 97), copied(3, 0, 3)]
+}
+
+test "a false hit isn't believed" {
+  // Indexing the wrong file makes every hit a false one.
+  bytes = noise(100)
+  Fs.files["indexed"] = bytes
+  Fs.files["old"] = bytes.reversed()
+  (index, file) = (BlockIndex(io.open("indexed"), 100, page_size: 100), io.open("old"))
+  var matcher = Matcher(index, OldFile(file, 100), page_size: 100)
+  expect matcher.describe(0, bytes) == [:fresh(bytes)]
+}
+
 test "any page is described exactly" (seed: u32) {
   // With few different bytes, there are many overlapping matches.
   var rng = random.new(seed), bytes = List<u8>()
