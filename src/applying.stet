@@ -60,6 +60,15 @@ spec fn may_write(schedule: Schedule, record: Record, at: Int, contents: [u8]) -
 }
 
 fn carry_on(database: io.File, path: Path, schedule: Schedule, take record: Record) {
+  claim never uses files except [
+    files.read,
+    io.File.write_at,
+    io.File.resize,
+    io.File.sync,
+    progress.save,
+    finish,
+  ]
+
   // An old byte is only overwritten by a page in the last record that was saved, and only if none
   // of the steps that this record has yet to build reads that page.
   claim before io.File.write_at(_, at, contents) {
@@ -159,6 +168,10 @@ fn commit(database: io.File, path: Path, schedule: Schedule, record: Record) {
 }
 
 fn finish(database: io.File, path: Path) {
+  // The record is only removed once the database is durable.
+  claim never uses files except [io.File.sync, progress.remove]
+  claim before progress.remove(_) { io.File.sync returned _ }
+
   database.sync()
   progress.remove(path)
 }

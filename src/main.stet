@@ -80,6 +80,13 @@ fn check(database_path: Path, patch_path: Path) {
 }
 
 fn apply(database_path: Path, patch_path: Path) {
+  // Nothing changes unless the patch can be read, and the database has been locked.
+  claim never uses files except [files.read, io.open_to_write, io.File.lock, applying.apply]
+  claim before io.open_to_write(_, create, _) { not create }
+  claim before applying.apply(_, _, _, _) {
+    load_patch returned _ and io.File.lock(shared: false) returned _
+  }
+
   (schedule, id) = load_patch(patch_path)
   database = io.open_to_write(database_path, create: false)
   lock(database, shared: false)
