@@ -16,3 +16,17 @@
 4. A patch that's for another file, or was damaged on the way, is refused before anything changes.
 5. Patching takes no more disk than the larger of the two files, plus the scratch space that I chose.
 6. Ordering the overwrites adds no bytes to the patch, except to break a circular dependency.
+
+## Other rules
+- A database that's already the new file is a success, and not a different starting file.
+- A resumed patch can't check the old file's hash. It goes on only if finishing would give the new
+  file's, and is otherwise refused.
+- If the database is replaced by the old file or the new one while a patch is stopped, applying that
+  patch again puts things right. Any other patch is refused while the progress record is there.
+- A damaged progress record is never ignored, and an unfinished patch can't be undone.
+- A patch is refused at its start if the disk hasn't room for the file's growth and the scratch space.
+- `apply` and `check` take an `flock` on the database, and are refused at once if it's held.
+- The progress record is beside the database, after following a symbolic link, and has its
+  permissions. The next record is written to `DATABASE.progress.new` first, so the scratch space
+  holds two records. Pages that wait may fill half of each.
+- A size such as `16M` counts in powers of 1,024.
