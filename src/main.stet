@@ -40,6 +40,10 @@ data Usage { message: Text }
 data InUse {}
 
 fn make(old_path: Path, new_path: Path, patch_path: Path, options: MakeOptions) {
+  // It only writes the patch.
+  claim never uses files except [files.read, io.save]
+  claim before io.save(path, _, _) { path == patch_path }
+
   room = room_for(options)
   if io.is_same_file(patch_path, old_path) or io.is_same_file(patch_path, new_path) {
     fail Usage { message: "the patch would replace one of the files that it compares" }
@@ -64,11 +68,17 @@ fn room_for(options: MakeOptions) -> Size {
 }
 
 fn show(patch_path: Path) {
+  claim never uses files except [files.read]
+
   bytes = io.read(patch_path)
   Console.print(summary.of_patch(Schedule(patch_format.decode(bytes)), bytes.size))
 }
 
 fn check(database_path: Path, patch_path: Path) {
+  // It changes nothing, and doesn't look at a database that's being patched.
+  claim never uses files except [files.read, io.File.lock]
+  claim before survey.survey(_, _, _, _) { io.File.lock returned _ }
+
   (schedule, id) = load_patch(patch_path)
   database = file_details.open_regular_file(database_path)
   lock(database, shared: true)
@@ -98,6 +108,8 @@ fn apply(database_path: Path, patch_path: Path) {
 
 // It takes no lock, so that it can watch a patch that's running. Returns the exit code.
 fn status(database_path: Path) -> u8 {
+  claim never uses files except [files.read]
+
   if not io.exists(database_path) { fail io.error(database_path, :missing) }
   saved = progress.load(database_path) catch progress.Damaged(_) { fail Refusal.damaged_record }
   record = saved else {
@@ -157,6 +169,11 @@ fn report(exit_code: u8, message: Str) -> u8 {
 fn refuse(reason: Str) -> u8 { report(1, "refused: {reason}") }
 
 fn main() -> u8 {
+  // No other command changes a file, even on the way to its own function.
+  claim never uses files except [files.read, io.File.lock, make, apply]
+  claim before make(_, _, _, _) { cli.read<Command> returned :make(_, _, _, _) }
+  claim before apply(_, _) { cli.read<Command> returned :apply(_, _) }
+
   command = cli.read<Command>("pagepatch") catch e { return cli.report(e) }
   {
     match command {

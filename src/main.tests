@@ -223,6 +223,21 @@ test "check and status say how far the patch has got" with scenarios {
   })
 }
 
+fn every_file() -> Map<Text, List<u8>> { main_host().edit_disk((edit disk) => copy disk.files) }
+
+test "check, status and show leave every file alone, even what apply would remove" with scenarios {
+  with_files(old_text, new_text, () => {
+    _ = make_patch(room: 2)
+    if each(false, true) { _ = stop_halfway() }
+    if each(false, true) { write_file("db", new_text) }
+    write_file("db.progress.new", "a draft that a kill left")
+
+    before = every_file()
+    expect run_command(each("check db patch", "status db", "show patch")).stdout != ""
+    expect every_file() == before
+  })
+}
+
 test "check refuses what apply would" with scenarios {
   with_files(old_text, new_text, () => {
     _ = make_patch(room: 2)
