@@ -39,6 +39,29 @@ pub fn Piece.size(self) -> Size {
   }
 }
 
+// Each step fills one page of the new file exactly, from sources that lie in the pages they name.
+pub spec fn is_well_formed(patch: Patch) -> Bool {
+  every step in patch.steps { is_well_formed_step(patch, step) }
+}
+
+pub spec fn is_well_formed_step(patch: Patch, step: Step) -> Bool {
+  is_whole_page(patch, step.page, size_of(step.pieces)) and every piece in step.pieces {
+    if piece is :copied(source) { is_in_its_page(patch, source) }
+  }
+}
+
+// Whether the new file has this page, and the page has this many bytes.
+pub spec fn is_whole_page(patch: Patch, page: Int, size: Int) -> Bool {
+  size > 0 and size == min(patch.page_size, patch.new_file.size - page * patch.page_size)
+}
+
+pub spec fn is_in_its_page(patch: Patch, source: Source) -> Bool {
+  end = source.offset + source.size
+  end <= patch.page_size and source.page * patch.page_size + end <= patch.old_file.size
+}
+
+pub spec fn size_of(pieces: [Piece]) -> Int { pieces.sum(piece => piece.size()) }
+
 // Where a page begins, and how many bytes it has. Only a file's last page may be short.
 pub data Extent { start: Size, size: InPage }
 

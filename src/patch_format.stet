@@ -8,7 +8,10 @@
 // piece begins with `size * 4 + kind`, where a size of 0 means the rest of the page.
 import cursor
 import leb128
-import ./patch { Fingerprint, InPage, PageSize, Patch, Piece, Source, Step, extent_of }
+import ./patch {
+  Fingerprint, InPage, PageSize, Patch, Piece, Source, Step, extent_of, is_in_its_page,
+  is_well_formed, is_well_formed_step, size_of,
+}
 import ./seal
 
 const tag = "pagepatch 1\n"
@@ -70,10 +73,10 @@ fn put_step(edit out: List<u8>, edit context: Context, patch: Patch, step: Step)
   }
 }
 
-// In the result, each step fills a page of the new file exactly, and each source lies in the old
-// file. Whether the steps can be taken in their order is for the schedule to say.
+// Whether the steps can be taken in their order is for the schedule to say.
 pub fn decode(bytes: [u8]) -> Patch fails Unreadable {
   claim never panics
+  claim if succeeds { is_well_formed(result) }
 
   contents = seal.open(bytes, tag) catch broken {
     fail if broken is :wrong_tag { Unreadable.not_a_patch } else { Unreadable.damaged }
@@ -101,6 +104,8 @@ fn read_fingerprint(edit input: cursor.Cursor) -> Fingerprint {
 }
 
 fn read_step(edit input: cursor.Cursor, edit context: Context, patch: Patch) -> Step {
+  claim if succeeds { is_well_formed_step(patch, result) }
+
   number = input.zigzag_varint().checked_add(context.page) else fail Unreadable.malformed
   page = Size.of(number) else fail Unreadable.malformed
   extent = extent_of(page, patch.page_size, patch.new_file.size) else fail Unreadable.malformed
@@ -108,6 +113,8 @@ fn read_step(edit input: cursor.Cursor, edit context: Context, patch: Patch) -> 
 
   var pieces = List<Piece>(), filled = 0
   while filled < extent.size {
+    invariant filled == size_of(pieces) and filled <= extent.size
+
     head = input.varint_size()
     size = if head < 4 { extent.size - filled } else { head / 4 }
     if size > extent.size - filled { fail Unreadable.malformed }
@@ -133,6 +140,8 @@ fn read_step(edit input: cursor.Cursor, edit context: Context, patch: Patch) -> 
 
 // Fails unless these bytes are all in one page of the old file.
 fn source_at(patch: Patch, from: Int, size: InPage) -> Source {
+  claim if succeeds { is_in_its_page(patch, result) and result.size == size }
+
   if from < 0 or from > patch.old_file.size - size { fail Unreadable.malformed }
   offset = from % patch.page_size
   if offset + size > patch.page_size { fail Unreadable.malformed }

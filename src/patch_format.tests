@@ -71,3 +71,11 @@ test "a step that reaches outside a page or a file is refused, though its checks
   expect decode_steps([0, 3, 2]) fails :malformed  // one that lies in two pages
   expect decode(sealed(concat([[0], header[1..]]))) fails :malformed  // a page size of 0
 }
+
+test "a page or a shift that overflows is refused" {
+  var largest = List<u8>()
+  leb128.put_zigzag(edit largest, Int.max_value())
+  expect decode_steps(concat([[2, 1], largest, [1]])) fails :malformed       // after page 1
+  expect decode_steps(concat([[0, 3, 32, 0, 3], largest])) fails :malformed  // after a shift of 16
+  expect decode_steps(concat([[2, 3], largest])) fails :malformed            // from offset 16
+}

@@ -3,7 +3,7 @@
 //
 // Steps are built in order. A new page that can't be written yet *waits* in the progress record,
 // until the last step that reads its old bytes has been built.
-import ./patch { Patch, Step }
+import ./patch { Patch, Step, is_well_formed }
 import ./progress
 
 pub type Unworkable = page_built_twice | page_never_built | scratch_too_small
@@ -14,6 +14,7 @@ pub type Schedule {
   step_of: Map<Size, Size>,      // for a page, the step that builds it
   last_reader: Map<Size, Size>,  // for an old page, the last step that reads it
 }
+  claim is_well_formed(@patch)
   claim are_last_readers(@last_reader, @patch.steps)
 
 pub spec fn reads(step: Step, page: Int) -> Bool {
@@ -30,6 +31,7 @@ spec fn are_last_readers(last_reader: Map<Size, Size>, steps: [Step]) -> Bool {
 }
 
 pub fn Schedule.new(take patch: Patch) -> Schedule fails Unworkable {
+  proved require is_well_formed(patch)
   claim if succeeds { result.patch == old patch }
 
   step_of = index_steps(patch)
