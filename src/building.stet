@@ -1,15 +1,53 @@
 // Builds new pages from the database, and works out what the whole file will be. It only reads.
 import io
 import sha256
-import ./patch { Fingerprint, PageSize, Step }
+import ./patch { Fingerprint, PageSize, Piece, Step, size_of }
 import ./progress { NewPage }
-import ./reading
+import ./reading { bytes_at }
 import ./schedule { Schedule }
+
+// What these pieces stand for, while the database holds `disk`.
+pub spec fn joined(pieces: [Piece], page_size: Int, disk: [u8]) -> [u8] {
+  claim result.size == size_of(pieces)
+
+  last = pieces.last() else return []
+  joined(pieces[..pieces.size - 1], page_size, disk) + match last {
+    :copied(source) => bytes_at(disk, source.page * page_size + source.offset, source.size)
+    :fresh(bytes) => bytes
+    :zeros(size) => repeated_byte(0, size)
+  }
+}
 
 // The step's sources have to be intact.
 pub fn build(database: io.File, page_size: PageSize, step: Step) -> NewPage {
+  // It reads the step's sources, and nothing else.
+  claim never uses files except [io.File.read_exact]
+  claim before io.File.read_exact(file, at, size) {
+    file.name == database.name and any piece in step.pieces {
+      piece is :copied(source)
+        and at == source.page * page_size + source.offset
+        and size == source.size
+    }
+  }
+
+  // The page is its pieces, joined.
+  claim if succeeds {
+    result.number == step.page and result.contents.size == size_of(step.pieces)
+  }
+
+  claim every disk: List<u8> {
+    if succeeds and io.holds(database.name, disk) {
+      result.contents == joined(step.pieces, page_size, disk)
+    }
+  }
+
   var contents = List<u8>()
-  for piece in step.pieces {
+  for done, piece in step.pieces {
+    invariant contents.size == size_of(step.pieces[..done])
+    invariant every disk: List<u8> {
+      if io.holds(database.name, disk) { contents == joined(step.pieces[..done], page_size, disk) }
+    }
+
     match piece {
       :copied(source) => contents.extend(reading.source(database, page_size, source))
       :fresh(bytes) => contents.extend(bytes)

@@ -12,9 +12,20 @@ pub fn chunk_size(unit: Int) -> Int {
   max(usual_chunk_size / unit, 1) * unit
 }
 
+// Part of a file that holds `disk`, with zeros for whatever is past its end.
+pub spec fn bytes_at(disk: [u8], at: Int, size: Int) -> [u8] {
+  claim result.size == max(size, 0)
+  claim every i in 0..size { result[i] == (disk.get(at + i) else 0) }
+
+  range_list(0, size).map(i => disk.get(at + i) else 0)
+}
+
 // If the file ends first, something else has cut it since its size was taken.
 pub fn exactly(file: io.File, at: Int, size: Int) -> List<u8> {
   claim if succeeds { result.size == size }
+  claim every disk: List<u8> {
+    if succeeds and io.holds(file.name, disk) { result == bytes_at(disk, at, size) }
+  }
 
   file.read_exact(at, size) else fail file.error(:changed)
 }
