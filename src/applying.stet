@@ -29,6 +29,19 @@ pub fn apply(database: io.File, path: Path, schedule: Schedule, id: Digest) -> O
   claim before finish(_, _) { survey.survey returned _ }
   claim if fails Refusal(_) { carry_on never called and finish never called }
 
+  // It carries on from the record that the survey loaded, or else from the beginning. Each record
+  // names this patch, and is saved where the next run looks for it.
+  claim before carry_on(_, _, _, record) {
+    last survey.survey returned start and match start {
+      :from_record(loaded) => record == loaded
+      :from_old_file => record.built == 0 and record.pages.is_empty()
+      :already_new => false
+    }
+  }
+
+  claim before progress.load(beside) { beside == path }
+  claim before progress.save(beside, saved) { beside == path and saved.patch == id }
+
   // No record has more pages than the patch allows.
   claim before progress.save(_, saved) { saved.pages.size <= schedule.patch.room }
 

@@ -47,8 +47,32 @@ fn record_path(database: Path) -> Path { "{database}.progress" }
 // The next record is written here. The name is fixed, so that what a crash leaves can be found.
 fn draft_path(database: Path) -> Path { "{database}.progress.new" }
 
+// Whether these are the bytes of this record's file. `save` writes such bytes, and `load` reads
+// them.
+spec fn is_file_of(file: [u8], record: Record) -> Bool {
+  any contents: List<u8> {
+    bytes.spells(contents, record) and file == seal.sealed(tag, contents)
+  }
+}
+
 // Returns none if no patch of this database is in progress.
 pub fn load(database: Path) -> Record? fails io.Error | Damaged {
+  claim never uses files except [io.read]
+  claim before io.read(path, _) { path == record_path(database) }
+
+  // A record that was saved is the one that's loaded.
+  claim every record: Record {
+    every io.read(_, _) returned file {
+      if is_file_of(file, record) { succeeds and result == record }
+    }
+  }
+
+  // Only a missing file counts as no record, and a record that's loaded had the right checksum.
+  claim if succeeds and result is none { io.read failed io.Error { reason: :missing, .. } }
+  claim if succeeds and result is not none {
+    any io.read(_, _) returned file { seal.open(file, tag) succeeds }
+  }
+
   saved = io.read(record_path(database)) catch io.Error { reason: :missing, .. } { return none }
   contents = seal.open(saved, tag) catch _ { fail Damaged {} }
   bytes.try_decode<Record>(contents) else fail Damaged {}
@@ -56,8 +80,17 @@ pub fn load(database: Path) -> Record? fails io.Error | Damaged {
 
 // The record survives a power cut once this returns.
 pub fn save(database: Path, record: Record) fails io.Error {
-  claim if succeeds {
-    any io.rename(_, _, durable) returned _ { durable }
+  claim if succeeds { io.rename returned _ }
+
+  // The last record is only ever replaced whole, and durably, by a draft that holds this one.
+  claim never uses files except [io.remove, io.stage, io.rename]
+  claim before io.remove(path, _) { path == draft_path(database) and io.stage never called }
+  claim before io.stage(_, file, at, _) { at == draft_path(database) and is_file_of(file, record) }
+  claim before io.rename(from, to, durable) {
+    last io.stage returned _
+      and from == draft_path(database)
+      and to == record_path(database)
+      and durable
   }
 
   var sealed = concat([tag, bytes.encode(record)])
@@ -70,6 +103,15 @@ pub fn save(database: Path, record: Record) fails io.Error {
 }
 
 pub fn remove(database: Path) fails io.Error {
+  claim never uses files except [io.remove]
+  claim before io.remove(path, _) {
+    path == draft_path(database) or path == record_path(database)
+  }
+
+  claim if succeeds {
+    any io.remove(path, durable) returned _ { path == record_path(database) and durable }
+  }
+
   io.remove(draft_path(database), durable: false)
   io.remove(record_path(database))
 }

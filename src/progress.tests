@@ -23,6 +23,27 @@ test "a damaged record isn't taken for a missing one" {
   expect load("db") fails Damaged {}
 }
 
+test "nor is a file that has the right checksum, but no record in it" {
+  var file = concat([tag, "something else"])
+  seal.close(edit file)
+  Fs.files["db.progress"] = file
+  expect load("db") fails Damaged {}
+}
+
+test "a power cut in a save leaves the last record or the next, and the next once it has returned" {
+  page = NewPage { number: 1, contents: List.filled(5000, u8(9)) }
+  first = Record { patch: [7; 32], step_count: 3, built: 1, pages: [page] }
+  second = Record { ..first, built: 2, pages: [NewPage { ..page, number: 2 }] }
+  save("db", first)
+
+  Disk.garbles_torn_writes = true
+  Disk.power_loss_after = each(0..20)
+  var has_returned = true
+  save("db", second) catch _ { has_returned = false }
+  Disk.restart(each(0..4))
+  expect load("db") == second or (not has_returned and load("db") == first)
+}
+
 test "two records with the largest numbers fit in their scratch space" {
   room = each(0, 1, 30)
   page_size = each(1, 70_000)

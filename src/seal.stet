@@ -6,12 +6,27 @@ const digest_size = 32
 
 pub type Broken = wrong_tag | wrong_checksum
 
+pub spec fn sealed(tag: [u8], contents: [u8]) -> [u8] {
+  tag + contents + sha256.sha256_of(tag + contents)
+}
+
 // Appends the checksum to bytes that already begin with their tag.
-pub fn close(edit bytes: List<u8>) { bytes.extend(sha256.sha256(bytes)) }
+pub fn close(edit bytes: List<u8>) {
+  claim bytes == old bytes + sha256.sha256_of(old bytes)
+
+  bytes.extend(sha256.sha256(bytes))
+}
 
 // Returns the contents, without the tag or the checksum.
 pub fn open(bytes: [u8], tag: Str) -> [u8] {
   from bytes
+
+  // It accepts whatever was sealed with this tag, and nothing else.
+  claim every contents: List<u8> {
+    if bytes == sealed(tag, contents) { succeeds and result == contents }
+  }
+
+  claim if succeeds { bytes == sealed(tag, result) }
 
   if not bytes.starts_with(tag) { fail Broken.wrong_tag }
   end = bytes.size - digest_size

@@ -29,8 +29,14 @@ pub fn survey(database: io.File, path: Path, schedule: Schedule, id: Digest) -> 
     }
   }
 
-  // It only resumes from its own record.
-  claim if succeeds and result is :from_record(record) { record.patch == id }
+  // It only resumes from its own record, just as that was loaded from beside the database.
+  claim if succeeds and result is :from_record(record) {
+    record.patch == id and record.pages.size <= schedule.patch.room
+  }
+
+  claim if succeeds and result is :from_record(record) {
+    last progress.load(path) returned loaded and loaded == record
+  }
 
   // Either way, it has been rehearsed, and gave the new file.
   claim if succeeds and result is not :already_new {
