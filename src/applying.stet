@@ -10,7 +10,7 @@ import ./patch { Digest, Patch }
 import ./progress { Record }
 import ./reading
 import ./schedule { Schedule, reads }
-import ./survey { Refusal }
+import ./survey { Refusal, is_record_for }
 
 // Every step was taken, but the disk or another program has changed some bytes.
 pub data WrongResult {}
@@ -73,6 +73,8 @@ spec fn may_write(schedule: Schedule, record: Record, at: Int, contents: [u8]) -
 }
 
 fn carry_on(database: io.File, path: Path, schedule: Schedule, take record: Record) {
+  proved require is_record_for(schedule, record)
+
   claim never uses files except [
     files.read,
     io.File.write_at,
@@ -81,6 +83,9 @@ fn carry_on(database: io.File, path: Path, schedule: Schedule, take record: Reco
     progress.save,
     finish,
   ]
+
+  // The next run will accept each record that's saved as one that fits the patch.
+  claim before progress.save(_, saved) { is_record_for(schedule, saved) }
 
   // An old byte is only overwritten by a page in the last record that was saved, and only if none
   // of the steps that this record has yet to build reads that page.
@@ -112,6 +117,8 @@ fn carry_on(database: io.File, path: Path, schedule: Schedule, take record: Reco
   if record.built == 0 { grow(database, patch) }
 
   while record.built < patch.steps.size {
+    invariant is_record_for(schedule, record)
+
     advance(edit record, database, schedule)
     commit(database, path, schedule, record)
   }
@@ -138,6 +145,9 @@ fn grow(database: io.File, patch: Patch) {
 
 // Drops the pages that the last round wrote, and builds more in their place.
 fn advance(edit record: Record, database: io.File, schedule: Schedule) {
+  proved require is_record_for(schedule, record)
+  claim if succeeds { is_record_for(schedule, record) }
+
   // A page that's waiting is never dropped.
   claim every page in old record.pages {
     if schedule.is_needed(page.number, old record.built) { record.pages.has(page) }
@@ -149,6 +159,8 @@ fn advance(edit record: Record, database: io.File, schedule: Schedule) {
   if record.pages.size >= patch.room { panic("the schedule leaves room for a page in every round") }
 
   while record.pages.size < patch.room and record.built < patch.steps.size {
+    invariant is_record_for(schedule, record)
+
     record.pages.push(building.build(database, patch.page_size, patch.steps[record.built]))
     record.built += 1
   }

@@ -15,10 +15,16 @@ pub type Schedule {
   last_reader: Map<Size, Size>,  // for an old page, the last step that reads it
 }
   claim is_well_formed(@patch)
+  claim is_index_of(@step_of, @patch.steps)
   claim are_last_readers(@last_reader, @patch.steps)
 
 pub spec fn reads(step: Step, page: Int) -> Bool {
   any piece in step.pieces { piece is :copied(source) and source.page == page }
+}
+
+spec fn is_index_of(step_of: Map<Size, Size>, steps: [Step]) -> Bool {
+  (every page, index in step_of { index < steps.size and steps[index].page == page })
+    and every index, step in steps { step_of.get(step.page) == index }
 }
 
 spec fn are_last_readers(last_reader: Map<Size, Size>, steps: [Step]) -> Bool {
@@ -44,6 +50,8 @@ pub fn Schedule.new(take patch: Patch) -> Schedule fails Unworkable {
 }
 
 fn index_steps(patch: Patch) -> Map<Size, Size> fails Unworkable {
+  claim if succeeds { is_index_of(result, patch.steps) }
+
   var step_of = Map<Size, Size>()
   for index, step in patch.steps {
     if step_of.put(step.page, index) is not none { fail :page_built_twice }
@@ -73,7 +81,17 @@ fn find_last_readers(steps: [Step]) -> Map<Size, Size> {
 }
 
 // Returns none for a page that the patch leaves as it is.
-pub fn Schedule.step_that_builds(self, page: Size) -> Size? { @step_of.get(page) }
+pub fn Schedule.step_that_builds(self, page: Size) -> Size? {
+  claim if result is some(index) {
+    index < @patch.steps.size and @patch.steps[index].page == page
+  }
+
+  claim every index, step in @patch.steps {
+    if step.page == page { result == index }
+  }
+
+  @step_of.get(page)
+}
 
 // Whether this page has to keep its old bytes, once the first `built` steps have been built.
 pub fn Schedule.is_needed(self, page: Size, built: Size) -> Bool {

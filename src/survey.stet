@@ -2,8 +2,8 @@
 import io
 import system { Disk }
 import ./building
-import ./patch { Digest, Fingerprint, Patch, extent_of }
-import ./progress { Record }
+import ./patch { Digest, Fingerprint, Patch, extent_of, is_whole_page }
+import ./progress { NewPage, Record }
 import ./reading
 import ./schedule { Schedule }
 
@@ -31,7 +31,7 @@ pub fn survey(database: io.File, path: Path, schedule: Schedule, id: Digest) -> 
 
   // It only resumes from its own record, just as that was loaded from beside the database.
   claim if succeeds and result is :from_record(record) {
-    record.patch == id and record.pages.size <= schedule.patch.room
+    record.patch == id and is_record_for(schedule, record)
   }
 
   claim if succeeds and result is :from_record(record) {
@@ -87,12 +87,39 @@ fn check_space(database: io.File, path: Path, schedule: Schedule) {
 }
 
 // Whether the record holds only whole pages of steps that it has built, in their order.
+pub spec fn is_record_for(schedule: Schedule, record: Record) -> Bool {
+  record.built <= schedule.patch.steps.size
+    and record.pages.size <= schedule.patch.room
+    and are_built_pages(schedule, record.pages, record.built)
+}
+
+pub spec fn are_built_pages(schedule: Schedule, pages: [NewPage], built: Int) -> Bool {
+  (every page in pages {
+    0 <= step_of(schedule, page) < built
+      and is_whole_page(schedule.patch, page.number, page.contents.size)
+  })
+    and every later in 0..pages.size {
+      every earlier in 0..later {
+        step_of(schedule, pages[earlier]) < step_of(schedule, pages[later])
+      }
+    }
+}
+
+pub spec fn step_of(schedule: Schedule, page: NewPage) -> Int {
+  schedule.step_that_builds(page.number) else -1
+}
+
 fn fits(record: Record, schedule: Schedule) -> Bool {
+  claim result == is_record_for(schedule, record)
+
   patch = schedule.patch
   if record.built > patch.steps.size or record.pages.size > patch.room { return false }
 
   var previous = -1
-  for page in record.pages {
+  for done, page in record.pages {
+    invariant are_built_pages(schedule, record.pages[..done], record.built)
+    invariant previous == if done == 0 { -1 } else { step_of(schedule, record.pages[done - 1]) }
+
     step = schedule.step_that_builds(page.number) else return false
     extent = extent_of(page.number, patch.page_size, patch.new_file.size) else return false
     if not previous < step < record.built or page.contents.size != extent.size { return false }
