@@ -7,10 +7,10 @@
 import io
 import ./building
 import ./patch { Digest, Patch }
-import ./progress { Record }
+import ./progress { NewPage, Record }
 import ./reading
-import ./schedule { Schedule, reads }
-import ./survey { Refusal, is_record_for }
+import ./schedule { Schedule, reads, waiting }
+import ./survey { Refusal, are_built_pages, is_record_for }
 
 // Every step was taken, but the disk or another program has changed some bytes.
 pub data WrongResult {}
@@ -148,6 +148,11 @@ fn advance(edit record: Record, database: io.File, schedule: Schedule) {
   proved require is_record_for(schedule, record)
   claim if succeeds { is_record_for(schedule, record) }
 
+  // The pages that wait always leave room, so every round gets further.
+  claim if succeeds and old record.built < schedule.patch.steps.size {
+    record.built > old record.built
+  }
+
   // A page that's waiting is never dropped.
   claim every page in old record.pages {
     if schedule.is_needed(page.number, old record.built) { record.pages.has(page) }
@@ -156,7 +161,7 @@ fn advance(edit record: Record, database: io.File, schedule: Schedule) {
   patch = schedule.patch
   built = record.built
   record.pages.retain(page => schedule.is_needed(page.number, built))
-  if record.pages.size >= patch.room { panic("the schedule leaves room for a page in every round") }
+  proof waiting_pages_leave_room(schedule, record.pages, built)
 
   while record.pages.size < patch.room and record.built < patch.steps.size {
     invariant is_record_for(schedule, record)
@@ -164,6 +169,18 @@ fn advance(edit record: Record, database: io.File, schedule: Schedule) {
     record.pages.push(building.build(database, patch.page_size, patch.steps[record.built]))
     record.built += 1
   }
+}
+
+proof fn waiting_pages_leave_room(schedule: Schedule, pages: [NewPage], built: Size) {
+  require built <= schedule.patch.steps.size, are_built_pages(schedule, pages, built)
+  require every page in pages { schedule.is_needed(page.number, built) }
+  claim pages.size < schedule.patch.room
+
+  pigeonhole(
+    pages,
+    page => page.number,
+    waiting(schedule.patch.steps, built).map(step => step.page),
+  )
 }
 
 // Saves the record, and then writes those of its pages that needn't wait.

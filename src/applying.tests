@@ -3,6 +3,7 @@ import random
 import sha256
 import system { FakeDisk }
 import ./making
+import ./patch { Fingerprint, Piece, Source, Step }
 import ./survey { Refusal }
 
 with Fs, Disk, FileInfo, FileControl = FakeDisk.new()
@@ -91,9 +92,7 @@ test "a failure at any change is mended by the next run, even if what it lost st
   expect_finished(update)
 }
 
-test "the patch finishes however often it's stopped" (seed: u32, resizing: Resizing) {
-  var rng = random.new(seed)
-  update = set_up(resizing, room: 1 + rng.below(4))
+fn stop_many_times(edit rng: random.Rng, update: Update) {
   Disk.garbles_torn_writes = true
   for _ in 0..rng.below(25) {
     if rng.chance(0.5) {
@@ -106,7 +105,78 @@ test "the patch finishes however often it's stopped" (seed: u32, resizing: Resiz
       Disk.failing_changes = []
     }
   }
+}
 
+test "the patch finishes however often it's stopped" (seed: u32, resizing: Resizing) {
+  var rng = random.new(seed)
+  update = set_up(resizing, room: 1 + rng.below(4))
+  stop_many_times(edit rng, update)
+  _ = run(update)
+  expect_finished(update)
+}
+
+fn fingerprint(contents: [u8]) -> Fingerprint {
+  Fingerprint { size: contents.size, sha256: sha256.sha256(contents) }
+}
+
+// Adds up to `most` bytes to the new file, and returns the piece that describes them.
+fn add_any_piece(
+  edit rng: random.Rng,
+  old_bytes: [u8],
+  edit new_bytes: List<u8>,
+  most: Int,
+) -> Piece {
+  size = 1 + rng.below(most)
+  if old_bytes.is_empty() or rng.chance(0.1) {
+    bytes = rng.bytes(size)
+    new_bytes.extend(bytes)
+    return :fresh(bytes)
+  }
+
+  if rng.chance(0.1) {
+    new_bytes.grow_by(size, 0)
+    return :zeros(size)
+  }
+
+  from = rng.below(old_bytes.size)
+  bytes = old_bytes[from..].first_items(min(size, page_size - from % page_size))
+  new_bytes.extend(bytes)
+  :copied(Source { page: from / page_size, offset: from % page_size, size: bytes.size })
+}
+
+// A patch that `make` wouldn't write. Its steps are in any order, and its room is the least that
+// the schedule accepts, so the pages that wait leave room for just one more.
+fn set_up_any_order(edit rng: random.Rng) -> Update {
+  old_bytes = rng.bytes(rng.below(8) * page_size + rng.below(2) * rng.below(page_size))
+  new_size = rng.below(8) * page_size + rng.below(2) * rng.below(page_size)
+  var new_bytes = List<u8>(), steps = List<Step>()
+  for start in 0..new_size by page_size {
+    end = min(start + page_size, new_size)
+    if end <= old_bytes.size and rng.chance(0.2) {
+      new_bytes.extend(old_bytes[start..end])
+      continue
+    }
+
+    var pieces = List<Piece>()
+    while new_bytes.size < end {
+      pieces.push(add_any_piece(edit rng, old_bytes, edit new_bytes, most: end - new_bytes.size))
+    }
+
+    steps.push(Step { page: start / page_size, pieces })
+  }
+
+  rng.shuffle(edit steps)
+  (old_file, new_file) = (fingerprint(old_bytes), fingerprint(new_bytes))
+  var patch = Patch { page_size, room: 99, old_file, new_file, steps }
+  patch.room = Schedule(patch).most_waiting + 1
+  io.save("db", old_bytes)
+  Update { old_bytes, new_bytes, schedule: Schedule(patch), id: [1; 32] }
+}
+
+test "steps in any order finish in the least room, however often they're stopped" (seed: u32) {
+  var rng = random.new(seed)
+  update = set_up_any_order(edit rng)
+  stop_many_times(edit rng, update)
   _ = run(update)
   expect_finished(update)
 }

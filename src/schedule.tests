@@ -26,7 +26,7 @@ test "two pages that swap need room for both" {
 }
 
 test "a chain only fits in one page if its readers come first" {
-  expect schedule_of([step(2, [1]), step(1, [0]), step(0, [])], room: 1).most_waiting() == 0
+  expect schedule_of([step(2, [1]), step(1, [0]), step(0, [])], room: 1).most_waiting == 0
   expect schedule_of([step(0, []), step(1, [0]), step(2, [1])], room: 1) fails :scratch_too_small
 }
 
@@ -48,6 +48,6 @@ test "the number of pages that wait agrees with a plain count" (seed: u32) {
   }
 
   steps = List.filled_by(pages.size, index => step(pages[index], sources[index]))
-  expect schedule_of(steps, room: most + 1).most_waiting() == most
+  expect schedule_of(steps, room: most + 1).most_waiting == most
   expect schedule_of(steps, room: most) fails :scratch_too_small
 }

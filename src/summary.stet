@@ -28,7 +28,7 @@ pub fn of_patch(schedule: Schedule, size: Size) -> Text {
     to       {of_file(patch.new_file)}
     pages    {patch.steps.size.with_commas()} of {pages.with_commas()} change, at {patch.page_size.with_commas()} bytes each
     bytes    {copied.with_commas()} copied, {zeros.with_commas()} zeros, {fresh.with_commas()} sent
-    scratch  {scratch.with_commas()} bytes, with up to {schedule.most_waiting().with_noun("page", "pages")} waiting
+    scratch  {scratch.with_commas()} bytes, with up to {schedule.most_waiting.with_noun("page", "pages")} waiting
     patch    {size.with_commas()} bytes
     """
 }
