@@ -9,6 +9,7 @@ import ./building
 import ./patch { Digest, Patch }
 import ./progress { NewPage, Record }
 import ./reading
+import ./recovery { is_spare }
 import ./schedule { Schedule, reads, waiting }
 import ./survey { Refusal, are_built_pages, is_record_for }
 
@@ -72,6 +73,14 @@ spec fn may_write(schedule: Schedule, record: Record, at: Int, contents: [u8]) -
   }
 }
 
+// Before the first step, the part that the file gains may be filled with zeros.
+spec fn may_fill(patch: Patch, record: Record, at: Int, contents: [u8]) -> Bool {
+  record.built == 0
+    and patch.old_file.size <= at
+    and at + contents.size <= patch.new_file.size
+    and every byte in contents { byte == 0 }
+}
+
 fn carry_on(database: io.File, path: Path, schedule: Schedule, take record: Record) {
   proved require is_record_for(schedule, record)
 
@@ -87,11 +96,12 @@ fn carry_on(database: io.File, path: Path, schedule: Schedule, take record: Reco
   // The next run will accept each record that's saved as one that fits the patch.
   claim before progress.save(_, saved) { is_record_for(schedule, saved) }
 
-  // An old byte is only overwritten by a page in the last record that was saved, and only if none
-  // of the steps that this record has yet to build reads that page.
+  // Apart from those zeros, it only writes a page in the last record that was saved, and only if
+  // none of the steps that this record has yet to build reads that page.
   claim before io.File.write_at(_, at, contents) {
-    at >= schedule.patch.old_file.size
-      or (last progress.save(_, saved) returned _ and may_write(schedule, saved, at, contents))
+    last progress.save(_, saved) returned _
+      and (may_write(schedule, saved, at, contents)
+        or may_fill(schedule.patch, saved, at, contents))
   }
 
   // Those are the only steps that are built from then on.
@@ -107,6 +117,26 @@ fn carry_on(database: io.File, path: Path, schedule: Schedule, take record: Reco
     last progress.save(_, saved) returned _
       and ((size == schedule.patch.old_file.size and saved.built == 0)
         or (size == schedule.patch.new_file.size and saved.built >= schedule.patch.steps.size))
+  }
+
+  // No byte of a source, a finished page or a page that stays is ever overwritten or cut off.
+  claim before io.File.write_at(_, at, contents) {
+    last progress.save(_, saved) returned _ and is_spare(schedule, saved, at, at + contents.size)
+  }
+
+  claim before io.File.resize(_, size) {
+    last progress.save(_, saved) returned _ and is_spare(schedule, saved, size, 1 << 62)
+  }
+
+  // The database never grows past the new file's size.
+  claim before io.File.write_at(_, at, contents) {
+    at + contents.size <= schedule.patch.new_file.size
+  }
+
+  // The records never go back.
+  claim before progress.save(_, next) {
+    next.built >= (old record).built
+      and every progress.save(_, saved) returned _ { next.built >= saved.built }
   }
 
   patch = schedule.patch
@@ -148,6 +178,8 @@ fn advance(edit record: Record, database: io.File, schedule: Schedule) {
   proved require is_record_for(schedule, record)
   claim if succeeds { is_record_for(schedule, record) }
 
+  claim record.built >= old record.built
+
   // The pages that wait always leave room, so every round gets further.
   claim if succeeds and old record.built < schedule.patch.steps.size {
     record.built > old record.built
@@ -185,6 +217,8 @@ proof fn waiting_pages_leave_room(schedule: Schedule, pages: [NewPage], built: S
 
 // Saves the record, and then writes those of its pages that needn't wait.
 fn commit(database: io.File, path: Path, schedule: Schedule, record: Record) {
+  proved require is_record_for(schedule, record)
+
   // It leaves out no such page, and they're all durable when it returns.
   claim if succeeds {
     every page in record.pages {
@@ -202,6 +236,7 @@ fn commit(database: io.File, path: Path, schedule: Schedule, record: Record) {
   progress.save(path, record)
   for page in record.pages {
     if not schedule.is_needed(page.number, record.built) {
+      proof recovery.page_is_spare(schedule, record, page)
       database.write_at(page.number * schedule.patch.page_size, page.contents)
     }
   }

@@ -18,7 +18,7 @@ pub type Schedule {
   last_reader: Map<Size, Size>,    // for an old page, the last step that reads it
 }
   claim is_well_formed(@patch)
-  claim is_index_of(@step_of, @patch.steps)
+  claim is_index_of(@step_of, @patch.steps) and covers_growth(@step_of, @patch)
   claim are_last_readers(@last_reader, @patch.steps)
 
   // A round can only build a page if the pages that wait leave room for one.
@@ -46,6 +46,11 @@ spec fn is_index_of(step_of: Map<Size, Size>, steps: [Step]) -> Bool {
     and every index, step in steps { step_of.get(step.page) == index }
 }
 
+// Each byte that the file gains is in a page that has a step.
+spec fn covers_growth(step_of: Map<Size, Size>, patch: Patch) -> Bool {
+  every at in patch.old_file.size..patch.new_file.size { step_of.has(at / patch.page_size) }
+}
+
 spec fn are_last_readers(last_reader: Map<Size, Size>, steps: [Step]) -> Bool {
   (every page, last in last_reader { last < steps.size and reads(steps[last], page) })
     and every index, step in steps {
@@ -70,7 +75,9 @@ pub fn Schedule.new(take patch: Patch) -> Schedule fails Unworkable {
 }
 
 fn index_steps(patch: Patch) -> Map<Size, Size> fails Unworkable {
-  claim if succeeds { is_index_of(result, patch.steps) }
+  claim if succeeds {
+    is_index_of(result, patch.steps) and covers_growth(result, patch)
+  }
 
   var step_of = Map<Size, Size>()
   for index, step in patch.steps {
