@@ -139,6 +139,12 @@ fn carry_on(database: io.File, path: Path, schedule: Schedule, take record: Reco
       and every progress.save(_, saved) returned _ { next.built >= saved.built }
   }
 
+  // It only succeeds, or removes the record, if the file was right after its last change.
+  claim if succeeds { finish returned _ }
+  claim before finish(_, _) { verify returned _ }
+  claim before io.File.write_at(_, _, _) { verify never called }
+  claim before io.File.resize(_, _) { verify never called }
+
   patch = schedule.patch
 
   // The last run may have stopped anywhere in its round, even before its record was durable, so the
@@ -154,8 +160,20 @@ fn carry_on(database: io.File, path: Path, schedule: Schedule, take record: Reco
   }
 
   database.resize(patch.new_file.size)
-  if reading.fingerprint(database, database.size()) != patch.new_file { fail WrongResult {} }
+  verify(database, patch)
   finish(database, path)
+}
+
+fn verify(database: io.File, patch: Patch) {
+  // It accepts a database that has the new file's size and hash, and no other.
+  claim never uses files except [files.read]
+  claim every disk: List<u8> {
+    if io.holds(database.name, disk) and not fails io.Error(_) {
+      succeeds == patch.new_file.is_of(disk)
+    }
+  }
+
+  if reading.fingerprint(database, database.size()) != patch.new_file { fail WrongResult {} }
 }
 
 // Fills the new part of the file with zeros. Every page is then written to space that the file

@@ -2,6 +2,8 @@
 // differs. Nothing here refers to scratch space by address. A piece always names an old page, and
 // the schedule keeps that page intact for as long as it's needed.
 
+import sha256
+
 pub const max_page_size = 1 << 24
 
 pub type PageSize = Int where 1 <= it <= max_page_size
@@ -13,6 +15,10 @@ pub type Digest = [u8; 32]
 
 // Identifies a file's contents.
 pub data Fingerprint { size: Size, sha256: Digest }
+
+pub spec fn Fingerprint.is_of(self, contents: [u8]) -> Bool {
+  @size == contents.size and @sha256 == sha256.sha256_of(contents)
+}
 
 // Some bytes that lie within one page of the old file.
 pub data Source { page: Size, offset: InPage, size: InPage }

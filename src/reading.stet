@@ -36,10 +36,26 @@ pub fn source(file: io.File, page_size: PageSize, source: Source) -> List<u8> {
 
 // Identifies the file's first `size` bytes.
 pub fn fingerprint(file: io.File, size: Size) -> Fingerprint {
-  var hash = sha256.Sha256.new()
-  for at in 0..size by usual_chunk_size {
-    hash.add(exactly(file, at, min(usual_chunk_size, size - at)))
+  claim never uses files except [files.read]
+  claim every disk: List<u8> {
+    if succeeds and io.holds(file.name, disk) { result.is_of(bytes_at(disk, 0, size)) }
   }
 
+  var hash = sha256.Sha256.new()
+  spec var hashed: [u8] = []
+  for at in 0..size by usual_chunk_size {
+    invariant hash.has_input(hashed) and hashed.size == min(at, size)
+    invariant every disk: List<u8> {
+      if io.holds(file.name, disk) { hashed == bytes_at(disk, 0, hashed.size) }
+    }
+
+    chunk = exactly(file, at, min(usual_chunk_size, size - at))
+    spec before = hash
+    hash.add(chunk)
+    proof hash.add_appends_input(before, hashed, chunk)
+    spec hashed = hashed + chunk
+  }
+
+  proof hash.digest_matches_spec(hashed)
   Fingerprint { size, sha256: hash.digest() }
 }

@@ -1,7 +1,7 @@
 // Decides whether a patch may go ahead, and from where. It only reads.
 import io
 import system { Disk }
-import ./building
+import ./building { outcome }
 import ./patch { Digest, Fingerprint, Patch, extent_of, is_whole_page }
 import ./progress { NewPage, Record }
 import ./reading
@@ -17,6 +17,19 @@ pub type Refusal =
   | damaged_record
   | changed_since_record
   | no_space(needed: Int, free: Int)
+
+// Whether `disk` is the old file, and the patch turns it into the new one.
+pub spec fn can_start(schedule: Schedule, disk: [u8]) -> Bool {
+  schedule.patch.old_file.is_of(disk)
+    and schedule.patch.new_file.is_of(outcome(schedule, 0, [], disk))
+}
+
+// Whether going on from this record turns `disk` into the new file.
+pub spec fn can_resume(schedule: Schedule, record: Record, disk: [u8]) -> Bool {
+  is_record_for(schedule, record)
+    and is_possible_size(disk.size, schedule.patch, record.built)
+    and schedule.patch.new_file.is_of(outcome(schedule, record.built, record.pages, disk))
+}
 
 // `path` is the database's, and `id` is the SHA-256 of the patch's file.
 pub fn survey(database: io.File, path: Path, schedule: Schedule, id: Digest) -> Start {
@@ -40,11 +53,40 @@ pub fn survey(database: io.File, path: Path, schedule: Schedule, id: Digest) -> 
 
   // Either way, it has been rehearsed, and gave the new file.
   claim if succeeds and result is not :already_new {
-    last building.forecast returned outcome and outcome == schedule.patch.new_file
+    last building.forecast returned forecast and forecast == schedule.patch.new_file
   }
 
   claim if succeeds and result is :already_new {
     last reading.fingerprint returned found and found == schedule.patch.new_file
+  }
+
+  // The same, of the bytes that the database holds.
+  claim every disk: List<u8> {
+    if succeeds and io.holds(database.name, disk) {
+      match result {
+        :already_new => schedule.patch.new_file.is_of(disk)
+        :from_old_file => can_start(schedule, disk)
+        :from_record(record) => can_resume(schedule, record, disk)
+      }
+    }
+  }
+
+  // The right file is only refused for want of space, and a patch that can resume always does.
+  claim every disk: List<u8> {
+    if fails Refusal(refusal) and io.holds(database.name, disk) and can_start(schedule, disk) {
+      refusal is :no_space(_, _) or not (progress.load returned none)
+    }
+  }
+
+  claim every disk: List<u8> {
+    every progress.load(_) returned saved {
+      if io.holds(database.name, disk)
+          and saved is some(record)
+          and record.patch == id
+          and can_resume(schedule, record, disk) {
+        fails io.Error(_) or (succeeds and result is :from_record(_))
+      }
+    }
   }
 
   patch = schedule.patch
@@ -76,6 +118,8 @@ pub fn survey(database: io.File, path: Path, schedule: Schedule, id: Digest) -> 
 
 // A disk that fills up does no lasting harm, but leaves the database unusable until there's room.
 fn check_space(database: io.File, path: Path, schedule: Schedule) {
+  claim if fails Refusal(refusal) { refusal is :no_space(needed, free) and free < needed }
+
   patch = schedule.patch
   growth = max(patch.new_file.size - patch.old_file.size, 0)
   needed = growth + schedule.scratch_size() - progress.space_held(path)
