@@ -7,11 +7,11 @@
 import io
 import ./building
 import ./patch { Digest, Patch }
-import ./progress { NewPage, Record }
+import ./progress { Record }
 import ./reading
-import ./recovery { is_spare }
-import ./schedule { Schedule, reads, waiting }
-import ./survey { Refusal, are_built_pages, is_record_for }
+import ./recovery { is_spare, is_written, outcome_of }
+import ./schedule { Schedule, reads }
+import ./survey { Refusal, is_record_for }
 
 // Every step was taken, but the disk or another program has changed some bytes.
 pub data WrongResult {}
@@ -133,6 +133,21 @@ fn carry_on(database: io.File, path: Path, schedule: Schedule, take record: Reco
     at + contents.size <= schedule.patch.new_file.size
   }
 
+  // The first record that's saved is the one that it was given. Each of the others is made by one
+  // `advance` from the one before, after that one's pages were written and synced.
+  claim before progress.save(_, next) {
+    (advance never called and next == old record)
+      or (last advance(made, _, _) returned _ and next == made)
+  }
+
+  claim before advance(from, _, _) { last commit(_, _, _, written) returned _ and from == written }
+  claim before verify(_, _) {
+    last commit(_, _, _, written) returned _ and written.built == schedule.patch.steps.size
+  }
+
+  // The file has grown before the first step is built.
+  claim before advance(from, _, _) { from.built > 0 or grow returned _ }
+
   // The records never go back.
   claim before progress.save(_, next) {
     next.built >= (old record).built
@@ -153,7 +168,10 @@ fn carry_on(database: io.File, path: Path, schedule: Schedule, take record: Reco
   if record.built == 0 { grow(database, patch) }
 
   while record.built < patch.steps.size {
-    invariant is_record_for(schedule, record)
+    invariant is_record_for(schedule, record) and record.built >= (old record).built
+    invariant last commit(_, _, _, written) returned _ and written == record
+    invariant last progress.save(_, saved) returned _ and saved == record
+    invariant every progress.save(_, saved) returned _ { record.built >= saved.built }
 
     advance(edit record, database, schedule)
     commit(database, path, schedule, record)
@@ -179,6 +197,15 @@ fn verify(database: io.File, patch: Patch) {
 // Fills the new part of the file with zeros. Every page is then written to space that the file
 // already has, so it's always enough to write one again.
 fn grow(database: io.File, patch: Patch) {
+  // When it returns, the file is durably as long as the new one.
+  claim if succeeds and patch.new_file.size > patch.old_file.size {
+    last io.File.write_at(_, at, contents) returned _ and at + contents.size == patch.new_file.size
+  }
+
+  claim if succeeds {
+    after io.File.write_at(_, _, _) returned _ { io.File.sync returned _ }
+  }
+
   if patch.new_file.size <= patch.old_file.size { return }
 
   // Blocks that were added before a failed sync stay lost until they're cut off.
@@ -208,34 +235,47 @@ fn advance(edit record: Record, database: io.File, schedule: Schedule) {
     if schedule.is_needed(page.number, old record.built) { record.pages.has(page) }
   }
 
+  // It only builds steps that the last record hadn't.
+  claim before building.build(_, _, step) {
+    any later in (old record).built..schedule.patch.steps.size {
+      step == schedule.patch.steps[later]
+    }
+  }
+
+  // If the last round's pages are in the database, the new record leads to the same file.
+  claim never uses files except [building.build]
+  claim every disk: List<u8> {
+    if succeeds and io.holds(database.name, disk) and is_written(schedule, old record, disk) {
+      outcome_of(schedule, record, disk) == outcome_of(schedule, old record, disk)
+    }
+  }
+
   patch = schedule.patch
   built = record.built
   record.pages.retain(page => schedule.is_needed(page.number, built))
-  proof waiting_pages_leave_room(schedule, record.pages, built)
+  proof recovery.waiting_pages_leave_room(schedule, record.pages, built)
+  proof recovery.dropping_keeps_outcome(schedule, old record, record)
 
   while record.pages.size < patch.room and record.built < patch.steps.size {
     invariant is_record_for(schedule, record)
+    invariant every disk: List<u8> {
+      if io.holds(database.name, disk) and is_written(schedule, old record, disk) {
+        outcome_of(schedule, record, disk) == outcome_of(schedule, old record, disk)
+      }
+    }
 
+    spec before = record
     record.pages.push(building.build(database, patch.page_size, patch.steps[record.built]))
     record.built += 1
+    proof recovery.building_keeps_outcome(schedule, before, record)
   }
-}
-
-proof fn waiting_pages_leave_room(schedule: Schedule, pages: [NewPage], built: Size) {
-  require built <= schedule.patch.steps.size, are_built_pages(schedule, pages, built)
-  require every page in pages { schedule.is_needed(page.number, built) }
-  claim pages.size < schedule.patch.room
-
-  pigeonhole(
-    pages,
-    page => page.number,
-    waiting(schedule.patch.steps, built).map(step => step.page),
-  )
 }
 
 // Saves the record, and then writes those of its pages that needn't wait.
 fn commit(database: io.File, path: Path, schedule: Schedule, record: Record) {
   proved require is_record_for(schedule, record)
+
+  claim if succeeds { last progress.save(_, saved) returned _ and saved == record }
 
   // It leaves out no such page, and they're all durable when it returns.
   claim if succeeds {

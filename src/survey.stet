@@ -174,7 +174,7 @@ fn fits(record: Record, schedule: Schedule) -> Bool {
 }
 
 // The database grows before the first step, and shrinks after the last.
-fn is_possible_size(size: Size, patch: Patch, built: Size) -> Bool {
+pub fn is_possible_size(size: Size, patch: Patch, built: Size) -> Bool {
   largest = max(patch.old_file.size, patch.new_file.size)
   size == largest
     or (built == 0 and patch.old_file.size <= size <= largest)
