@@ -43,6 +43,15 @@ pub fn apply(database: io.File, path: Path, schedule: Schedule, id: Digest) -> O
   claim before progress.load(beside) { beside == path }
   claim before progress.save(beside, saved) { beside == path and saved.patch == id }
 
+  // A panic would leave the database half patched at every retry. The exceptions only add up disk
+  // space before a patch starts, and would need exabytes to overflow.
+  claim never panics except [
+    survey.check_space,
+    progress.scratch_for,
+    progress.space_held,
+    prelude.Slice.sum,
+  ]
+
   // No record has more pages than the patch allows.
   claim before progress.save(_, saved) { saved.pages.size <= schedule.patch.room }
 

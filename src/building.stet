@@ -1,7 +1,7 @@
 // Builds new pages from the database, and works out what the whole file will be. It only reads.
 import io
 import sha256
-import ./patch { Fingerprint, PageSize, Piece, Step, size_of }
+import ./patch { Fingerprint, PageSize, Piece, Step, is_whole_page, size_of }
 import ./progress { NewPage }
 import ./reading { bytes_at }
 import ./schedule { Schedule }
@@ -20,6 +20,12 @@ pub spec fn joined(pieces: [Piece], page_size: Int, disk: [u8]) -> [u8] {
 
 // The step's sources have to be intact.
 pub fn build(database: io.File, page_size: PageSize, step: Step) -> NewPage {
+  proved require every piece in step.pieces {
+    if piece is :copied(source) { source.page * page_size <= 1 << 56 }
+  }
+
+  claim never panics
+
   // It reads the step's sources, and nothing else.
   claim never uses files except [io.File.read_exact]
   claim before io.File.read_exact(file, at, size) {
@@ -92,6 +98,11 @@ pub fn forecast(
   held: [NewPage] = [],
 ) -> Fingerprint {
   proved require held.all_distinct(page => page.number)
+  proved require every page in held {
+    is_whole_page(schedule.patch, page.number, page.contents.size)
+  }
+
+  claim never panics
   claim never uses files except [files.read]
   claim every disk: List<u8> {
     if succeeds and io.holds(database.name, disk) {
