@@ -97,6 +97,16 @@ fn apply(database_path: Path, patch_path: Path) {
     load_patch returned _ and io.File.lock(shared: false) returned _
   }
 
+  // It applies that patch to that database, and only says so once it has succeeded.
+  claim before io.open_to_write(path, _, _) { path == database_path }
+  claim before applying.apply(_, path, schedule, id) {
+    path == database_path
+      and last load_patch(patch_path) returned loaded
+      and identical(loaded, (schedule, id))
+  }
+
+  claim before Console.print(_) { applying.apply returned _ }
+
   (schedule, id) = load_patch(patch_path)
   database = io.open_to_write(database_path, create: false)
   lock(database, shared: false)
@@ -130,6 +140,17 @@ fn lock(database: io.File, shared: Bool) {
 }
 
 fn load_patch(path: Path) -> (Schedule, Digest) {
+  // The steps and the patch's identity come from the same bytes.
+  claim if succeeds {
+    any io.read(from, _) returned bytes {
+      from == path
+        and result.1 == sha256.sha256_of(bytes)
+        and any patch_format.decode(decoded) returned patch {
+          decoded == bytes and result.0.patch == patch
+        }
+    }
+  }
+
   bytes = io.read(path)
   (Schedule(patch_format.decode(bytes)), sha256.sha256(bytes))
 }
@@ -173,6 +194,15 @@ fn main() -> u8 {
   claim never uses files except [files.read, io.File.lock, make, apply]
   claim before make(_, _, _, _) { cli.read<Command> returned :make(_, _, _, _) }
   claim before apply(_, _) { cli.read<Command> returned :apply(_, _) }
+
+  // `apply` exits with 0 only if it finished, with 1 only if it changed nothing, and with 4 if the
+  // file came out wrong.
+  claim if result == 0 { apply never called or applying.apply returned _ }
+  claim if result == 1 {
+    applying.carry_on never called and applying.finish never called
+  }
+
+  claim if applying.apply failed WrongResult(_) { result == 4 }
 
   command = cli.read<Command>("pagepatch") catch e { return cli.report(e) }
   {

@@ -1,5 +1,6 @@
 // These tests run the real main on a simulated machine.
 import random
+import sim
 import server/scenarios {
   CommandResult, check_concurrent, main_host, power_loss, read_file_bytes, run_command, write_file,
 }
@@ -147,6 +148,64 @@ test "a patch whose order would destroy a source is refused" with scenarios {
     patch.room = 1
     write_file("patch", patch_format.encode(patch))
     expect_refusal("apply db patch", "the patch's steps don't fit in its scratch space")
+  })
+}
+
+test "a patch that's sealed but wrong is refused, with its reason" with scenarios {
+  with_files(old_text, new_text, () => {
+    _ = make_patch(room: 9)
+    var patch = patch_format.decode(read_file_bytes("patch") else panic("the patch was made"))
+    reason = match each(0..4) {
+      0 => {
+        patch.new_file.sha256[0] ^= 1
+        "the patch's steps don't give the file that it names"
+      }
+      1 => {
+        patch.steps.push(patch.steps[0])
+        "the patch builds a page twice"
+      }
+      2 => {
+        patch.steps.retain(step => step.page != 5)
+        "the patch leaves out a page that the old file doesn't have"
+      }
+      else => {
+        patch.old_file.size = 8
+        "the patch is malformed"
+      }
+    }
+
+    write_file("patch", patch_format.encode(patch))
+    expect_refusal("apply db patch", reason)
+  })
+}
+
+// More than `apply` makes on these files.
+const max_file_operations = 150
+
+// Changes the page that stays, as a program that ignores the lock might. Returns what db held.
+fn meddle() -> List<u8> {
+  before = read_file_bytes("db") else panic("db is never removed")
+  main_host().run_function(() => io.open_to_write("db").write_at(32, "?"))
+  before
+}
+
+test "another program's write is noticed, unless the file was already finished" with scenarios {
+  with_files(old_text, new_text, () => {
+    _ = make_patch(room: 100)
+    operation = each(1..=max_file_operations)
+    (result, seen) =
+      sim.pause_at_file_operation(operation, 1m, () => run_command("apply db patch"), _ => meddle())
+    if operation == max_file_operations { expect seen is none }
+
+    match result.exit_code {
+      0 => expect seen is none or seen == new_text.bytes
+      1 => {
+        expect read_file_bytes("db") == old_text.replace("Eel", "?el").bytes
+        expect read_file_bytes("db.progress") is none
+      }
+      else =>
+        expect result == failure(4, "the database was changed during the patch, so restore it")
+    }
   })
 }
 

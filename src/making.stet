@@ -31,6 +31,8 @@ pub fn make(old_file: io.File, new_file: io.File, page_size: PageSize, room: Siz
 }
 
 fn plan(old_file: io.File, new_file: io.File, page_size: PageSize, room: Size) -> Patch {
+  claim if succeeds { result.page_size == page_size and result.room <= room }
+
   from = reading.fingerprint(old_file, old_file.size())
   to = reading.fingerprint(new_file, new_file.size())
   changes = find_changes(old_file, from.size, new_file, to.size, page_size)

@@ -76,7 +76,7 @@ fn put_step(edit out: List<u8>, edit context: Context, patch: Patch, step: Step)
 // Whether the steps can be taken in their order is for the schedule to say.
 pub fn decode(bytes: [u8]) -> Patch fails Unreadable {
   claim never panics
-  claim if succeeds { is_well_formed(result) }
+  claim if succeeds { seal.open(bytes, tag) succeeds and is_well_formed(result) }
 
   contents = seal.open(bytes, tag) catch broken {
     fail if broken is :wrong_tag { Unreadable.not_a_patch } else { Unreadable.damaged }
