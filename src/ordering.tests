@@ -87,3 +87,30 @@ test "any tangle fits any scratch space, and costs nothing if there's enough" (s
   _ = bytes_sent(steps, max_waiting: rng.below(4))
   expect bytes_sent(steps, max_waiting: 9) == 0
 }
+
+// Whether the step for page `from` reads page `to`, or reads the page of a step that leads to it.
+fn leads_to(steps: [Step], from: Size, to: Size) -> Bool {
+  var reached = steps.filter(each => each.page == from)
+  for _ in steps {
+    reached = steps.filter(each => each.page == from or is_read_by(reached, each.page))
+  }
+
+  is_read_by(reached, to)
+}
+
+test "only bytes that lie on a cycle are sent, even where cycles and chains are mixed" (seed: u32) {
+  var rng = random.new(seed)
+  steps = List.filled_by(10, page => {
+    step(page, List.filled_by(rng.below(3), _ => (rng.below(12), 1 + rng.below(9))))
+  })
+
+  for arranged in arrange(steps, rng.below(2), old_bytes) {
+    for piece in arranged.pieces {
+      if piece is :fresh(bytes) {
+        expect bytes.all(
+          source => source != arranged.page and leads_to(steps, source, arranged.page)
+        )
+      }
+    }
+  }
+}

@@ -53,11 +53,29 @@ test "any patch reads back" (seed: u32) {
   expect decode(encode(patch_with(steps))) == patch_with(steps)
 }
 
+test "any header reads back" (
+  page_size: PageSize,
+  room: Size,
+  old_file: Fingerprint,
+  new_file: Fingerprint,
+) {
+  patch = Patch { page_size, room, old_file, new_file, steps: [] }
+  expect decode(encode(patch)) == patch
+}
+
 test "another kind of file, or a patch that's cut short, is refused" {
   expect decode("") fails :not_a_patch
   expect decode("SQLite format 3") fails :not_a_patch
   bytes = encode(patch_with([]))
   expect decode(bytes[..bytes.size - 1]) fails :damaged
+}
+
+test "a patch with any bit changed is refused" {
+  var bytes = encode(patch_with([Step { page: 2, pieces: [:fresh("sample".bytes)] }]))
+  at = each(0..bytes.size)
+  bytes[at] ^= 1 << each(0..8)
+  expect decode(bytes) fails Unreadable(problem)
+    and problem == if at < tag.size { :not_a_patch } else { :damaged }
 }
 
 test "a step that reaches outside a page or a file is refused, though its checksum is right" {
