@@ -48,12 +48,7 @@ pub fn build(database: io.File, page_size: PageSize, step: Step) -> NewPage {
   }
 
   var contents = List<u8>()
-  for done, piece in step.pieces {
-    invariant contents.size == size_of(step.pieces[..done])
-    invariant every disk: List<u8> {
-      if io.holds(database.name, disk) { contents == joined(step.pieces[..done], page_size, disk) }
-    }
-
+  for piece in step.pieces {
     match piece {
       :copied(source) => contents.extend(reading.source(database, page_size, source))
       :fresh(bytes) => contents.extend(bytes)

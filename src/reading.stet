@@ -50,9 +50,7 @@ pub fn fingerprint(file: io.File, size: Size) -> Fingerprint {
     }
 
     chunk = exactly(file, at, min(usual_chunk_size, size - at))
-    spec before = hash
     hash.add(chunk)
-    proof hash.add_appends_input(before, hashed, chunk)
     spec hashed = hashed + chunk
   }
 

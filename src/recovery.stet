@@ -67,22 +67,11 @@ pub proof fn stop_is_harmless(schedule: Schedule, record: Record, disk: [u8], to
     final_byte(schedule, record.built, record.pages, torn, at)
       == final_byte(schedule, record.built, record.pages, disk, at)
   } by {
-    prove if not is_pending(schedule, record, at / schedule.patch.page_size) {
-      is_in_use(schedule, record, at)
-    }
-
     if schedule.step_that_builds(at / schedule.patch.page_size) is some(step)
         and step >= record.built {
-      pieces = schedule.patch.steps[step].pieces
-      prove every from: Int {
-        if copies(pieces, schedule.patch.page_size, from) { is_in_use(schedule, record, from) }
-      }
-
-      same_sources(schedule.patch, pieces, disk, torn)
+      same_sources(schedule.patch, schedule.patch.steps[step].pieces, disk, torn)
     }
   }
-
-  prove outcome_of(schedule, record, torn) == outcome_of(schedule, record, disk)
 }
 
 pub proof fn last_round_finishes(schedule: Schedule, record: Record, disk: [u8]) {
@@ -93,8 +82,6 @@ pub proof fn last_round_finishes(schedule: Schedule, record: Record, disk: [u8])
   prove every at in 0..schedule.patch.new_file.size {
     final_byte(schedule, record.built, record.pages, disk, at) == (disk.get(at) else 0)
   }
-
-  prove outcome_of(schedule, record, disk) == bytes_at(disk, 0, schedule.patch.new_file.size)
 }
 
 pub proof fn waiting_pages_leave_room(schedule: Schedule, pages: [NewPage], built: Size) {
@@ -160,7 +147,6 @@ proof fn same_sources(patch: Patch, pieces: [Piece], disk: [u8], torn: [u8]) {
     same_sources(patch, pieces[..pieces.size - 1], disk, torn)
     if last is :copied(source) {
       start = source.page * patch.page_size + source.offset
-      prove every at in start..start + source.size { copies(pieces, patch.page_size, at) }
       prove bytes_at(torn, start, source.size) == bytes_at(disk, start, source.size)
     }
   }

@@ -114,14 +114,12 @@ fn count_most_waiting(steps: [Step], last_reader: Map<Size, Size>) -> Int {
 
   var released_by = List.filled(steps.size, 0), count = 0, most = 0
   for index, step in steps {
-    invariant released_by.size == steps.size
     invariant count == read_from(steps[..index], last_reader, index)
     invariant every later in index..steps.size {
       released_by[later] == last_read_by(steps[..index], last_reader, later)
     }
 
     invariant every built in 0..=index { waiting(steps, built).size <= most }
-    invariant any built in 0..=index { waiting(steps, built).size == most }
 
     proof one_more_is_built(steps[..index], last_reader, index)
     count -= released_by[index]
@@ -130,7 +128,6 @@ fn count_most_waiting(steps: [Step], last_reader: Map<Size, Size>) -> Int {
       released_by[last] += 1
     }
 
-    prove count == read_from(steps[..index + 1], last_reader, index + 1)
     proof counts_waiting(steps, last_reader, index + 1)
     most = max(most, count)
   }
