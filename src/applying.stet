@@ -3,7 +3,7 @@
 // A round builds pages until the progress record is full, saves the record, writes those of its
 // pages that no later step reads, and syncs the database. Only the next record forgets them. So a
 // page is durable in the record before it's written, and in the database before it leaves the
-// record.
+// record. src/recovery.stet says how the claims here add up to surviving a stop.
 import io
 import ./building
 import ./patch { Digest, Patch }
@@ -42,6 +42,10 @@ pub fn apply(database: io.File, path: Path, schedule: Schedule, id: Digest) -> O
 
   claim before progress.load(beside) { beside == path }
   claim before progress.save(beside, saved) { beside == path and saved.patch == id }
+  claim before progress.remove(beside) { beside == path }
+
+  // Success is durable, even if the database was already the new file.
+  claim if succeeds { finish returned _ }
 
   // A panic would leave the database half patched at every retry. The exceptions only add up disk
   // space before a patch starts, and would need exabytes to overflow.
@@ -105,7 +109,7 @@ fn carry_on(database: io.File, path: Path, schedule: Schedule, take record: Reco
   // The next run will accept each record that's saved as one that fits the patch.
   claim before progress.save(_, saved) { is_record_for(schedule, saved) }
 
-  // Apart from those zeros, it only writes a page in the last record that was saved, and only if
+  // Apart from new zeros, it only writes a page in the last record that was saved, and only if
   // none of the steps that this record has yet to build reads that page.
   claim before io.File.write_at(_, at, contents) {
     last progress.save(_, saved) returned _
@@ -207,6 +211,7 @@ fn verify(database: io.File, patch: Patch) {
 // already has, so it's always enough to write one again.
 fn grow(database: io.File, patch: Patch) {
   // When it returns, the file is durably as long as the new one.
+  claim before io.File.resize(_, _) { io.File.write_at never called }
   claim if succeeds and patch.new_file.size > patch.old_file.size {
     last io.File.write_at(_, at, contents) returned _ and at + contents.size == patch.new_file.size
   }
@@ -231,7 +236,6 @@ fn grow(database: io.File, patch: Patch) {
 fn advance(edit record: Record, database: io.File, schedule: Schedule) {
   proved require is_record_for(schedule, record)
   claim if succeeds { is_record_for(schedule, record) }
-
   claim record.built >= old record.built
 
   // The pages that wait always leave room, so every round gets further.
@@ -315,6 +319,7 @@ fn finish(database: io.File, path: Path) {
   // The record is only removed once the database is durable.
   claim never uses files except [io.File.sync, progress.remove]
   claim before progress.remove(_) { io.File.sync returned _ }
+  claim if succeeds { progress.remove returned _ }
 
   database.sync()
   progress.remove(path)
