@@ -97,6 +97,7 @@ spec fn may_fill(patch: Patch, record: Record, at: Int, contents: [u8]) -> Bool 
 fn carry_on(database: io.File, path: Path, schedule: Schedule, take record: Record) {
   proved require is_record_for(schedule, record)
 
+  claim never panics
   claim never uses files except [
     files.read,
     io.File.write_at,

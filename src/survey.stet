@@ -74,7 +74,9 @@ pub fn survey(database: io.File, path: Path, schedule: Schedule, id: Digest) -> 
   // The right file is only refused for want of space, and a patch that can resume always does.
   claim every disk: List<u8> {
     if fails Refusal(refusal) and io.holds(database.name, disk) and can_start(schedule, disk) {
-      refusal is :no_space(_, _) or not (progress.load returned none)
+      refusal is :no_space(_, _)
+        or progress.load returned some(_)
+        or progress.load failed progress.Damaged(_)
     }
   }
 
