@@ -3,7 +3,8 @@
 ## Open questions about the spec
 - **Does "killed" include a power cut?** We take it that it does, and that a cut may tear a page as
   it's written. So every new page passes through the progress record, and the scratch space can't be
-  zero: the least is a little over two pages.
+  zero: the least is a little over two pages. We assume that a torn write damages only its own bytes.
+  On a disk that can garble a whole sector, choose a page size that's a multiple of the sector's.
 - **May the database be read while it's being patched?** We assume not. Until the patch finishes it's
   a mix of old and new pages, and only programs that respect `flock` are kept out.
 - **Could a patch be forged?** We assume that the link damages patches but doesn't forge them. They

@@ -53,28 +53,55 @@ at the default page size).
 | 1 GiB, with its pages shuffled | 2.3 MB | 8 s | 20 s |
 
 ## What's proved
-- **No source is overwritten early.** A run of `apply` only writes over old bytes with a page from
-  the progress record that it last saved, and only if no step that this record has yet to build reads
-  that page. It builds only those steps afterward, and cuts off old bytes only after the last one.
-- **A refusal changes nothing.** Nothing is written until the checks have passed. A patch only
-  starts on a file whose size and hash are the old file's, only resumes from its own record, and does
-  neither unless a rehearsal gave the new file's size and hash. Computing the hash and the rehearsal
-  is only tested, as is accepting the right file.
-- A waiting page isn't dropped from the record. A round that succeeds has written all its other
-  pages, and synced them.
-- No record holds more pages than the patch allows. That those fit in `--scratch` is tested.
-- Decoding a patch never panics, whatever its bytes.
+These hold for every patch and every page size. What they say about a file's bytes assumes that
+nothing else changes it meanwhile, and they know the old and new files by size and SHA-256.
+
+- **No source is overwritten early.** `apply` never overwrites or cuts off a byte that a later step
+  copies, or a byte of the new file that it won't write again. It only writes whole pages from the
+  progress record that it last saved, each in its own place, and zeros where the file grows, before
+  the first step.
+- **A page is its pieces, joined.** The pieces fill it exactly, each source lies within the old page
+  that it names, and building it reads nothing else.
+- **A refusal changes nothing.** Nothing is written until the checks have passed, or in a run that
+  exits with 1. A patch only starts on the old file, only resumes from its own record, and does
+  neither unless finishing would give the new file. A patch or a record with a wrong checksum is
+  never used.
+- **The right file is accepted.** If the patch turns it into the new one and there's no record, then
+  once it's locked it's only refused for want of disk space.
+- **The record that's loaded is the one that was saved.** It's only replaced by a durable rename of a
+  finished draft, and only a missing file counts as no record. Each record fits its patch, and none
+  has fewer steps built than the one before.
+- **A stop doesn't change where the patch leads.** A record and the database together determine the
+  finished file, and the rehearsal computes just that file's hash. Garbage in the bytes that `apply`
+  may write doesn't change it, and nor does the next round, once this round's pages are in the
+  database. They're written and synced first. A run that finds such a record and database resumes,
+  if the database's size is one that it expects. After the last round, the database holds that file.
+- **Every round gets further.** The pages that wait always leave room for one more, and none is
+  dropped. Patching never panics once it has begun, and nor does decoding a patch, whatever its bytes.
+- `check`, `status` and `show` change nothing, and `make` only writes the patch.
+- No record holds more pages than the patch allows, and nothing is written past the new file's end.
+
+**Where the proofs stop.** They have no model of a disk. Each part of surviving a stop is proved, but
+the argument that joins the parts across runs is only written out, at the top of src/recovery.stet.
+It takes for granted that a write, even a torn one, changes no bytes but its own, that synced bytes
+stay, and that a rename happens wholly or not at all. On shore, nothing is proved about finding the
+pieces, ordering them or encoding them.
 
 ## What's checked on every run
-- `apply` reads the finished file back, and only succeeds if it has the new file's size and hash.
+- `apply` reads the finished file back after its last change, and only succeeds if it has the new
+  file's size and hash. It's proved that this check is right, and that `apply` can't exit with 0
+  without it, or before the database is synced and the record is removed.
 - `make` decodes its patch and rehearses it on the old file before saving it.
 
 ## What's only tested
-- The file ends up as the new one, byte for byte, after kills, power cuts with torn writes, and failed
-  writes and syncs. A simulated disk tries these at each change, and many times in a row, and
-  test/killed.py kills the real program.
-- A page is the right size, so writing it doesn't touch its neighbors.
-- A damaged patch or record is refused, and two runs at once don't interfere.
-- Patching fits in the space that it asks for, apart from the disk's rounding to blocks.
-- Ordering adds no bytes to a patch that has no cycle. With cycles it's a heuristic.
+- The whole job: the file ends up as the new one, byte for byte, after kills, power cuts with torn
+  writes, and failed writes and syncs. A simulated disk tries these at each change, and many times in
+  a row, also on steps in random orders with the least room. test/killed.py kills the real program.
+- A stop leaves the database at a size that the next run expects, and a draft never harms the last
+  record.
+- The patch that `make` writes names the two files that it was given, and reads back as it was planned.
+- Damage changes the checksum, and two runs at once don't interfere.
+- The records fit in `--scratch`, and patching fits in the space that it asks for, apart from the
+  disk's rounding to blocks.
+- Ordering only adds bytes to the patch if they lie on a cycle. How few it adds is a heuristic.
 - slow/huge.sh patches a file of 5 GiB.
