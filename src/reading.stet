@@ -54,6 +54,7 @@ pub fn fingerprint(file: io.File, size: Size) -> Fingerprint {
     spec hashed = hashed + chunk
   }
 
+  // Hashing in chunks gives the SHA-256 of the whole.
   proof hash.digest_matches_spec(hashed)
   Fingerprint { size, sha256: hash.digest() }
 }
