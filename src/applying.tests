@@ -272,3 +272,34 @@ test "a change by another program after the survey isn't reported as success" {
   expect carry_on(database, "db", update.schedule, record) fails WrongResult {}
   expect Fs.files.has("db.progress")
 }
+
+// Opens the database for a run, and then moves it aside and restores the old file under its name.
+fn open_and_restore(update: Update) -> io.File {
+  database = io.open_to_write("db", create: false)
+  io.rename("db", "aside")
+  io.save("db", update.old_bytes)
+  database
+}
+
+test "a run whose database was moved aside doesn't report success" {
+  update = set_up(:shrinks, room: 2)
+  database = open_and_restore(update)
+  expect apply(database, "db", update.schedule, update.id) fails _
+  expect Fs.files["db"] == update.old_bytes
+}
+
+test "nor does it touch the record of a later run, on the file that took its place" {
+  update = set_up(:shrinks, room: 2)
+  if each(false, true) { io.save("db", update.new_bytes) }
+  database = open_and_restore(update)
+  Disk.failing_changes = [25]
+  expect not try_run(update)
+
+  record = copy Fs.files["db.progress"]
+  _ = apply(database, "db", update.schedule, update.id) catch _ {}
+  expect Fs.files.get("db.progress") == record
+
+  _ = run(update)
+  io.remove("aside")
+  expect_finished(update)
+}
