@@ -209,6 +209,52 @@ test "another program's write is noticed, unless the file was already finished" 
   })
 }
 
+// The ways that another program might put the old file back.
+type Restoring = in_place | by_rename | after_removal | after_moving_aside | by_link
+
+// Returns what db held.
+fn restore(restoring: Restoring) -> List<u8> {
+  before = read_file_bytes("db") else panic("db is only restored once")
+  main_host().run_function(() => {
+    if restoring is :after_removal { io.remove("db") }
+    if restoring is :after_moving_aside | :by_link { io.rename("db", "aside") }
+    match restoring {
+      :in_place => {
+        database = io.open_to_write("db")
+        database.resize(0)
+        database.write_at(0, old_text)
+      }
+      :by_link => file_details.make_symlink("old", at: "db")
+      else => io.save("db", old_text)
+    }
+  })
+
+  before
+}
+
+test "however and whenever the old file is put back, success means that db was the new one"
+    with scenarios {
+  with_files(old_text, new_text, () => {
+    _ = make_patch(room: 100)
+    (restoring, operation) = (each(Restoring.all), each(1..=max_file_operations))
+    (result, seen) = sim.pause_at_file_operation(
+      operation,
+      1m,
+      () => run_command("apply db patch"),
+      _ => restore(restoring),
+    )
+
+    if result.exit_code == 0 {
+      expect seen == new_text.bytes or read_file_bytes("db") == new_text.bytes
+    }
+
+    // Whatever the run left, it doesn't stand in the way of patching a restored file.
+    write_file("db", old_text)
+    expect run_command("apply db patch") == CommandResult { stdout: "patched\n" }
+    expect read_file_bytes("db") == new_text.bytes
+  })
+}
+
 test "a disk that's too full is refused" with scenarios {
   with_files(old_text, new_text, () => {
     _ = make_patch(room: 2)
