@@ -24,6 +24,8 @@
   file's, and is otherwise refused.
 - If the database is replaced by the old file or the new one while a patch is stopped, applying that
   patch again puts things right. Any other patch is refused while the progress record is there.
+- A run stops, and leaves the progress record alone, if the database's name no longer leads to the
+  file that it opened. It looks before each round, and before it says that it has finished.
 - A damaged progress record is never ignored, and an unfinished patch can't be undone.
 - A patch is refused at its start if the disk hasn't room for the file's growth and the scratch space.
 - `apply` and `check` take an `flock` on the database, and are refused at once if it's held.

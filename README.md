@@ -27,7 +27,7 @@ and takes fewer syncs to apply. Patches aren't compressed, so it may pay to comp
 | 1 | Refused, and nothing has changed |
 | 2 | A mistake in the command line |
 | 3 | A file couldn't be read or written. Mend that, and run it again |
-| 4 | Something else changed the database during the patch, so restore it |
+| 4 | Something else changed or moved the database during the patch. Restore it or move it back, and run it again |
 
 ## How it works
 `make` describes each changed page as pieces of old pages, zeros and fresh bytes (src/matcher.stet).

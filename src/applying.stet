@@ -16,6 +16,9 @@ import ./survey { Refusal, is_record_for }
 // Every step was taken, but the disk or another program has changed some bytes.
 pub data WrongResult {}
 
+// The database's name no longer leads to the file that was opened.
+pub data Replaced {}
+
 // The disk failed partway, and the patch has to be applied again.
 pub data Stopped { cause: io.Error }
 
@@ -289,6 +292,7 @@ fn advance(edit record: Record, database: io.File, schedule: Schedule) {
 fn commit(database: io.File, path: Path, schedule: Schedule, record: Record) {
   proved require is_record_for(schedule, record)
 
+  claim before progress.save(_, _) { check_name(_, path) returned _ }
   claim if succeeds { last progress.save(_, saved) returned _ and saved == record }
 
   // It leaves out no such page, and they're all durable when it returns.
@@ -305,6 +309,7 @@ fn commit(database: io.File, path: Path, schedule: Schedule, record: Record) {
     after io.File.write_at(_, _, _) returned _ { io.File.sync returned _ }
   }
 
+  check_name(database, path)
   progress.save(path, record)
   for page in record.pages {
     if not schedule.is_needed(page.number, record.built) {
@@ -318,10 +323,29 @@ fn commit(database: io.File, path: Path, schedule: Schedule, record: Record) {
 
 fn finish(database: io.File, path: Path) {
   // The record is only removed once the database is durable.
-  claim never uses files except [io.File.sync, progress.remove]
-  claim before progress.remove(_) { io.File.sync returned _ }
+  claim never uses files except [files.read, io.File.sync, progress.remove]
+  claim before progress.remove(_) { io.File.sync returned _ and check_name(_, path) returned _ }
   claim if succeeds { progress.remove returned _ }
 
   database.sync()
+  check_name(database, path)
   progress.remove(path)
+}
+
+// The lock is on the open file, but the record goes with the name. If another file has taken that
+// name, the record may belong to another run, and finishing this file wouldn't patch that one.
+fn check_name(database: io.File, path: Path) {
+  claim if succeeds {
+    any io.stat(from) returned named {
+      any io.File.stat(file) returned opened {
+        from == path
+          and file.name == database.name
+          and named is some(found)
+          and found.is_same_file(opened)
+      }
+    }
+  }
+
+  named = io.stat(path) else fail Replaced {}
+  if not named.is_same_file(database.stat()) { fail Replaced {} }
 }

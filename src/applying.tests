@@ -284,7 +284,7 @@ fn open_and_restore(update: Update) -> io.File {
 test "a run whose database was moved aside doesn't report success" {
   update = set_up(:shrinks, room: 2)
   database = open_and_restore(update)
-  expect apply(database, "db", update.schedule, update.id) fails _
+  expect apply(database, "db", update.schedule, update.id) fails Replaced {}
   expect Fs.files["db"] == update.old_bytes
 }
 
@@ -296,7 +296,7 @@ test "nor does it touch the record of a later run, on the file that took its pla
   expect not try_run(update)
 
   record = copy Fs.files["db.progress"]
-  _ = apply(database, "db", update.schedule, update.id) catch _ {}
+  expect apply(database, "db", update.schedule, update.id) fails Replaced {}
   expect Fs.files.get("db.progress") == record
 
   _ = run(update)

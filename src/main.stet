@@ -6,7 +6,7 @@ import io
 import settings
 import sha256
 import system
-import ./applying { Stopped, WrongResult }
+import ./applying { Replaced, Stopped, WrongResult }
 import ./making
 import ./patch { Digest, PageSize }
 import ./patch_format { Unreadable }
@@ -196,13 +196,14 @@ fn main() -> u8 {
   claim before apply(_, _) { cli.read<Command> returned :apply(_, _) }
 
   // `apply` exits with 0 only if it finished, with 1 only if it changed nothing, and with 4 if the
-  // file came out wrong.
+  // file came out wrong or was replaced.
   claim if result == 0 { apply never called or applying.apply returned _ }
   claim if result == 1 {
     applying.carry_on never called and applying.finish never called
   }
 
   claim if applying.apply failed WrongResult(_) { result == 4 }
+  claim if applying.apply failed Replaced(_) { result == 4 }
 
   command = cli.read<Command>("pagepatch") catch e { return cli.report(e) }
   {
@@ -225,6 +226,7 @@ fn main() -> u8 {
       io.Error(problem) => io.report(3, "pagepatch: {problem}")
       Stopped(stop) => io.report(3, "pagepatch: {stop.cause}; apply the patch again to finish it")
       WrongResult(_) => report(4, "the database was changed during the patch, so restore it")
+      Replaced(_) => report(4, "the database was moved or replaced, so the patch is unfinished")
     }
   }
 

@@ -232,6 +232,9 @@ fn restore(restoring: Restoring) -> List<u8> {
   before
 }
 
+// Unlike `read_file_bytes`, it follows a link.
+fn read_database() -> List<u8> { main_host().run_function(() => io.read("db")) }
+
 test "however and whenever the old file is put back, success means that db was the new one"
     with scenarios {
   with_files(old_text, new_text, () => {
@@ -244,14 +247,33 @@ test "however and whenever the old file is put back, success means that db was t
       _ => restore(restoring),
     )
 
+    if operation == max_file_operations { expect seen is none }
     if result.exit_code == 0 {
-      expect seen == new_text.bytes or read_file_bytes("db") == new_text.bytes
+      expect seen == new_text.bytes or read_database() == new_text.bytes
     }
 
     // Whatever the run left, it doesn't stand in the way of patching a restored file.
-    write_file("db", old_text)
+    main_host().run_function(() => io.save("db", old_text))
     expect run_command("apply db patch") == CommandResult { stdout: "patched\n" }
-    expect read_file_bytes("db") == new_text.bytes
+    expect read_database() == new_text.bytes
+  })
+}
+
+test "a database that's moved during the patch is finished once it's moved back" with scenarios {
+  with_files(old_text, new_text, () => {
+    _ = make_patch(room: 2)
+    (result, _) = sim.pause_at_file_operation(
+      70,
+      1m,
+      () => run_command("apply db patch"),
+      _ => main_host().run_function(() => io.rename("db", "aside")),
+    )
+
+    expect result == failure(4, "the database was moved or replaced, so the patch is unfinished")
+    main_host().run_function(() => io.rename("aside", "db"))
+    expect run_command("status db").exit_code == 1
+    expect run_command("apply db patch") == CommandResult { stdout: "patched\n" }
+    expect_patched(new_text)
   })
 }
 
