@@ -1,4 +1,5 @@
 // These tests stop the patch at each of its changes to a simulated disk.
+import file_details
 import random
 import sha256
 import system { FakeDisk }
@@ -262,6 +263,45 @@ test "a patch fits in the space that it asks for, and is refused with a byte les
   Disk.restart(1)
   _ = run(update)
   expect_finished(update)
+}
+
+// What a block of the old file is. A hole reads as zeros too, but takes no disk until it's written.
+type Block = hole | zeros | filled
+
+const disk_block_size = 4096
+
+// Saves the old file as db. In the new one, the blocks that `is_changed` picks are noise.
+fn set_up_sparse(blocks: [Block], page_bytes: Int, is_changed: fn(Int) -> Bool) -> Update {
+  var rng = random.new(1), new_bytes = List<u8>()
+  database = io.open_to_write("db")
+  database.resize(blocks.size * disk_block_size)
+  for index, block in blocks {
+    var bytes = List.filled(disk_block_size, u8(0))
+    if block is :filled { bytes[rng.below(bytes.size)] = 1 }
+    if block is not :hole { database.write_at(index * disk_block_size, bytes) }
+    new_bytes.extend(if is_changed(index) { rng.bytes(disk_block_size) } else { bytes })
+  }
+
+  io.save("new", new_bytes)
+  made = making.make(database, io.open("new"), page_bytes, room: 2)
+  io.remove("new")
+  Update { old_bytes: io.read("db"), new_bytes, schedule: made.schedule, id: [1; 32] }
+}
+
+// The fake disk gives holes no space, but counts them among a file's blocks. A real one doesn't.
+fn report_holes(blocks: [Block]) {
+  var metadata = file_details.metadata_of(io.open("db"))
+  metadata.blocks = blocks.count(block => block is not :hole) * disk_block_size / 512
+  FileInfo.stat_of.answer_next(:ok(metadata))
+}
+
+test "a sparse database is refused if the disk hasn't room to fill its holes" {
+  blocks = List.filled(10, Block.hole)
+  update = set_up_sparse(blocks, page_size, _ => true)
+  Fs.free_bytes = 20_000
+  report_holes(blocks)
+  expect refusal_of(update)
+    == :no_space(needed: 40_960 + update.schedule.scratch_size(), free: 20_000)
 }
 
 test "a change by another program after the survey isn't reported as success" {
