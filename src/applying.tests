@@ -304,6 +304,33 @@ test "a sparse database is refused if the disk hasn't room to fill its holes" {
     == :no_space(needed: 40_960 + update.schedule.scratch_size(), free: 20_000)
 }
 
+test "wherever its holes are, a patch fits in the space that it asks for" (seed: u32) {
+  var rng = random.new(seed)
+  blocks = List.filled_by(1 + rng.below(12), _ => Block.all[rng.below(3)])
+  changed = List.filled_by(blocks.size, index => index == 0 or rng.chance(0.5))
+  update = set_up_sparse(blocks, 256 + rng.below(9000), index => changed[index])
+
+  Fs.free_bytes = 0
+  report_holes(blocks)
+  some(:no_space(needed, _)) = refusal_of(update) else panic("a full disk is refused")
+  holes = blocks.count(block => block is :hole) * disk_block_size
+  expect needed <= holes + update.schedule.scratch_size()
+
+  Fs.free_bytes = needed
+  report_holes(blocks)
+  _ = run(update)
+  expect_finished(update)
+}
+
+test "holes that the patch leaves alone need no space" {
+  blocks: List<Block> = [:hole, :filled, :filled, :hole, :hole]
+  update = set_up_sparse(blocks, disk_block_size, index => blocks[index] is :filled)
+  Fs.free_bytes = update.schedule.scratch_size()
+  report_holes(blocks)
+  _ = run(update)
+  expect_finished(update)
+}
+
 test "a change by another program after the survey isn't reported as success" {
   update = set_up(:shrinks, room: 2)
   database = io.open_to_write("db")
