@@ -27,7 +27,8 @@
 - A run stops, and leaves the progress record alone, if the database's name no longer leads to the
   file that it opened. It looks before each round, and before it says that it has finished.
 - A damaged progress record is never ignored, and an unfinished patch can't be undone.
-- A patch is refused at its start if the disk hasn't room for the file's growth and the scratch space.
+- A patch is refused at its start if the disk hasn't room for the file's growth, the scratch space,
+  and the holes that it may fill in a sparse file. There, a block of zeros is taken for a hole.
 - `apply` and `check` take an `flock` on the database, and are refused at once if it's held.
 - The progress record is beside the database, after following a symbolic link, and has its
   permissions. The next record is written to `DATABASE.progress.new` first, so the scratch space

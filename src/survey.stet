@@ -1,4 +1,5 @@
 // Decides whether a patch may go ahead, and from where. It only reads.
+import file_details
 import io
 import system { Disk }
 import ./building { outcome }
@@ -124,12 +125,44 @@ fn check_space(database: io.File, path: Path, schedule: Schedule) {
 
   patch = schedule.patch
   growth = max(patch.new_file.size - patch.old_file.size, 0)
-  needed = growth + schedule.scratch_size() - progress.space_held(path)
+  holes = holes_to_fill(database, schedule)
+  needed = growth + holes + schedule.scratch_size() - progress.space_held(path)
   match Disk.free_space(database.handle) {
     :ok(free) => if free < needed { fail Refusal.no_space(needed, free) }
     :failed(:unsupported) => {}
     :failed(reason) => fail database.error(reason)
   }
+}
+
+// The usual unit in which a disk gives out space.
+const disk_block_size = 4096
+
+// A sparse file has holes, which take no disk until they're written. Returns the most that this
+// patch could fill. We can't ask where they are, but each reads as a block of zeros.
+fn holes_to_fill(database: io.File, schedule: Schedule) -> Int {
+  patch = schedule.patch
+  all_holes = patch.old_file.size - i128(file_details.metadata_of(database).blocks) * 512
+  if all_holes <= 0 { return 0 }
+
+  var zeros = 0
+  for start in 0..min(patch.old_file.size, patch.new_file.size) by disk_block_size {
+    size = min(disk_block_size, patch.old_file.size - start)
+    if writes_between(schedule, start, start + size)
+        and reading.exactly(database, start, size).all(byte => byte == 0) {
+      zeros += size
+    }
+  }
+
+  Int(min(zeros, all_holes))
+}
+
+fn writes_between(schedule: Schedule, start: Size, end: Size) -> Bool {
+  page_size = schedule.patch.page_size
+  for page in start / page_size..end.ceil_div(page_size) {
+    if schedule.step_that_builds(page) is not none { return true }
+  }
+
+  false
 }
 
 // Whether the record holds only whole pages of steps that it has built, in their order.
