@@ -3,28 +3,36 @@ import io
 import ./reading
 
 const line_size = 4096
-const line_count = 64
+
+// A line may be anywhere in its set. The matcher compares up to three places in turn, a byte at a
+// time, and they mustn't push each other out, however far apart they are.
+const set_size = 4
+const set_count = 16
 
 type Line { start: Int = -1, bytes: List<u8> = [] }
 
 pub type OldFile { file: read io.File, size: Size, lines: List<Line> }
 
 pub fn OldFile.new(file: io.File, size: Size) -> OldFile {
-  OldFile { file, size, lines: List.filled(line_count, Line {}) }
+  OldFile { file, size, lines: List.filled(set_count * set_size, Line {}) }
 }
 
 // Returns the place in `lines` of the line that has this offset.
 inline fn OldFile.load(edit self, at: Int) -> Int {
-  slot = at / line_size % line_count
+  first = at / line_size % set_count * set_size
   start = at - at % line_size
-  if @lines[slot].start != start {
-    @lines[slot] = Line {
-      start,
-      bytes: reading.exactly(@file, start, min(line_size, @size - start)),
-    }
+  for slot in first..first + set_size {
+    if @lines[slot].start == start { return slot }
   }
 
-  slot
+  // The new line goes first in its set, and the oldest drops out.
+  for slot in reverse first + 1..first + set_size { @lines.swap(slot - 1, slot) }
+  @lines[first] = Line {
+    start,
+    bytes: reading.exactly(@file, start, min(line_size, @size - start)),
+  }
+
+  first
 }
 
 // How many of the first `bytes` are also in the old file from `start` on. That may be outside it.
