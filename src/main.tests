@@ -1,6 +1,7 @@
 // These tests run the real main on a simulated machine.
 import random
 import sim
+import system { FakeDisk }
 import server/scenarios {
   CommandResult, check_concurrent, main_host, power_loss, read_file_bytes, run_command, write_file,
 }
@@ -410,4 +411,18 @@ test "two commands at once act as if one ran after the other" (
     expect run_command("make old third other").exit_code == 0
     check_concurrent(first.arguments, second.arguments, busy: ["in use"])
   })
+}
+
+fn bytes_read() -> Int {
+  Fs.read.calls.sum(call => if call.result is :ok(bytes) { bytes.size } else { 0 })
+    + Disk.read_at.calls.sum(call => if call.result is :ok(count) { count } else { 0 })
+    + Disk.read_at_yielding.calls.sum(call => if call.result is :ok(count) { count } else { 0 })
+}
+
+test "a database that's given as the patch is refused without being read"
+    with Fs, Disk, FileInfo, FileControl = FakeDisk.new() {
+  Fs.files["patch"] = "pagepatch 1\n".bytes
+  Fs.files["db"] = List.filled(1 << 20, u8(7))
+  expect apply("patch", "db") fails Unreadable.not_a_patch
+  expect bytes_read() <= 1 << 16
 }
