@@ -426,3 +426,16 @@ test "a database that's given as the patch is refused without being read"
   expect apply("patch", "db") fails Unreadable.not_a_patch
   expect bytes_read() <= 1 << 16
 }
+
+test "no command reads far into a file that doesn't begin as a patch does"
+    with Fs, Disk, FileInfo, FileControl = FakeDisk.new() {
+  Fs.files["db"] = old_text.bytes
+  Fs.files["other"] = concat(["pagepatch 1\n"[..each(0..12)], List.filled(1 << 20, u8(7))])
+  match each(0..3) {
+    0 => expect show("other") fails Unreadable.not_a_patch
+    1 => expect check("db", "other") fails Unreadable.not_a_patch
+    else => expect apply("db", "other") fails Unreadable.not_a_patch
+  }
+
+  expect bytes_read() <= 1 << 16
+}
