@@ -70,7 +70,7 @@ fn room_for(options: MakeOptions) -> Size {
 fn show(patch_path: Path) {
   claim never uses files except [files.read]
 
-  bytes = io.read(patch_path)
+  bytes = read_patch_file(patch_path)
   Console.print(summary.of_patch(Schedule(patch_format.decode(bytes)), bytes.size))
 }
 
@@ -142,7 +142,7 @@ fn lock(database: io.File, shared: Bool) {
 fn load_patch(path: Path) -> (Schedule, Digest) {
   // The steps and the patch's identity come from the same bytes.
   claim if succeeds {
-    any io.read(from, _) returned bytes {
+    any read_patch_file(from) returned bytes {
       from == path
         and result.1 == sha256.sha256_of(bytes)
         and any patch_format.decode(decoded) returned patch {
@@ -151,8 +151,19 @@ fn load_patch(path: Path) -> (Schedule, Digest) {
     }
   }
 
-  bytes = io.read(path)
+  bytes = read_patch_file(path)
   (Schedule(patch_format.decode(bytes)), sha256.sha256(bytes))
+}
+
+// It looks at the tag first, since a database that's named by mistake may not fit in memory.
+fn read_patch_file(path: Path) -> List<u8> {
+  claim before io.reader(from) { from == path }
+  claim if succeeds { io.Reader.read_all returned result }
+
+  var input = io.reader(path)
+  _ = input.fill(patch_format.tag.size)
+  if not input.buffered().starts_with(patch_format.tag) { fail Unreadable.not_a_patch }
+  input.read_all()
 }
 
 fn explain_refusal(refusal: Refusal) -> Text {

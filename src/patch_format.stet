@@ -14,7 +14,7 @@ import ./patch {
 }
 import ./seal
 
-const tag = "pagepatch 1\n"
+pub const tag = "pagepatch 1\n"
 
 const fresh_kind = 0  // The bytes follow.
 const zeros_kind = 1

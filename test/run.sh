@@ -6,6 +6,7 @@ seq 1 100000 > old
 { seq 50001 100000; echo fresh; seq 1 50000; } > new
 "$PROGRAM" make old new patch > made
 "$PROGRAM" show patch | cmp - made
+cat patch | "$PROGRAM" show /dev/stdin | cmp - made
 grep -q "$(sha256sum < new | cut -c 1-64)" made
 [ "$(wc -c < patch)" -lt 2000 ]
 
