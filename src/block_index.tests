@@ -8,7 +8,9 @@ fn index_of(contents: [u8]) -> BlockIndex {
   BlockIndex(io.open("old"), contents.size, page_size: 64)
 }
 
-test "every block is found, at any offset" (seed: u32, offset: u8) {
+fn tag_at(bytes: [u8], at: Int) -> u64 { tag_of(hash_of(bytes[at..at + 16])) }
+
+fn expect_every_block_found(seed: u32, offset: u8) {
   var rng = random.new(seed)
   contents = rng.bytes(330)
   index = index_of(contents)
@@ -16,9 +18,18 @@ test "every block is found, at any offset" (seed: u32, offset: u8) {
     bytes = concat([rng.bytes(offset), contents[old_at..old_at + 16]])
     expect index.next_hit(bytes, from: offset) == Hit { at: offset, old_at }
     expect index.next_hit(bytes, from: 0) is some(hit)
-      and bytes[hit.at..hit.at + 16] == contents[hit.old_at..hit.old_at + 16]
+      and hit.at <= offset
+      and tag_at(bytes, hit.at) == tag_at(contents, hit.old_at)
     expect index.next_hit(bytes, from: Int(offset) + 1) is none
   }
+}
+
+test "every block is found, at any offset" (seed: u32, offset: u8) {
+  expect_every_block_found(seed, offset)
+}
+
+test "a block is found even where noise before it has another block's tag" {
+  expect_every_block_found(seed: 3734638280, offset: 41)
 }
 
 test "a repeated block is found where it first appears" {
