@@ -4,9 +4,23 @@
 - **Does "killed" include a power cut?** We take it that it does, and that a cut may tear a page as
   it's written. So every new page passes through the progress record, and the scratch space can't be
   zero: the least is a little over two pages. We assume that a torn write damages only its own bytes.
-  On a disk that can garble a whole sector, choose a page size that's a multiple of the sector's.
+  On a disk that can garble a whole sector, the page size has to be a multiple of the sector's, and
+  so does the size of an old file that grows. Otherwise a cut may leave a patch that can't resume.
 - **May the database be read while it's being patched?** We assume not. Until the patch finishes it's
   a mix of old and new pages, and only programs that respect `flock` are kept out.
+- **Should we look for the database's own journal?** We don't, and SQLite doesn't use `flock`. If its
+  `-wal` file holds changes, the database still passes for the old file and is patched, and SQLite
+  later replays those changes onto the new one, which corrupts it. We could refuse while such a file
+  is there, or while SQLite's own lock is held, but the tool would then know about one format.
+- **Is a file that's put there while a patch is stopped "a different starting file"?** If it differs
+  only in bytes that the patch will overwrite and no longer reads, we can't tell it from a torn
+  write, so it becomes the new file and those bytes are lost. That's so even before the first step,
+  when the old hash could still be checked. We could also refuse a file with another inode, but then
+  a stopped patch couldn't be moved to another disk.
+- **May the database have a second name?** We assume that it's always patched by the same one, or by
+  a symbolic link. By a hard link or after a rename, `status` says that no patch is in progress, even
+  of a half-patched file, which `apply` refuses as a different one. We could refuse to patch a file
+  that has hard links, which would also protect a backup that was made with them.
 - **Could a patch be forged?** We assume that the link damages patches but doesn't forge them. They
   have a checksum, and no signature.
 
@@ -32,5 +46,6 @@
 - `apply` and `check` take an `flock` on the database, and are refused at once if it's held.
 - The progress record is beside the database, after following a symbolic link, and has its
   permissions. The next record is written to `DATABASE.progress.new` first, so the scratch space
-  holds two records. Pages that wait may fill half of each.
+  holds two records. Whatever else has that name is removed. Pages that wait may fill half of each
+  record.
 - A size such as `16M` counts in powers of 1,024.

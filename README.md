@@ -14,8 +14,10 @@ On board:
     pagepatch apply reference.db update.patch   # if it's stopped, run it again
     pagepatch status reference.db               # exits with 1 while a patch is unfinished
 
-Close the database first, and don't use it until `apply` has succeeded. Until then, keep the patch
-and `reference.db.progress`, since the patch can't be finished without them.
+Close the database first, and see that it has left no journal, such as SQLite's `reference.db-wal`.
+Until `apply` has succeeded, don't use, move or replace it, and keep the patch and
+`reference.db.progress`, since the patch can't be finished without them. The record goes with the
+database's name, so `status` doesn't find it by a hard link.
 
 `make` takes `--page-size` (4096 by default, and up to 16777216), and `--scratch` (16M), which is the
 most disk that `apply` may use beside the database. More scratch space can make the patch smaller,
@@ -67,7 +69,7 @@ nothing else changes it meanwhile, and they know the old and new files by size a
   neither unless finishing would give the new file. A patch or a record with a wrong checksum is
   never used.
 - **The right file is accepted.** If the patch turns it into the new one and there's no record, then
-  once it's locked it's only refused for want of disk space.
+  once it's locked it's only refused for want of disk space. How much it asks for is only tested.
 - **The record that's loaded is the one that was saved.** It's only replaced by a durable rename of a
   finished draft, and only a missing file counts as no record. Each record fits its patch, and none
   has fewer steps built than the one before.
@@ -91,6 +93,8 @@ pieces, ordering them or encoding them.
 - `apply` reads the finished file back after its last change, and only succeeds if it has the new
   file's size and hash. It's proved that this check is right, and that `apply` can't exit with 0
   without it, or before the database is synced and the record is removed.
+- Before it saves or removes the record, `apply` checks that the database's name still leads to the
+  file that it opened.
 - `make` decodes its patch and rehearses it on the old file before saving it.
 
 ## What's only tested
@@ -100,8 +104,10 @@ pieces, ordering them or encoding them.
 - A stop leaves the database at a size that the next run expects, and a draft never harms the last
   record.
 - The patch that `make` writes names the two files that it was given, and reads back as it was planned.
-- Damage changes the checksum, and two runs at once don't interfere.
-- The records fit in `--scratch`, and patching fits in the space that it asks for, apart from the
-  disk's rounding to blocks.
+- Damage changes the checksum, and two runs at once on one file don't interfere. If the file is
+  replaced in the instant after one run has checked its name, that run may still save or remove the
+  record once, even if the record is by then another run's.
+- The records fit in `--scratch`, and patching fits in the space that it asks for, even in a sparse
+  file. That leaves out the disk's rounding to blocks, and a disk that compresses or keeps snapshots.
 - Ordering only adds bytes to the patch if they lie on a cycle. How few it adds is a heuristic.
 - slow/huge.sh patches a file of 5 GiB.
