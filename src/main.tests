@@ -123,12 +123,15 @@ test "any rearrangement is patched, at any page size and scratch size" (seed: u3
   })
 }
 
-// Expects a refusal whose message has these words, and that neither file has changed.
+fn every_file() -> Map<Text, List<u8>> { main_host().edit_disk((edit disk) => copy disk.files) }
+
+// Expects a refusal whose one line has these words, and that no file has changed.
 fn expect_refusal(command: Str, words: Str) {
-  before = (read_file_bytes("db"), read_file_bytes("db.progress"))
+  before = every_file()
   result = run_command(command)
   expect result.exit_code == 1 and result.stdout == "" and result.stderr.contains(words)
-  expect (read_file_bytes("db"), read_file_bytes("db.progress")) == before
+  expect result.stderr.lines().size == 1
+  expect every_file() == before
 }
 
 test "a different starting file is refused, even if the patch doesn't read the difference"
@@ -351,8 +354,6 @@ test "check and status say how far the patch has got" with scenarios {
   })
 }
 
-fn every_file() -> Map<Text, List<u8>> { main_host().edit_disk((edit disk) => copy disk.files) }
-
 test "check, status and show leave every file alone, even what apply would remove" with scenarios {
   with_files(old_text, new_text, () => {
     _ = make_patch(room: 2)
@@ -438,4 +439,28 @@ test "no command reads far into a file that doesn't begin as a patch does"
   }
 
   expect bytes_read() <= 1 << 16
+}
+
+test "a journal with changes in it stops apply, check and make, and a quiet one doesn't"
+    with scenarios {
+  with_files("alpha\n", "bravo\n", () => {
+    files: List<(Str, Str)> = [
+      ("db-wal", "7 changes\n"),
+      ("done", "bravo\n"),
+      ("done-journal", "old pages\n"),
+      ("quiet", "alpha\n"),
+      ("quiet-wal", ""),
+      ("quiet-shm", "index\n"),
+      ("quiet-journal", "\0\0\0\0old pages\n"),
+      ("fresh", "bravo\n"),
+      ("fresh-wal", "7 changes\n"),
+    ]
+
+    for (name, text) in files { write_file(name, text) }
+    expect run_command("make old new p").exit_code == 0
+    expect_refusal("apply db p", "db-wal")
+    expect_refusal("check done p", "done-journal")
+    expect run_command("apply quiet p") == CommandResult { stdout: "patched\n" }
+    expect_refusal("make old fresh q", "fresh-wal")
+  })
 }
