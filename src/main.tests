@@ -464,3 +464,150 @@ test "a journal with changes in it stops apply, check and make, and a quiet one 
     expect_refusal("make old fresh q", "fresh-wal")
   })
 }
+
+// How far the patch had got before a test's command.
+type Stage = not_begun | stopped | record_damaged | finished | another_file
+
+fn reach(stage: Stage) {
+  _ = make_patch(room: 2)
+  if stage is :stopped | :record_damaged { _ = stop_halfway() }
+  if stage is :record_damaged { write_file("db.progress", "") }
+  if stage is :finished { write_file("db", new_text) }
+  if stage is :another_file { write_file("db", "something else") }
+}
+
+// Expects what `check` and then `apply` do at this stage, when nothing stands in their way.
+fn expect_usual_outcome(stage: Stage, name: Str = "db") {
+  (checked, applied) = match stage {
+    :not_begun => ("ready to patch\n", "patched\n")
+    :stopped => ("ready to resume, with 2 of 5 pages built\n", "patched\n")
+    :finished => ("already up to date\n", "already up to date\n")
+    :record_damaged | :another_file => {
+      reason = if stage is :record_damaged { "record is damaged" } else { "is for a file of 40" }
+      for command in ["check", "apply"] { expect_refusal("{command} {name} patch", reason) }
+      return
+    }
+  }
+
+  expect run_command("check {name} patch") == CommandResult { stdout: checked }
+  expect run_command("apply {name} patch") == CommandResult { stdout: applied }
+  expect_patched(new_text)
+}
+
+// What a file beside the database may hold.
+type Beside = absent | empty | zeroed(rest: List<u8>) | written(first: NotZero, rest: List<u8>)
+type NotZero = u8 where it != 0
+
+data Neighbors { wal: Beside, journal: Beside, shm: Beside }
+
+// Saves these files beside `name`, and returns the names of the journals that are pending.
+fn Neighbors.put_beside(self, name: Str) -> List<Text> {
+  var pending = List<Text>()
+  for (ending, beside) in [("wal", @wal), ("journal", @journal), ("shm", @shm)] {
+    path = "{name}-{ending}"
+    match beside {
+      :absent => {}
+      :empty => write_file(path, "")
+      :zeroed(rest) => write_file(path, concat(["\0", rest]))
+      :written(first, rest) => write_file(path, concat([[first], rest]))
+    }
+
+    if beside is :written(_, _) and ending != "shm" { pending.push(path) }
+  }
+
+  pending
+}
+
+// Returns the name to give a command for this file. A link's own "journal" means nothing.
+fn name_for(file: Path, by_link: Bool) -> Text {
+  if not by_link { return file.display() }
+  main_host().run_function(() => file_details.make_symlink(file, at: "link"))
+  write_file("link-wal", "not its journal")
+  "link"
+}
+
+fn files_beside(name: Str) -> List<List<u8>?> {
+  ["wal", "journal", "shm"].map(ending => read_file_bytes("{name}-{ending}"))
+}
+
+test "a database is patched just when no journal is pending, and its journals are left alone" (
+  stage: Stage,
+  neighbors: Neighbors,
+  by_link: Bool,
+) with scenarios {
+  with_files(old_text, new_text, () => {
+    reach(stage)
+    name = name_for("db", by_link)
+    has_record = read_file_bytes("db.progress") is not none
+    for journal in neighbors.put_beside("db") {
+      for command in ["check {name} patch", "apply {name} patch"] {
+        expect_refusal(command, journal)
+        advice = run_command(command).stderr
+        expect advice.contains("move the journal away") == has_record
+        expect advice.contains("open and close") == not has_record
+      }
+
+      main_host().run_function(() => io.rename("./{journal}", "aside"))
+    }
+
+    before = files_beside("db")
+    expect_usual_outcome(stage, name)
+    expect files_beside("db") == before
+  })
+}
+
+test "a patch is made just when neither file has a journal pending" (
+  is_old: Bool,
+  neighbors: Neighbors,
+  by_link: Bool,
+) with scenarios {
+  with_files(old_text, new_text, () => {
+    file: Path = if is_old { "old" } else { "new" }
+    name = name_for(file, by_link)
+    command = if is_old { "make {name} new patch" } else { "make old {name} patch" }
+    for journal in neighbors.put_beside(file.display()) {
+      expect_refusal(command, journal)
+      main_host().run_function(() => io.rename("./{journal}", "aside"))
+    }
+
+    before = files_beside(file.display())
+    expect run_command(command).exit_code == 0
+    expect files_beside(file.display()) == before
+  })
+}
+
+test "a journal that can't be read isn't taken for a harmless one" with scenarios {
+  with_files(old_text, new_text, () => {
+    _ = make_patch(room: 2)
+    journal: Path = if each(false, true) { "db-wal" } else { "db-journal" }
+    match each(0..4) {
+      0 => main_host().edit_disk((edit disk) => disk.denied = [journal.display()])
+      1 => main_host().run_function(() => io.make_folders(journal))
+      2 => main_host().run_function(() => file_details.make_pipe(journal, 0o600))
+      else => main_host().run_function(() => file_details.make_symlink(journal, at: journal))
+    }
+
+    before = every_file()
+    result = run_command(each("apply db patch", "check db patch", "make db new p", "make old db p"))
+    expect result.exit_code == 3 and result.stderr.contains(journal.display())
+    expect every_file() == before
+  })
+}
+
+test "make doesn't save its patch over a journal, even a harmless one" with scenarios {
+  with_files(old_text, new_text, () => {
+    journal = "{each("old", "new")}-{each("wal", "journal", "shm")}"
+    write_file(journal, "")
+    expect run_command("make old new {journal}")
+      == failure(2, "the patch would replace a journal of one of the files that it compares")
+    expect read_file_bytes(journal) == "".bytes
+  })
+}
+
+test "a file whose name leaves no room for a journal's has none" with scenarios {
+  with_files(old_text, new_text, () => {
+    name = "n".repeat(255)
+    write_file(name, new_text)
+    expect run_command("make old {name} patch").exit_code == 0
+  })
+}
