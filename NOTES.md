@@ -8,10 +8,6 @@
   so does the size of an old file that grows. Otherwise a cut may leave a patch that can't resume.
 - **May the database be read while it's being patched?** We assume not. Until the patch finishes it's
   a mix of old and new pages, and only programs that respect `flock` are kept out.
-- **Should we look for the database's own journal?** We don't, and SQLite doesn't use `flock`. If its
-  `-wal` file holds changes, the database still passes for the old file and is patched, and SQLite
-  later replays those changes onto the new one, which corrupts it. We could refuse while such a file
-  is there, or while SQLite's own lock is held, but the tool would then know about one format.
 - **Is a file that's put there while a patch is stopped "a different starting file"?** If it differs
   only in bytes that the patch will overwrite and no longer reads, we can't tell it from a torn
   write, so it becomes the new file and those bytes are lost. That's so even before the first step,
@@ -31,6 +27,8 @@
 4. A patch that's for another file, or was damaged on the way, is refused before anything changes.
 5. Patching takes no more disk than the larger of the two files, plus the scratch space that I chose.
 6. Ordering the overwrites adds no bytes to the patch, except to break a circular dependency.
+7. A patch never changes a database that has a pending journal.
+8. A refusal leaves the database, its journals, the progress record and the patch as they were.
 
 ## Other rules
 - A database that's already the new file is a success, and not a different starting file.
@@ -44,6 +42,10 @@
 - A patch is refused at its start if the disk hasn't room for the file's growth, the scratch space,
   and the holes that it may fill in a sparse file. There, a block of zeros is taken for a hole.
 - `apply` and `check` take an `flock` on the database, and are refused at once if it's held.
+- A journal's refusal comes before any that's about the database's bytes or its record. Any record,
+  even a damaged one, makes the advice "move the journal away".
+- A journal that's a folder, a pipe or a device can't be read. One that's a link to nothing is absent.
+- `make` won't save its patch over either file's `-wal`, `-journal` or `-shm`, and exits with 2.
 - The progress record is beside the database, after following a symbolic link, and has its
   permissions. The next record is written to `DATABASE.progress.new` first, so the scratch space
   holds two records. Whatever else has that name is removed. Pages that wait may fill half of each

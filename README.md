@@ -14,10 +14,15 @@ On board:
     pagepatch apply reference.db update.patch   # if it's stopped, run it again
     pagepatch status reference.db               # exits with 1 while a patch is unfinished
 
-Close the database first, and see that it has left no journal, such as SQLite's `reference.db-wal`.
-Until `apply` has succeeded, don't use, move or replace it, and keep the patch and
+Close the database first. Until `apply` has succeeded, don't use, move or replace it, and keep the patch and
 `reference.db.progress`, since the patch can't be finished without them. The record goes with the
 database's name, so `status` doesn't find it by a hard link.
+
+`apply` and `check` refuse a database that has a pending journal, and `make` refuses either file if
+it has one. A file's journals have its name plus `-wal` or `-journal`, after following a symbolic
+link, and one is pending if it has a first byte that isn't zero. Open and close the database in its
+own program to clear it, or move the journal away if a patch is unfinished. pagepatch never changes
+or removes a journal.
 
 `make` takes `--page-size` (4096 by default, and up to 16777216), and `--scratch` (16M), which is the
 most disk that `apply` may use beside the database. More scratch space can make the patch smaller,

@@ -7,6 +7,7 @@ import settings
 import sha256
 import system
 import ./applying { Replaced, Stopped, WrongResult }
+import ./journals { Pending }
 import ./making
 import ./patch { Digest, PageSize }
 import ./patch_format { Unreadable }
@@ -44,6 +45,11 @@ fn make(old_path: Path, new_path: Path, patch_path: Path, options: MakeOptions) 
   claim never uses files except [files.read, io.save]
   claim before io.save(path, _, _) { path == patch_path }
 
+  // Neither file has changes that are still in a journal.
+  claim before making.make(_, _, _, _) {
+    has_no_pending_journal(old_path) and has_no_pending_journal(new_path)
+  }
+
   room = room_for(options)
   if io.is_same_file(patch_path, old_path) or io.is_same_file(patch_path, new_path) {
     fail Usage { message: "the patch would replace one of the files that it compares" }
@@ -51,9 +57,25 @@ fn make(old_path: Path, new_path: Path, patch_path: Path, options: MakeOptions) 
 
   old_file = file_details.open_regular_file(old_path)
   new_file = file_details.open_regular_file(new_path)
+  for path in [old_path, new_path] {
+    database = locate(path)
+    journals.refuse_pending(database)
+    if journals.is_journal_of(patch_path, database) {
+      fail Usage {
+        message: "the patch would replace a journal of one of the files that it compares",
+      }
+    }
+  }
+
   made = making.make(old_file, new_file, options.page_size, room)
   io.save(patch_path, made.bytes)
   Console.print(summary.of_patch(made.schedule, made.bytes.size))
+}
+
+spec fn has_no_pending_journal(path: Path) -> Bool {
+  any file_details.resolve_link(link) returned database {
+    link == path and journals.refuse_pending(database) returned _
+  }
 }
 
 fn room_for(options: MakeOptions) -> Size {
@@ -78,10 +100,12 @@ fn check(database_path: Path, patch_path: Path) {
   // It changes nothing, and doesn't look at a database that's being patched.
   claim never uses files except [files.read, io.File.lock]
   claim before survey.survey(_, _, _, _) { io.File.lock returned _ }
+  claim before survey.survey(_, path, _, _) { journals.refuse_pending(path) returned _ }
 
   (schedule, id) = load_patch(patch_path)
   database = file_details.open_regular_file(database_path)
   lock(database, shared: true)
+  journals.refuse_pending(database_path)
   Console.print(match survey.survey(database, database_path, schedule, id) {
     :already_new => "already up to date"
     :from_old_file => "ready to patch"
@@ -97,6 +121,9 @@ fn apply(database_path: Path, patch_path: Path) {
     load_patch returned _ and io.File.lock(shared: false) returned _
   }
 
+  // Nor does it while a journal is pending.
+  claim before applying.apply(_, path, _, _) { journals.refuse_pending(path) returned _ }
+
   // It applies that patch to that database, and only says so once it has succeeded.
   claim before io.open_to_write(path, _, _) { path == database_path }
   claim before applying.apply(_, path, schedule, id) {
@@ -110,6 +137,7 @@ fn apply(database_path: Path, patch_path: Path) {
   (schedule, id) = load_patch(patch_path)
   database = io.open_to_write(database_path, create: false)
   lock(database, shared: false)
+  journals.refuse_pending(database_path)
   Console.print(match applying.apply(database, database_path, schedule, id) {
     :already_new => "already up to date"
     :patched => "patched"
@@ -131,8 +159,8 @@ fn status(database_path: Path) -> u8 {
   1
 }
 
-// Follows a symbolic link, so that the progress record is found by either name.
-fn locate(database: cli.File) -> Path { file_details.resolve_link(database.path()) }
+// Follows a symbolic link, so that the progress record and the journals are found by either name.
+fn locate(database: Path) -> Path { file_details.resolve_link(database) }
 
 // The lock lasts until the file is closed.
 fn lock(database: io.File, shared: Bool) {
@@ -182,6 +210,15 @@ fn explain_refusal(refusal: Refusal) -> Text {
   }
 }
 
+// Opening a half-patched database would replay the journal onto it.
+fn explain_pending(pending: Pending) -> Text {
+  if pending.is_patch_unfinished {
+    "{pending.journal} holds changes, but a patch is unfinished, so move the journal away"
+  } else {
+    "{pending.journal} holds changes, so open and close the database in its own program"
+  }
+}
+
 table explain_unreadable(problem: Unreadable) -> Str {
   :not_a_patch => "this isn't a patch, or it's from another version of pagepatch"
   :damaged     => "the patch is damaged or incomplete, so send it again"
@@ -223,9 +260,9 @@ fn main() -> u8 {
         make(old_file.path(), new_file.path(), patch.path(), options)
       }
       :show(patch) => show(patch.path())
-      :check(database, patch) => check(locate(database), patch.path())
-      :apply(database, patch) => apply(locate(database), patch.path())
-      :status(database) => return status(locate(database))
+      :check(database, patch) => check(locate(database.path()), patch.path())
+      :apply(database, patch) => apply(locate(database.path()), patch.path())
+      :status(database) => return status(locate(database.path()))
     }
   } catch e {
     return match e {
@@ -233,6 +270,7 @@ fn main() -> u8 {
       Unworkable(problem) => refuse(explain_unworkable(problem))
       Refusal(refusal) => refuse(explain_refusal(refusal))
       InUse(_) => refuse("the database is in use")
+      Pending(pending) => refuse(explain_pending(pending))
       Usage(usage) => report(2, usage.message)
       io.Error(problem) => io.report(3, "pagepatch: {problem}")
       Stopped(stop) => io.report(3, "pagepatch: {stop.cause}; apply the patch again to finish it")

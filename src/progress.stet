@@ -55,6 +55,9 @@ spec fn is_file_of(file: [u8], record: Record) -> Bool {
   }
 }
 
+// Whether there's a record, even a damaged one.
+pub fn exists(database: Path) -> Bool fails io.Error { io.exists(record_path(database)) }
+
 // Returns none if no patch of this database is in progress.
 pub fn load(database: Path) -> Record? fails io.Error | Damaged {
   claim never uses files except [io.read]

@@ -1,0 +1,84 @@
+#!/usr/bin/env python3
+# Runs the built program, $PROGRAM, beside a real SQLite. It runs in an empty folder.
+import os
+import pathlib
+import shutil
+import sqlite3
+import subprocess
+import sys
+
+PROGRAM = os.environ["PROGRAM"]
+
+
+def connect(name, *statements):
+    database = sqlite3.connect(name, isolation_level=None, timeout=0)
+    for statement in statements:
+        database.execute(statement).fetchall()
+    return database
+
+
+def run(command):
+    return subprocess.run([PROGRAM, *command.split()], capture_output=True, text=True, timeout=30)
+
+
+def expect_output(command, output):
+    result = run(command)
+    assert (result.returncode, result.stdout, result.stderr) == (0, output + "\n", ""), result
+
+
+# Another process reads them, since closing a file here would drop this one's locks on it.
+def every_file():
+    return subprocess.check_output(["sha256sum", *sorted(os.listdir())])
+
+
+def expect_refusal(command, words):
+    before = every_file()
+    result = run(command)
+    assert (result.returncode, result.stdout) == (1, ""), result
+    assert words in result.stderr and result.stderr.count("\n") == 1, result
+    assert every_file() == before
+
+
+# Goes to a new folder that has the files old, new and patch, and db, a copy of old.
+def set_up(name, journal_mode):
+    os.makedirs(TOP / name / journal_mode)
+    os.chdir(TOP / name / journal_mode)
+    connect(
+        "old",
+        f"pragma journal_mode = {journal_mode}",
+        "create table samples(reading)",
+        "insert into samples values (randomblob(100000))",
+    ).close()
+    shutil.copy("old", "new")
+    shutil.copy("old", "db")
+    connect("new", "insert into samples values (1)").close()
+    assert run("make old new patch").returncode == 0
+
+
+TOP = pathlib.Path.cwd()
+CRASH = """
+import os, sqlite3, sys
+database = sqlite3.connect("db", isolation_level=None)
+database.executescript(sys.argv[1])
+os._exit(0)
+"""
+
+for mode, journal, script in [
+    ("wal", "db-wal", "insert into samples values (2)"),
+    ("delete", "db-journal", "pragma cache_size = 1; begin; update samples set reading = zeroblob(99999)"),
+]:
+    set_up("crashed", mode)
+    subprocess.run([sys.executable, "-c", CRASH, script], check=True)
+    for command in ["check db patch", "apply db patch", "make old db other", "make db new other"]:
+        expect_refusal(command, f"{journal} holds changes, so open and close")
+
+    connect("db", "select count(*) from samples").close()
+    assert run("make db new other").returncode == 0
+    expect_output("apply db other", "patched")
+
+# These modes leave a journal behind after each commit.
+for mode in ["persist", "truncate"]:
+    set_up("harmless", mode)
+    shutil.copy("old-journal", "db-journal")
+    expect_output("apply db patch", "patched")
+    assert os.path.exists("db-journal")
