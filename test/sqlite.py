@@ -82,3 +82,19 @@ for mode in ["persist", "truncate"]:
     shutil.copy("old-journal", "db-journal")
     expect_output("apply db patch", "patched")
     assert os.path.exists("db-journal")
+
+# A connection in WAL mode holds a shared lock for as long as it's open.
+set_up("open", "wal")
+other = connect("db", "select count(*) from samples")
+assert os.path.getsize("db-wal") == 0
+expect_refusal("apply db patch", "the database is in use")
+expect_output("check db patch", "ready to patch")
+other.close()
+expect_output("apply db patch", "patched")
+
+set_up("writing", "delete")
+other = connect("db", "begin exclusive")
+expect_refusal("apply db patch", "the database is in use")
+expect_refusal("check db patch", "the database is in use")
+other.close()
+expect_output("apply db patch", "patched")
