@@ -1,7 +1,8 @@
 // These tests run the real main on a simulated machine.
 import random
 import sim
-import system { FakeDisk }
+import system { Disk, FakeDisk }
+import unix { FileControl }
 import server/scenarios {
   CommandResult, check_concurrent, main_host, power_loss, read_file_bytes, run_command, write_file,
 }
@@ -609,5 +610,71 @@ test "a file whose name leaves no room for a journal's has none" with scenarios 
     name = "n".repeat(255)
     write_file(name, new_text)
     expect run_command("make old {name} patch").exit_code == 0
+  })
+}
+
+// A lock that another program takes on the database.
+type OtherLock = flock | range(at: Offset, count: Count)
+type Offset = Int where 0 <= it <= 1 << 62
+type Count = Int where 1 <= it <= 1 << 61
+
+// Returns the file that holds the lock, or none if it's kept out.
+fn OtherLock.try_to_take(self, shared: Bool) -> io.File? {
+  main_host().run_function(() => {
+    file = io.open_to_write("db", create: false)
+    mode: system.Lock = if shared { :shared } else { :exclusive }
+    is_taken = match self {
+      :flock => FileControl.flock(file.handle, mode) is :done
+      :range(at, count) => Disk.lock(file.handle, at, count, mode) is :done
+    }
+
+    if is_taken { file } else { none }
+  })
+}
+
+test "any lock stops apply, and an exclusive one stops check, before any journal does" (
+  stage: Stage,
+  other: OtherLock,
+  shared: Bool,
+  has_journal: Bool,
+) with scenarios {
+  with_files(old_text, new_text, () => {
+    reach(stage)
+    if has_journal { write_file("db-wal", "changes") }
+    unlocked = run_command("check db patch")
+
+    holder = other.try_to_take(shared) else panic("nothing else is running")
+    expect_refusal("apply db patch", "the database is in use")
+    if shared {
+      expect run_command("check db patch") == unlocked
+    } else {
+      expect_refusal("check db patch", "the database is in use")
+    }
+
+    expect main_host().run_function(() => Disk.close(holder.handle)) is :done
+    write_file("db-wal", "")
+    expect_usual_outcome(stage)
+  })
+}
+
+test "whenever another program gets a lock, the database doesn't change under it" with scenarios {
+  with_files(old_text, new_text, () => {
+    _ = make_patch(room: 100)
+    other: OtherLock = each(:flock, :range(0, 1), :range((1 << 30) + 2, 510), :range(1 << 62, 1))
+    operation = each(1..=max_file_operations)
+    (result, paused) = sim.pause_at_file_operation(
+      operation,
+      1m,
+      () => run_command("apply db patch"),
+      _ => (other.try_to_take(shared: true), read_file_bytes("db")),
+    )
+
+    if operation == max_file_operations { expect paused is none }
+    if paused is some((some(_), seen)) {
+      expect read_file_bytes("db") == seen
+      expect seen == new_text.bytes or result == failure(1, "refused: the database is in use")
+    } else {
+      expect result == CommandResult { stdout: "patched\n" }
+    }
   })
 }
