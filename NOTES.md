@@ -27,7 +27,7 @@
 4. A patch that's for another file, or was damaged on the way, is refused before anything changes.
 5. Patching takes no more disk than the larger of the two files, plus the scratch space that I chose.
 6. Ordering the overwrites adds no bytes to the patch, except to break a circular dependency.
-7. A patch never changes a database that has a pending journal.
+7. A patch never changes a database that another program has locked, or that has a pending journal.
 8. A refusal leaves the database, its journals, the progress record and the patch as they were.
 
 ## Other rules
@@ -41,7 +41,9 @@
 - A damaged progress record is never ignored, and an unfinished patch can't be undone.
 - A patch is refused at its start if the disk hasn't room for the file's growth, the scratch space,
   and the holes that it may fill in a sparse file. There, a block of zeros is taken for a hole.
-- `apply` and `check` take an `flock` on the database, and are refused at once if it's held.
+- "In use" comes before a journal's refusal. `check` holds shared locks while it runs, so SQLite can
+  read meanwhile, but can't write to the database's own file. `make` takes no lock.
+- On a disk that can't lock ranges of bytes, `apply` and `check` exit with 3.
 - A journal's refusal comes before any that's about the database's bytes or its record. Any record,
   even a damaged one, makes the advice "move the journal away".
 - A journal that's a folder, a pipe or a device can't be read. One that's a link to nothing is absent.

@@ -18,6 +18,10 @@ Close the database first. Until `apply` has succeeded, don't use, move or replac
 `reference.db.progress`, since the patch can't be finished without them. The record goes with the
 database's name, so `status` doesn't find it by a hard link.
 
+`apply` is refused at once while another program holds an `flock` on the database, or a lock on a
+range of its bytes, as SQLite does. It keeps both kinds out while it runs. `check` is only refused by
+an exclusive lock.
+
 `apply` and `check` refuse a database that has a pending journal, and `make` refuses either file if
 it has one. A file's journals have its name plus `-wal` or `-journal`, after following a symbolic
 link, and one is pending if it has a first byte that isn't zero. Open and close the database in its

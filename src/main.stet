@@ -5,7 +5,7 @@ import file_details
 import io
 import settings
 import sha256
-import system
+import system { Disk }
 import ./applying { Replaced, Stopped, WrongResult }
 import ./journals { Pending }
 import ./making
@@ -98,8 +98,8 @@ fn show(patch_path: Path) {
 
 fn check(database_path: Path, patch_path: Path) {
   // It changes nothing, and doesn't look at a database that's being patched.
-  claim never uses files except [files.read, io.File.lock]
-  claim before survey.survey(_, _, _, _) { io.File.lock returned _ }
+  claim never uses files except [files.read, io.File.lock, Disk.lock]
+  claim before survey.survey(file, _, _, _) { has_locked(file, shared: true) }
   claim before survey.survey(_, path, _, _) { journals.refuse_pending(path) returned _ }
 
   (schedule, id) = load_patch(patch_path)
@@ -115,13 +115,23 @@ fn check(database_path: Path, patch_path: Path) {
 
 fn apply(database_path: Path, patch_path: Path) {
   // Nothing changes unless the patch can be read, and the database has been locked.
-  claim never uses files except [files.read, io.open_to_write, io.File.lock, applying.apply]
+  claim never uses files except [
+    files.read,
+    io.open_to_write,
+    io.File.lock,
+    Disk.lock,
+    applying.apply,
+  ]
   claim before io.open_to_write(_, create, _) { not create }
-  claim before applying.apply(_, _, _, _) {
-    load_patch returned _ and io.File.lock(shared: false) returned _
+  claim before applying.apply(file, _, _, _) {
+    load_patch returned _ and has_locked(file, shared: false)
   }
 
-  // Nor does it while a journal is pending.
+  // It never loosens or lets go of a range.
+  claim before Disk.lock(_, _, _, mode) { mode is :exclusive }
+
+  // Nor does it while a journal is pending. Once the lock is held, SQLite can't start one.
+  claim before journals.refuse_pending(_) { lock returned _ }
   claim before applying.apply(_, path, _, _) { journals.refuse_pending(path) returned _ }
 
   // It applies that patch to that database, and only says so once it has succeeded.
@@ -162,9 +172,37 @@ fn status(database_path: Path) -> u8 {
 // Follows a symbolic link, so that the progress record and the journals are found by either name.
 fn locate(database: Path) -> Path { file_details.resolve_link(database) }
 
-// The lock lasts until the file is closed.
+// `Disk.lock` takes up to this many bytes at a time, and can't reach past three such ranges.
+const longest_range = 1 << 61
+const lockable_size = 3 * longest_range
+
+spec fn has_locked(database: io.File, shared: Bool) -> Bool {
+  (any io.File.lock(file, _, is_shared) returned _ {
+    file.name == database.name and is_shared == shared
+  })
+    and every byte in 0..lockable_size {
+      any Disk.lock(handle, at, count, mode) returned answer {
+        answer is :done
+          and identical(handle, database.handle)
+          and at <= byte < at + count
+          and mode == if shared { :shared } else { :exclusive }
+      }
+    }
+}
+
+// Takes both kinds of lock, since neither keeps the other out: an flock, and the kind that SQLite
+// takes on ranges of bytes, even past the file's end. They last until the file is closed.
 fn lock(database: io.File, shared: Bool) {
   database.lock(wait: 0s, shared) catch io.Error { reason: :busy, .. } { fail InUse {} }
+
+  mode: system.Lock = if shared { :shared } else { :exclusive }
+  for at in 0..lockable_size by longest_range {
+    match Disk.lock(database.handle, at, longest_range, mode) {
+      :done => {}
+      :failed(:busy) => fail InUse {}
+      :failed(reason) => fail database.error(reason)
+    }
+  }
 }
 
 fn load_patch(path: Path) -> (Schedule, Digest) {
@@ -239,7 +277,7 @@ fn refuse(reason: Str) -> u8 { report(1, "refused: {reason}") }
 
 fn main() -> u8 {
   // No other command changes a file, even on the way to its own function.
-  claim never uses files except [files.read, io.File.lock, make, apply]
+  claim never uses files except [files.read, io.File.lock, Disk.lock, make, apply]
   claim before make(_, _, _, _) { cli.read<Command> returned :make(_, _, _, _) }
   claim before apply(_, _) { cli.read<Command> returned :apply(_, _) }
 

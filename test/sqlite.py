@@ -1,8 +1,10 @@
 #!/usr/bin/env python3
 # Runs the built program, $PROGRAM, beside a real SQLite. It runs in an empty folder.
+import fcntl
 import os
 import pathlib
 import shutil
+import signal
 import sqlite3
 import subprocess
 import sys
@@ -98,3 +100,46 @@ expect_refusal("apply db patch", "the database is in use")
 expect_refusal("check db patch", "the database is in use")
 other.close()
 expect_output("apply db patch", "patched")
+
+set_up("locked", "delete")
+for take_lock in [
+    lambda file, kind: fcntl.flock(file, kind),
+    lambda file, kind: fcntl.lockf(file, kind, 1, 0),
+    lambda file, kind: fcntl.lockf(file, kind, 1, (3 << 61) - 1),
+]:
+    with open("db", "r+b") as file:
+        take_lock(file, fcntl.LOCK_SH)
+        expect_refusal("apply db patch", "the database is in use")
+        expect_output("check db patch", "ready to patch")
+        take_lock(file, fcntl.LOCK_EX)
+        expect_refusal("check db patch", "the database is in use")
+
+
+# Returns a run that's suspended after it has saved a record, or none if it finished too soon.
+def suspend_a_run():
+    shutil.copy("old", "db")
+    process = subprocess.Popen([PROGRAM, "apply", "db", "patch"], stdout=subprocess.DEVNULL)
+    while process.poll() is None and not os.path.exists("db.progress"):
+        pass
+    process.send_signal(signal.SIGSTOP)
+    if process.returncode is None:
+        os.waitid(os.P_PID, process.pid, os.WSTOPPED | os.WEXITED | os.WNOWAIT)
+    if os.path.exists("db.progress"):
+        return process
+    process.send_signal(signal.SIGCONT)
+    assert process.wait() == 0
+
+
+set_up("kept out", "delete")
+connect("new", "update samples set reading = randomblob(200000)").close()
+assert run("make old new patch --scratch 9K").returncode == 0
+process = next(filter(None, (suspend_a_run() for _ in range(100))))
+try:
+    connect("db", "select count(*) from samples")
+    assert False, "SQLite read the database while it was being patched"
+except sqlite3.OperationalError as error:
+    assert str(error) == "database is locked", error
+finally:
+    process.send_signal(signal.SIGCONT)
+assert process.wait() == 0
+assert connect("db").execute("pragma integrity_check").fetchall() == [("ok",)]
