@@ -678,3 +678,16 @@ test "whenever another program gets a lock, the database doesn't change under it
     }
   })
 }
+
+fn hard_link(file: Path, at: Path) {
+  main_host().run_function(() => file_details.make_hard_link(file, at))
+}
+
+test "a backup that's a hard link keeps the old file" with scenarios {
+  with_files(old_text, new_text, () => {
+    _ = make_patch(room: 2)
+    hard_link("db", at: "backup")
+    expect_refusal("apply db patch", "hard link")
+    expect main_host().run_function(() => io.read("backup")) == old_text.bytes
+  })
+}
