@@ -691,3 +691,56 @@ test "a backup that's a hard link keeps the old file" with scenarios {
     expect main_host().run_function(() => io.read("backup")) == old_text.bytes
   })
 }
+
+test "by whichever name, a second name stops a patch from starting, and changes nothing else"
+    with scenarios {
+  with_files(old_text, new_text, () => {
+    stage = each(Stage.all)
+    reach(stage)
+    main_host().run_function(() => io.make_folders("far"))
+    hard_link("db", at: "far/backup")
+    if each(false, true) { hard_link("db", at: "third") }
+    name = name_for("db", by_link: each(false, true))
+
+    if stage is :not_begun {
+      for command in ["check", "apply"] {
+        for by in [name, "far/backup"] { expect_refusal("{command} {by} patch", "hard link") }
+      }
+
+      main_host().run_function(() => {
+        io.remove("far/backup")
+        io.remove("third")
+      })
+    }
+
+    expect_usual_outcome(stage, name)
+  })
+}
+
+test "wherever a patch stopped, a hard link that's made then only stops it if it hadn't begun"
+    with scenarios {
+  with_files(old_text, new_text, () => {
+    _ = make_patch(room: 2)
+    change = each(0..max_file_operations)
+    main_host().edit_disk((edit disk) => disk.failing_changes = [change])
+    _ = run_command("apply db patch")
+    main_host().edit_disk((edit disk) => disk.failing_changes = [])
+
+    hard_link("db", at: "backup")
+    if read_file_bytes("db.progress") is none and read_database() == old_text.bytes {
+      expect_refusal("apply db patch", "hard link")
+    } else {
+      expect run_command("apply db patch").exit_code == 0
+      expect read_database() == new_text.bytes
+    }
+  })
+}
+
+test "a patch doesn't start again on a backup that was linked back in its place" with scenarios {
+  with_files(old_text, new_text, () => {
+    reach(:stopped)
+    main_host().run_function(() => io.remove("db"))
+    hard_link("old", at: "db")
+    expect_refusal("apply db patch", "hard link")
+  })
+}
