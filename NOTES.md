@@ -13,10 +13,6 @@
   write, so it becomes the new file and those bytes are lost. That's so even before the first step,
   when the old hash could still be checked. We could also refuse a file with another inode, but then
   a stopped patch couldn't be moved to another disk.
-- **May the database have a second name?** We assume that it's always patched by the same one, or by
-  a symbolic link. By a hard link or after a rename, `status` says that no patch is in progress, even
-  of a half-patched file, which `apply` refuses as a different one. We could refuse to patch a file
-  that has hard links, which would also protect a backup that was made with them.
 - **Could a patch be forged?** We assume that the link damages patches but doesn't forge them. They
   have a checksum, and no signature.
 
@@ -44,6 +40,8 @@
 - "In use" comes before a journal's refusal. `check` holds shared locks while it runs, so SQLite can
   read meanwhile, but can't write to the database's own file. `make` takes no lock.
 - On a disk that can't lock ranges of bytes, `apply` and `check` exit with 3.
+- A second name only matters to a patch that would start from its first step, even one whose database
+  was restored while it was stopped. A patch that resumes changes the file under all its names.
 - A journal's refusal comes before any that's about the database's bytes or its record. Any record,
   even a damaged one, makes the advice "move the journal away".
 - A journal that's a folder, a pipe or a device can't be read. One that's a link to nothing is absent.

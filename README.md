@@ -28,6 +28,9 @@ link, and one is pending if it has a first byte that isn't zero. Open and close 
 own program to clear it, or move the journal away if a patch is unfinished. pagepatch never changes
 or removes a journal.
 
+A patch won't start on a database that has a hard link, since a backup that was made that way would
+change too. One that was stopped still resumes.
+
 `make` takes `--page-size` (4096 by default, and up to 16777216), and `--scratch` (16M), which is the
 most disk that `apply` may use beside the database. More scratch space can make the patch smaller,
 and takes fewer syncs to apply. Patches aren't compressed, so it may pay to compress them for the link.
@@ -78,7 +81,8 @@ nothing else changes it meanwhile, and they know the old and new files by size a
   neither unless finishing would give the new file. A patch or a record with a wrong checksum is
   never used.
 - **The right file is accepted.** If the patch turns it into the new one and there's no record, then
-  once it's locked it's only refused for want of disk space. How much it asks for is only tested.
+  once it's locked and has no pending journal, it's only refused for a hard link or for want of
+  disk space. How much it asks for is only tested.
 - **The record that's loaded is the one that was saved.** It's only replaced by a durable rename of a
   finished draft, and only a missing file counts as no record. Each record fits its patch, and none
   has fewer steps built than the one before.

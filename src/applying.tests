@@ -292,7 +292,9 @@ fn set_up_sparse(blocks: [Block], page_bytes: Int, is_changed: fn(Int) -> Bool) 
 fn report_holes(blocks: [Block]) {
   var metadata = file_details.metadata_of(io.open("db"))
   metadata.blocks = blocks.count(block => block is not :hole) * disk_block_size / 512
-  FileInfo.stat_of.answer_next(:ok(metadata))
+
+  // A run asks once to count the file's names, and once to count its blocks.
+  for _ in 0..2 { FileInfo.stat_of.answer_next(:ok(metadata)) }
 }
 
 test "a sparse database is refused if the disk hasn't room to fill its holes" {

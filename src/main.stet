@@ -242,6 +242,7 @@ fn explain_refusal(refusal: Refusal) -> Text {
     :other_patch(id) => "another patch is unfinished, whose SHA-256 is {codec.hex(id)}"
     :damaged_record => "the progress record is damaged, so restore the database and remove it"
     :changed_since_record => "the database has changed since the patch stopped, so restore it"
+    :hard_linked => "the database has a hard link, which would change too, so make that a copy"
     :no_space(needed, free) => {
       "the patch needs {needed.with_commas()} bytes of disk, but only {free.with_commas()} are free"
     }

@@ -17,6 +17,7 @@ pub type Refusal =
   | other_patch(Digest)  // That one is unfinished.
   | damaged_record
   | changed_since_record
+  | hard_linked  // Another name, perhaps a backup's, would change too.
   | no_space(needed: Int, free: Int)
 
 // Whether `disk` is the old file, and the patch turns it into the new one.
@@ -40,6 +41,13 @@ pub fn survey(database: io.File, path: Path, schedule: Schedule, id: Digest) -> 
   claim if succeeds and result is :from_old_file {
     any reading.fingerprint(_, size) returned found {
       found == schedule.patch.old_file and io.File.size returned size
+    }
+  }
+
+  // And only if that file has no other name.
+  claim if succeeds and result is :from_old_file {
+    any file_details.metadata_of<io.File>(file) returned metadata {
+      file.name == database.name and metadata.links <= 1
     }
   }
 
@@ -72,10 +80,12 @@ pub fn survey(database: io.File, path: Path, schedule: Schedule, id: Digest) -> 
     }
   }
 
-  // The right file is only refused for want of space, and a patch that can resume always does.
+  // The right file is only refused for want of space or for a second name, and a patch that can
+  // resume always does.
   claim every disk: List<u8> {
     if fails Refusal(refusal) and io.holds(database.name, disk) and can_start(schedule, disk) {
       refusal is :no_space(_, _)
+        or (any file_details.metadata_of<io.File>(_) returned metadata { metadata.links > 1 })
         or progress.load returned some(_)
         or progress.load failed progress.Damaged(_)
     }
@@ -115,6 +125,7 @@ pub fn survey(database: io.File, path: Path, schedule: Schedule, id: Digest) -> 
   }
 
   if building.forecast(database, schedule) != patch.new_file { fail Refusal.false_patch }
+  if file_details.metadata_of(database).links > 1 { fail Refusal.hard_linked }
   check_space(database, path, schedule)
   :from_old_file
 }

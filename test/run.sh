@@ -12,6 +12,12 @@ grep -q "$(sha256sum < new | cut -c 1-64)" made
 
 mkdir ship
 cp old ship/db
+ln ship/db backup
+"$PROGRAM" apply ship/db patch 2> error || [ $? = 1 ]
+grep -q "hard link" error
+cmp backup old
+rm backup
+
 "$PROGRAM" apply ship/db patch
 cmp ship/db new
 [ "$(ls -A ship)" = db ]
