@@ -744,3 +744,12 @@ test "a patch doesn't start again on a backup that was linked back in its place"
     expect_refusal("apply db patch", "hard link")
   })
 }
+
+test "a patch that has the name of the record's draft is refused, and kept" with scenarios {
+  with_files("alpha\n", "bravo\n", () => {
+    made = run_command("make old new db.progress.new")
+    expect made.exit_code == 0
+    expect_refusal("apply db db.progress.new", "rename")
+    expect run_command("show db.progress.new") == made
+  })
+}
