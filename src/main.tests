@@ -753,3 +753,60 @@ test "a patch that has the name of the record's draft is refused, and kept" with
     expect run_command("show db.progress.new") == made
   })
 }
+
+// How the name that a command is given leads to a file.
+type Route = same_name | by_symlink | by_hard_link | linked_from_there
+
+test "apply never loses its patch, whatever that's called and however it's named" with scenarios {
+  with_files(old_text, new_text, () => {
+    stage = each(Stage.not_begun, :stopped, :finished)
+    reach(stage)
+    ending = each("progress", "progress.new", "progress.old", "new", "patch")
+    if stage is :stopped and ending == "progress" { return }  // The record has that name.
+
+    place: Path = "./db.{ending}"
+    route = each(Route.all)
+    main_host().run_function(() => {
+      io.remove(place)
+      match route {
+        :same_name => io.rename("patch", place)
+        :by_symlink => {
+          io.rename("patch", place)
+          file_details.make_symlink(system.any_path("db.{ending}"), at: "patch")
+        }
+        :by_hard_link => file_details.make_hard_link("patch", at: place)
+        :linked_from_there => file_details.make_symlink("patch", at: place)
+      }
+    })
+
+    arguments = "{name_for("db", by_link: each(false, true))} "
+      + if route is :same_name { "db.{ending}" } else { "patch" }
+    before = main_host().run_function(() => io.read(place))
+    if ending is "progress" | "progress.new" {
+      if each(false, true) { write_file("db-wal", "changes") }
+      for command in ["check", "apply"] { expect_refusal("{command} {arguments}", "rename") }
+    } else {
+      expect run_command("apply {arguments}").exit_code == 0
+      expect_patched(new_text)
+    }
+
+    expect main_host().run_function(() => io.read(place)) == before
+  })
+}
+
+test "nobody is told to rename a real record, or a draft that isn't the patch" with scenarios {
+  with_files(old_text, new_text, () => {
+    reach(:stopped)
+    expect_refusal("apply db db.progress", "this isn't a patch")
+    main_host().run_function(() => {
+      io.remove("db.progress.new")
+      if each(false, true) {
+        io.copy_file("patch", "db.progress.new")
+      } else {
+        file_details.make_symlink("db.progress.new", at: "db.progress.new")
+      }
+    })
+
+    expect_usual_outcome(:stopped)
+  })
+}
