@@ -50,4 +50,6 @@
   permissions. The next record is written to `DATABASE.progress.new` first, so the scratch space
   holds two records. Whatever else has that name is removed. Pages that wait may fill half of each
   record.
+- A patch that has one of the record's names is refused after "in use", and before a journal's
+  refusal. `status` is given no patch, so it takes one at `DATABASE.progress` for a damaged record.
 - A size such as `16M` counts in powers of 1,024.

@@ -29,7 +29,8 @@ own program to clear it, or move the journal away if a patch is unfinished. page
 or removes a journal.
 
 A patch won't start on a database that has a hard link, since a backup that was made that way would
-change too. One that was stopped still resumes.
+change too. One that was stopped still resumes. A patch that's the same file as `DATABASE.progress`
+or `DATABASE.progress.new` is refused until you rename it.
 
 `make` takes `--page-size` (4096 by default, and up to 16777216), and `--scratch` (16M), which is the
 most disk that `apply` may use beside the database. More scratch space can make the patch smaller,

@@ -11,7 +11,7 @@ import ./journals { Pending }
 import ./making
 import ./patch { Digest, PageSize }
 import ./patch_format { Unreadable }
-import ./progress
+import ./progress { NameTaken }
 import ./schedule { Schedule, Unworkable }
 import ./summary
 import ./survey { Refusal }
@@ -100,12 +100,13 @@ fn check(database_path: Path, patch_path: Path) {
   // It changes nothing, and doesn't look at a database that's being patched.
   claim never uses files except [files.read, io.File.lock, Disk.lock]
   claim before survey.survey(file, _, _, _) { has_locked(file, shared: true) }
-  claim before survey.survey(_, path, _, _) { journals.refuse_pending(path) returned _ }
+  claim before survey.survey(_, path, _, _) {
+    journals.refuse_pending(path) returned _ and progress.refuse_clash(path, patch_path) returned _
+  }
 
   (schedule, id) = load_patch(patch_path)
   database = file_details.open_regular_file(database_path)
-  lock(database, shared: true)
-  journals.refuse_pending(database_path)
+  admit(database, database_path, patch_path, shared: true)
   Console.print(match survey.survey(database, database_path, schedule, id) {
     :already_new => "already up to date"
     :from_old_file => "ready to patch"
@@ -130,9 +131,10 @@ fn apply(database_path: Path, patch_path: Path) {
   // It never loosens or lets go of a range.
   claim before Disk.lock(_, _, _, mode) { mode is :exclusive }
 
-  // Nor does it while a journal is pending. Once the lock is held, SQLite can't start one.
-  claim before journals.refuse_pending(_) { lock returned _ }
-  claim before applying.apply(_, path, _, _) { journals.refuse_pending(path) returned _ }
+  // Nothing changes while a journal is pending, or if the record would take the patch's place.
+  claim before applying.apply(_, path, _, _) {
+    journals.refuse_pending(path) returned _ and progress.refuse_clash(path, patch_path) returned _
+  }
 
   // It applies that patch to that database, and only says so once it has succeeded.
   claim before io.open_to_write(path, _, _) { path == database_path }
@@ -146,8 +148,7 @@ fn apply(database_path: Path, patch_path: Path) {
 
   (schedule, id) = load_patch(patch_path)
   database = io.open_to_write(database_path, create: false)
-  lock(database, shared: false)
-  journals.refuse_pending(database_path)
+  admit(database, database_path, patch_path, shared: false)
   Console.print(match applying.apply(database, database_path, schedule, id) {
     :already_new => "already up to date"
     :patched => "patched"
@@ -171,6 +172,18 @@ fn status(database_path: Path) -> u8 {
 
 // Follows a symbolic link, so that the progress record and the journals are found by either name.
 fn locate(database: Path) -> Path { file_details.resolve_link(database) }
+
+// Locks the database, and makes the refusals that don't depend on its bytes.
+fn admit(database: io.File, database_path: Path, patch_path: Path, shared: Bool) {
+  // Once the lock is held, SQLite can't start a journal.
+  claim before journals.refuse_pending(_) { lock returned _ }
+
+  lock(database, shared)
+
+  // A journal's advice depends on whether there's a record, and the patch mustn't pass for one.
+  progress.refuse_clash(database_path, patch_path)
+  journals.refuse_pending(database_path)
+}
 
 // `Disk.lock` takes up to this many bytes at a time, and can't reach past three such ranges.
 const longest_range = 1 << 61
@@ -309,6 +322,8 @@ fn main() -> u8 {
       Unworkable(problem) => refuse(explain_unworkable(problem))
       Refusal(refusal) => refuse(explain_refusal(refusal))
       InUse(_) => refuse("the database is in use")
+      NameTaken(taken) =>
+        refuse("the patch is at {taken.name}, which the progress record needs, so rename it")
       Pending(pending) => refuse(explain_pending(pending))
       Usage(usage) => report(2, usage.message)
       io.Error(problem) => io.report(3, "pagepatch: {problem}")

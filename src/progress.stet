@@ -55,6 +55,27 @@ spec fn is_file_of(file: [u8], record: Record) -> Bool {
   }
 }
 
+// Saving or removing a record would destroy this file, since it has this name.
+pub data NameTaken { name: Text }
+
+pub fn refuse_clash(database: Path, file: Path) fails io.Error | NameTaken {
+  claim never uses files except [files.read]
+  claim if succeeds {
+    was_found_apart(file, record_path(database)) and was_found_apart(file, draft_path(database))
+  }
+
+  for name in [record_path(database), draft_path(database)] {
+    // An invalid name, such as a loop of links, leads to no file.
+    is_same = io.is_same_file(file, name) catch io.Error { reason: :invalid, .. } { false }
+    if is_same { fail NameTaken { name: name.display() } }
+  }
+}
+
+spec fn was_found_apart(file: Path, name: Path) -> Bool {
+  io.is_same_file(file, name) returned false
+    or io.is_same_file(file, name) failed io.Error { reason: :invalid, .. }
+}
+
 // Whether there's a record, even a damaged one.
 pub fn exists(database: Path) -> Bool fails io.Error { io.exists(record_path(database)) }
 

@@ -18,6 +18,12 @@ grep -q "hard link" error
 cmp backup old
 rm backup
 
+ln patch ship/db.progress.new
+"$PROGRAM" apply ship/db /dev/stdin < patch 2> error || [ $? = 1 ]
+grep -q rename error
+rm ship/db.progress.new
+
+cat patch | "$PROGRAM" check ship/db /dev/stdin | grep -q "ready to patch"
 "$PROGRAM" apply ship/db patch
 cmp ship/db new
 [ "$(ls -A ship)" = db ]
