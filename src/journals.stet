@@ -4,6 +4,7 @@
 import file_details
 import io
 import ./progress
+import ./reading
 
 // This journal holds changes that aren't in the database.
 pub data Pending { journal: Text, is_patch_unfinished: Bool }
@@ -49,6 +50,6 @@ fn is_pending(journal: Path) -> Bool {
 
 // Whether `file` is one of the database's journals, or their index.
 pub fn is_journal_of(file: Path, database: Path) -> Bool {
-  journals_of(database).any(journal => io.is_same_file(file, journal))
-    or io.is_same_file(file, "{database}-shm")
+  journals_of(database).any(journal => reading.leads_to(journal, file))
+    or reading.leads_to("{database}-shm", file)
 }

@@ -609,6 +609,7 @@ test "a file whose name leaves no room for a journal's has none" with scenarios 
   with_files(old_text, new_text, () => {
     name = "n".repeat(255)
     write_file(name, new_text)
+    if each(false, true) { write_file("patch", "an earlier patch") }
     expect run_command("make old {name} patch").exit_code == 0
   })
 }

@@ -7,6 +7,7 @@ import bytes { Bytes }
 import file_details
 import io
 import ./patch { Digest, PageSize }
+import ./reading
 import ./seal
 
 const tag = "pagepatch progress\n"
@@ -65,9 +66,7 @@ pub fn refuse_clash(database: Path, file: Path) fails io.Error | NameTaken {
   }
 
   for name in [record_path(database), draft_path(database)] {
-    // An invalid name, such as a loop of links, leads to no file.
-    is_same = io.is_same_file(file, name) catch io.Error { reason: :invalid, .. } { false }
-    if is_same { fail NameTaken { name: name.display() } }
+    if reading.leads_to(name, file) { fail NameTaken { name: name.display() } }
   }
 }
 

@@ -1,4 +1,4 @@
-// Reads parts of a file whose size is already known. Files may be far larger than memory.
+// Identifies files, and reads parts of one whose size is known. They may be far larger than memory.
 import io
 import sha256
 import ./patch { Fingerprint, PageSize, Source }
@@ -57,4 +57,9 @@ pub fn fingerprint(file: io.File, size: Size) -> Fingerprint {
   // Hashing in chunks gives the SHA-256 of the whole.
   proof hash.digest_matches_spec(hashed)
   Fingerprint { size, sha256: hash.digest() }
+}
+
+// A name that's too long, or a loop of links, is invalid and leads to no file.
+pub fn leads_to(name: Path, file: Path) -> Bool {
+  io.is_same_file(file, name) catch io.Error { reason: :invalid, .. } { false }
 }
