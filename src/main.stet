@@ -58,7 +58,7 @@ fn make(old_path: Path, new_path: Path, patch_path: Path, options: MakeOptions) 
   old_file = file_details.open_regular_file(old_path)
   new_file = file_details.open_regular_file(new_path)
   for path in [old_path, new_path] {
-    database = locate(path)
+    database = real_name(path)
     journals.refuse_pending(database)
     if journals.is_journal_of(patch_path, database) {
       fail Usage {
@@ -72,8 +72,14 @@ fn make(old_path: Path, new_path: Path, patch_path: Path, options: MakeOptions) 
   Console.print(summary.of_patch(made.schedule, made.bytes.size))
 }
 
+// Unlike `locate`, it follows links that mayn't be written through, such as /dev/stdin. An open
+// file that has been removed has no other name.
+fn real_name(path: Path) -> Path {
+  system.any_path(io.real_path(path)) catch io.Error { reason: :missing, .. } { path }
+}
+
 spec fn has_no_pending_journal(path: Path) -> Bool {
-  any file_details.resolve_link(link) returned database {
+  any real_name(link) returned database {
     link == path and journals.refuse_pending(database) returned _
   }
 }
@@ -171,7 +177,7 @@ fn status(database_path: Path) -> u8 {
 }
 
 // Follows a symbolic link, so that the progress record and the journals are found by either name.
-fn locate(database: Path) -> Path { file_details.resolve_link(database) }
+fn locate(database: cli.File) -> Path { file_details.resolve_link(database.path()) }
 
 // Locks the database, and makes the refusals that don't depend on its bytes.
 fn admit(database: io.File, database_path: Path, patch_path: Path, shared: Bool) {
@@ -312,9 +318,9 @@ fn main() -> u8 {
         make(old_file.path(), new_file.path(), patch.path(), options)
       }
       :show(patch) => show(patch.path())
-      :check(database, patch) => check(locate(database.path()), patch.path())
-      :apply(database, patch) => apply(locate(database.path()), patch.path())
-      :status(database) => return status(locate(database.path()))
+      :check(database, patch) => check(locate(database), patch.path())
+      :apply(database, patch) => apply(locate(database), patch.path())
+      :status(database) => return status(locate(database))
     }
   } catch e {
     return match e {

@@ -10,6 +10,12 @@ cat patch | "$PROGRAM" show /dev/stdin | cmp - made
 grep -q "$(sha256sum < new | cut -c 1-64)" made
 [ "$(wc -c < patch)" -lt 2000 ]
 
+echo changes > old-wal
+"$PROGRAM" make /dev/stdin new other < old 2> error || [ $? = 1 ]
+grep -q old-wal error
+rm old-wal
+"$PROGRAM" make /proc/self/fd/0 new other < old | cmp - made
+
 mkdir ship
 cp old ship/db
 ln ship/db backup
