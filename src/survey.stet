@@ -85,7 +85,8 @@ pub fn survey(database: io.File, path: Path, schedule: Schedule, id: Digest) -> 
   claim every disk: List<u8> {
     if fails Refusal(refusal) and io.holds(database.name, disk) and can_start(schedule, disk) {
       refusal is :no_space(_, _)
-        or (any file_details.metadata_of<io.File>(_) returned metadata { metadata.links > 1 })
+        or (refusal is :hard_linked
+          and any file_details.metadata_of<io.File>(_) returned metadata { metadata.links > 1 })
         or progress.load returned some(_)
         or progress.load failed progress.Damaged(_)
     }
