@@ -14,9 +14,8 @@ On board:
     pagepatch apply reference.db update.patch   # if it's stopped, run it again
     pagepatch status reference.db               # exits with 1 while a patch is unfinished
 
-Close the database first. Until `apply` has succeeded, don't use, move or replace it, and keep the patch and
-`reference.db.progress`, since the patch can't be finished without them. The record goes with the
-database's name, so `status` doesn't find it by a hard link.
+Close the database first. Until `apply` has succeeded, don't read, move or replace it, and keep the
+patch and `reference.db.progress`, since the patch can't be finished without them.
 
 `apply` is refused at once while another program holds an `flock` on the database, or a lock on a
 range of its bytes, as SQLite does. It keeps both kinds out while it runs. `check` is only refused by
@@ -43,6 +42,23 @@ and takes fewer syncs to apply. Patches aren't compressed, so it may pay to comp
 | 2 | A mistake in the command line |
 | 3 | A file couldn't be read or written. Mend that, and run it again |
 | 4 | Something else changed or moved the database during the patch. Restore it or move it back, and run it again |
+
+## Limits
+- A power cut counts as a kill, so long as a torn write damages only its own bytes. On a disk that can
+  garble a whole sector, the page size has to be a multiple of the sector's, and so does the size of
+  an old file that grows.
+- Nobody may read the database while a patch is unfinished, since it's a mix of old and new pages.
+  Nothing keeps them out while the patch is stopped.
+- A file that's put there while a patch is stopped is accepted if finishing gives the new one. Any
+  bytes of its own are then lost.
+- Patches have a checksum, and aren't signed.
+- The record goes with the database's name, so `status` doesn't find it by a hard link or after a
+  rename. If the file is replaced in the instant after a run has checked its name, that run may still
+  save or remove the record once, even if the record is by then another run's.
+- A program that holds no lock isn't noticed, and an idle SQLite connection holds none unless it's in
+  WAL mode. Nor is a lock that starts at byte 3 × 2^61 or later, far past any of SQLite's.
+- Each run looks for journals and hard links once, before its first change. SQLite can't start a
+  journal after that, but one that's copied there isn't noticed.
 
 ## How it works
 `make` describes each changed page as pieces of old pages, zeros and fresh bytes (src/matcher.stet).
@@ -81,9 +97,16 @@ nothing else changes it meanwhile, and they know the old and new files by size a
   exits with 1. A patch only starts on the old file, only resumes from its own record, and does
   neither unless finishing would give the new file. A patch or a record with a wrong checksum is
   never used.
+- **A database that's in use, or has a pending journal, isn't changed.** `apply` first gets an
+  exclusive `flock` and an exclusive lock on the file's bytes. Then it finds that each journal is
+  missing, empty or begins with a zero. `check` does the same with shared locks, and `make` looks at
+  both files' journals. The journals' names, and that the locks last for the run, are only tested.
+- **A patch doesn't start on a hard link, or remove itself.** It only starts on a file that it found to
+  have one name. Nothing changes unless the patch was found to be neither the record nor its draft.
 - **The right file is accepted.** If the patch turns it into the new one and there's no record, then
-  once it's locked and has no pending journal, it's only refused for a hard link or for want of
-  disk space. How much it asks for is only tested.
+  once it's past the checks on locks, journals and the patch's name, it's only refused for a hard link
+  or for want of disk space. That those checks refuse nothing else is only tested, and so is how much
+  space it asks for.
 - **The record that's loaded is the one that was saved.** It's only replaced by a durable rename of a
   finished draft, and only a missing file counts as no record. Each record fits its patch, and none
   has fewer steps built than the one before.
@@ -118,9 +141,9 @@ pieces, ordering them or encoding them.
 - A stop leaves the database at a size that the next run expects, and a draft never harms the last
   record.
 - The patch that `make` writes names the two files that it was given, and reads back as it was planned.
-- Damage changes the checksum, and two runs at once on one file don't interfere. If the file is
-  replaced in the instant after one run has checked its name, that run may still save or remove the
-  record once, even if the record is by then another run's.
+- Damage changes the checksum, and two runs at once on one file don't interfere.
+- Each refusal's message and advice, their order, and that journals are left as they were.
+  test/sqlite.py tries a real SQLite that has crashed, is open or is writing, and real locks.
 - The records fit in `--scratch`, and patching fits in the space that it asks for, even in a sparse
   file. That leaves out the disk's rounding to blocks, and a disk that compresses or keeps snapshots.
 - Ordering only adds bytes to the patch if they lie on a cycle. How few it adds is a heuristic.
