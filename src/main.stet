@@ -129,6 +129,7 @@ fn apply(database_path: Path, patch_path: Path) {
     Disk.lock,
     applying.apply,
   ]
+
   claim before io.open_to_write(_, create, _) { not create }
   claim before applying.apply(file, _, _, _) {
     load_patch returned _ and has_locked(file, shared: false)

@@ -10,6 +10,7 @@ import subprocess
 import sys
 
 PROGRAM = os.environ["PROGRAM"]
+TOP = pathlib.Path.cwd()
 
 
 def connect(name, *statements):
@@ -57,7 +58,6 @@ def set_up(name, journal_mode):
     assert run("make old new patch").returncode == 0
 
 
-TOP = pathlib.Path.cwd()
 CRASH = """
 import os, sqlite3, sys
 database = sqlite3.connect("db", isolation_level=None)
@@ -67,7 +67,7 @@ os._exit(0)
 
 for mode, journal, script in [
     ("wal", "db-wal", "insert into samples values (2)"),
-    ("delete", "db-journal", "pragma cache_size = 1; begin; update samples set reading = zeroblob(99999)"),
+    ("delete", "db-journal", "pragma cache_size = 1; begin; update samples set reading = zeroblob(1e5)"),
 ]:
     set_up("crashed", mode)
     subprocess.run([sys.executable, "-c", CRASH, script], check=True)
