@@ -1,10 +1,10 @@
 # Notes
 
 ## Open questions about the spec
-- **Should a patch resume on a backup that was linked into the database's place?** A stopped patch
-  resumes whatever names its file has. So after `ln -f backup db`, if the patch had stopped so early
-  that finishing still gives the new file, it resumes and the backup changes too. We could refuse a
-  file with a second name whenever it still has the old file's hash.
+- **Should `--abandon` be allowed after a disk error, before the machine has restarted?** After a
+  failed sync, pages may read back though they aren't on the disk. A patch that resumes writes them
+  again, but a repair takes them as they read, so rule 1 may not hold. No later run can tell that this
+  happened, so we allow it, and README.md says to restart first.
 
 ## Rules that must always hold
 1. When patching says that it has finished, my file is the new one, byte for byte, and stays so.
@@ -15,6 +15,11 @@
 6. Ordering the overwrites adds no bytes to the patch, except to break a circular dependency.
 7. A patch never changes a database that another program has locked, or that has a pending journal.
 8. A refusal leaves the database, its journals, the progress record and the patch as they were.
+9. Whatever bytes the vessel has, the patch from its inventory gives the new file, byte for byte. If
+   the database has changed since, or two fingerprints collide, it's refused before anything changes.
+10. However often a repair is killed, running the same command again finishes it. From the old record
+    until the database is the new file, `status` never says that no patch is in progress.
+11. Taking an inventory changes no existing file.
 
 ## Other rules
 - A database that's already the new file is a success, and not a different starting file.
@@ -23,20 +28,29 @@
 - A power cut may tear a page, so every new page passes through the progress record, and the least
   scratch space is a little over two pages.
 - If the database is replaced by the old file or the new one while a patch is stopped, applying that
-  patch again puts things right. Any other patch is refused while the progress record is there.
+  patch again puts things right. Any other patch needs `--abandon` while the record is there.
 - A run stops, and leaves the progress record alone, if the database's name no longer leads to the
   file that it opened. It looks before each round, and before it says that it has finished.
-- A damaged progress record is never ignored, and an unfinished patch can't be undone.
+- A damaged record, or another patch's, is only given up with `--abandon`, and only if the database is
+  this patch's starting file or its finished one. Any other file is refused as a different starting
+  file. A record that names this patch but doesn't fit it is damaged. An unfinished patch can't be undone.
+- A record that's given up stays until this patch's first record replaces it. So the disk needs room
+  for that one, of up to 256 bytes, however much the old one will free.
 - A patch is refused at its start if the disk hasn't room for the file's growth, the scratch space,
   and the holes that it may fill in a sparse file. There, a block of zeros is taken for a hole.
 - The refusals come in this order: a patch that can't be read as one, "in use", a patch that has one
   of the record's names, a pending journal, the wrong record or file, a hard link, and want of space.
-- `check` holds shared locks while it runs, so SQLite can read meanwhile, but can't write to the
-  database's own file. `make` takes no lock.
-- On a disk that can't lock ranges of bytes, `apply` and `check` exit with 3.
+- `check` and `inventory` hold shared locks while they run, so SQLite can read meanwhile, but can't
+  write to the database's own file. `make` takes no lock.
+- On a disk that can't lock ranges of bytes, `apply`, `check` and `inventory` exit with 3.
 - Any record, even a damaged one, makes the advice on a journal "move the journal away".
 - A journal that's a folder, a pipe or a device can't be read. A link to nothing is no journal.
 - `make` won't save its patch over either file's `-wal`, `-journal` or `-shm`, and exits with 2.
+- `inventory` won't take the name of the database's `-shm` either, and a link to nothing counts as a
+  FILE that exists. It looks at FILE's name before it opens the database.
+- `inventory` syncs the database, so that a power cut doesn't change the file that it describes.
+- A page's fingerprint is the first 8 bytes of its SHA-256. A page on board is known if it has the
+  length and the fingerprint of the page at the same place in OLD or NEW. If both, it's taken for OLD's.
 - A patch that has to start again on a restored database is refused for a hard link, like a new one.
 - The progress record is beside the database, after following a symbolic link, and has its
   permissions. The next record is written to `DATABASE.progress.new` first, so the scratch space
