@@ -48,8 +48,12 @@ fn is_pending(journal: Path) -> Bool {
   file.read_exact(0, 1) is some(first) and first[0] != 0
 }
 
-// Whether `file` is one of the database's journals, or their index.
+// The names of the database's journals, and of their index.
+pub fn names(database: Path) -> List<Path> {
+  [wal, journal] = journals_of(database)
+  [wal, journal, "{database}-shm"]
+}
+
 pub fn is_journal_of(file: Path, database: Path) -> Bool {
-  journals_of(database).any(journal => reading.leads_to(journal, file))
-    or reading.leads_to("{database}-shm", file)
+  names(database).any(name => reading.leads_to(name, file))
 }

@@ -7,11 +7,13 @@ import settings
 import sha256
 import system { Disk }
 import ./applying { Replaced, Stopped, WrongResult }
+import ./inventory { Inventory }
 import ./journals { Pending }
 import ./making
 import ./patch { Digest, PageSize }
 import ./patch_format { Unreadable }
 import ./progress { NameTaken }
+import ./reading
 import ./schedule { Schedule, Unworkable }
 import ./summary
 import ./survey { Refusal }
@@ -23,13 +25,21 @@ type Command =
   | check(database: cli.File, patch: cli.File)  // say what apply would do, and change nothing
   | apply(database: cli.File, patch: cli.File)  // start or resume patching
   | status(database: cli.File)  // say whether a patch is unfinished
+  | inventory(database: cli.File, file: cli.File, InventoryOptions)  // list its pages, for a repair
+
+const usual_page_size = 4096
 
 data MakeOptions {
-  page_size: PageSize = 4096,  // the size of the database's pages
-  scratch: Text = "16M",       // how much disk patching may use beside the database
+  page_size: PageSize = usual_page_size,  // the size of the database's pages
+  scratch: Text = "16M",                  // how much disk patching may use beside the database
+}
+
+data InventoryOptions {
+  page_size: PageSize = usual_page_size,  // the size of the database's pages
 }
 
 Command is cli.Cli
+InventoryOptions is cli.Cli { page_size as "--page-size BYTES" }
 
 MakeOptions is cli.Cli {
   page_size as "--page-size BYTES", scratch as "--scratch SIZE"
@@ -177,6 +187,40 @@ fn status(database_path: Path) -> u8 {
   1
 }
 
+// It never reads the progress record, so it works whatever has become of that.
+fn take_inventory(database_path: Path, inventory_path: Path, page_size: PageSize) {
+  // It only creates the inventory's file, and replaces nothing.
+  claim never uses files except [files.read, io.File.lock, Disk.lock, io.File.sync, io.save_new]
+  claim before io.save_new(path, _, _) { path == inventory_path }
+
+  // It doesn't look at a database that's being changed, or that has changes in a journal.
+  claim before Inventory.of_file(file, _) {
+    has_locked(file, shared: true) and journals.refuse_pending(database_path) returned _
+  }
+
+  name_taken = Usage { message: "the inventory's file already exists" }
+  if io.exists(inventory_path) { fail name_taken }
+  for name in journals.names(database_path) + progress.names(database_path) {
+    if reading.would_lead_to(name, inventory_path) {
+      fail Usage { message: "the inventory would be at {name.display()}, which the database needs" }
+    }
+  }
+
+  database = file_details.open_regular_file(database_path)
+  lock(database, shared: true)
+  journals.refuse_pending(database_path)
+
+  // A power cut could still undo what a killed patch last wrote, and the repair would be refused.
+  database.sync() catch io.Error { reason: :read_only | :unsupported, .. } {}
+
+  taken = database.fail_if_changed(() => Inventory.of_file(database, page_size))
+  io.save_new(inventory_path, inventory.encode(taken)) catch io.Error { reason: :exists, .. } {
+    fail name_taken
+  }
+
+  Console.print(summary.of_inventory(taken))
+}
+
 // Follows a symbolic link, so that the progress record and the journals are found by either name.
 fn locate(database: cli.File) -> Path { file_details.resolve_link(database.path()) }
 
@@ -298,9 +342,10 @@ fn refuse(reason: Str) -> u8 { report(1, "refused: {reason}") }
 
 fn main() -> u8 {
   // No other command changes a file, even on the way to its own function.
-  claim never uses files except [files.read, io.File.lock, Disk.lock, make, apply]
+  claim never uses files except [files.read, io.File.lock, Disk.lock, make, apply, take_inventory]
   claim before make(_, _, _, _) { cli.read<Command> returned :make(_, _, _, _) }
   claim before apply(_, _) { cli.read<Command> returned :apply(_, _) }
+  claim before take_inventory(_, _, _) { cli.read<Command> returned :inventory(_, _, _) }
 
   // `apply` exits with 0 only if it finished, with 1 only if it changed nothing, and with 4 if the
   // file came out wrong or was replaced.
@@ -322,6 +367,9 @@ fn main() -> u8 {
       :check(database, patch) => check(locate(database), patch.path())
       :apply(database, patch) => apply(locate(database), patch.path())
       :status(database) => return status(locate(database))
+      :inventory(database, file, options) => {
+        take_inventory(locate(database), file.path(), options.page_size)
+      }
     }
   } catch e {
     return match e {

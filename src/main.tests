@@ -4,7 +4,8 @@ import sim
 import system { Disk, FakeDisk }
 import unix { FileControl }
 import server/scenarios {
-  CommandResult, check_concurrent, main_host, power_loss, read_file_bytes, run_command, write_file,
+  CommandResult, check_all_or_nothing, check_concurrent, main_host, power_loss, read_file_bytes,
+  run_command, write_file,
 }
 
 // With pages of 8 bytes: the first three rotate, the fourth is edited, the fifth stays, and the
@@ -401,6 +402,7 @@ table Concurrent | arguments: Str {
   apply          | "apply db patch"
   apply_other    | "apply db other"
   check          | "check db patch"
+  inventory      | "inventory db inv"
 }
 
 test "two commands at once act as if one ran after the other" (
@@ -541,7 +543,7 @@ test "a database is patched just when no journal is pending, and its journals ar
     name = name_for("db", by_link)
     has_record = read_file_bytes("db.progress") is not none
     for journal in neighbors.put_beside("db") {
-      for command in ["check {name} patch", "apply {name} patch"] {
+      for command in ["check {name} patch", "apply {name} patch", "inventory {name} inv"] {
         expect_refusal(command, journal)
         advice = run_command(command).stderr
         expect advice.contains("move the journal away") == has_record
@@ -552,6 +554,7 @@ test "a database is patched just when no journal is pending, and its journals ar
     }
 
     before = files_beside("db")
+    expect run_command("inventory {name} inv").exit_code == 0
     expect_usual_outcome(stage, name)
     expect files_beside("db") == before
   })
@@ -589,7 +592,9 @@ test "a journal that can't be read isn't taken for a harmless one" with scenario
     }
 
     before = every_file()
-    result = run_command(each("apply db patch", "check db patch", "make db new p", "make old db p"))
+    result = run_command(
+      each("apply db patch", "check db patch", "make db new p", "make old db p", "inventory db inv")
+    )
     expect result.exit_code == 3 and result.stderr.contains(journal.display())
     expect every_file() == before
   })
@@ -633,7 +638,7 @@ fn OtherLock.try_to_take(self, shared: Bool) -> io.File? {
   })
 }
 
-test "any lock stops apply, and an exclusive one stops check, before any journal does" (
+test "any lock stops apply, and an exclusive one stops check and inventory, before any journal does" (
   stage: Stage,
   other: OtherLock,
   shared: Bool,
@@ -648,8 +653,11 @@ test "any lock stops apply, and an exclusive one stops check, before any journal
     expect_refusal("apply db patch", "the database is in use")
     if shared {
       expect run_command("check db patch") == unlocked
+      expect run_command("inventory db inv").stderr
+        == if has_journal { unlocked.stderr } else { "" }
     } else {
       expect_refusal("check db patch", "the database is in use")
+      expect_refusal("inventory db inv", "the database is in use")
     }
 
     expect main_host().run_function(() => Disk.close(holder.handle)) is :done
@@ -810,4 +818,89 @@ test "nobody is told to rename a real record, or a draft that isn't the patch" w
 
     expect_usual_outcome(:stopped)
   })
+}
+
+test "an inventory is taken whatever the record is, and adds only its own file" with scenarios {
+  with_files(old_text, new_text, () => {
+    reach(each(Stage.all))
+    write_file("db.progress.new", "a draft that a kill left")
+    contents = read_database()
+    var expected = every_file()
+    (option, pages) = each(("", "1, at 4,096"), ("--page-size 1", "{contents.size}, at 1"))
+    expect run_command("inventory db inv {option}") == CommandResult {
+      stdout: "file     {contents.size} bytes, SHA-256 {codec.hex(sha256.sha256(contents))}\n"
+        + "pages    {pages} bytes each\n",
+    }
+
+    expected["inv"] = read_file_bytes("inv") else panic("the inventory was taken")
+    expect every_file() == expected
+  })
+}
+
+fn expect_usage(command: Str, words: Str) {
+  before = every_file()
+  result = run_command(command)
+  expect result.exit_code == 2 and result.stdout == "" and result.stderr.contains(words)
+  expect every_file() == before
+}
+
+test "an inventory replaces nothing" with scenarios {
+  with_files(old_text, new_text, () => {
+    main_host().run_function(() => {
+      io.make_folders("folder")
+      file_details.make_symlink("nothing", at: "link")
+    })
+
+    for name in ["db", "new", "folder", "link"] { expect_usage("inventory db {name}", "exists") }
+    expect_usage("inventory db inv --page-size 0", "--page-size")
+  })
+}
+
+test "nor does it replace a file that appears while it's being taken" with scenarios {
+  with_files(old_text, new_text, () => {
+    operation = each(1..=max_file_operations)
+    (result, was_free) = sim.pause_at_file_operation(
+      operation,
+      1m,
+      () => run_command("inventory db inv"),
+      _ => main_host().run_function(() => {
+        file = io.create_new("inv", replacing: none) catch _ { return false }
+        file.add("mine")
+        true
+      }),
+    )
+
+    if operation == max_file_operations { expect was_free is none }
+    if was_free == true {
+      expect result == failure(2, "the inventory's file already exists")
+      expect read_file_bytes("inv") == "mine".bytes
+    } else {
+      expect result.exit_code == 0
+    }
+  })
+}
+
+test "an inventory doesn't become a journal, the record or its draft, by any route" with scenarios {
+  with_files(old_text, new_text, () => {
+    name = "db{each("-wal", "-journal", "-shm", ".progress", ".progress.new")}"
+    database = name_for("db", by_link: each(false, true))
+    main_host().run_function(() => {
+      io.make_folders("far")
+      file_details.make_symlink(".", at: "near")
+    })
+
+    for folder in ["", "./", "far/../", "near/", "/here/"] {
+      expect_usage("inventory {database} {folder}{name}", name)
+    }
+
+    expect run_command("inventory {database} far/{name}").exit_code == 0
+    expect run_command("inventory {database} {name}.inv").exit_code == 0
+
+    main_host().run_function(() => file_details.make_symlink("inv", at: "./{name}"))
+    expect_usage("inventory {database} inv", name)
+  })
+}
+
+test "an inventory is written whole or not at all" with scenarios {
+  with_files(old_text, new_text, () => check_all_or_nothing("inventory db inv --page-size 8"))
 }

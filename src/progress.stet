@@ -48,6 +48,8 @@ fn record_path(database: Path) -> Path { "{database}.progress" }
 // The next record is written here. The name is fixed, so that what a crash leaves can be found.
 fn draft_path(database: Path) -> Path { "{database}.progress.new" }
 
+pub fn names(database: Path) -> List<Path> { [record_path(database), draft_path(database)] }
+
 // Whether these are the bytes of this record's file. `save` writes such bytes, and `load` reads
 // them.
 spec fn is_file_of(file: [u8], record: Record) -> Bool {
@@ -65,7 +67,7 @@ pub fn refuse_clash(database: Path, file: Path) fails io.Error | NameTaken {
     was_found_apart(file, record_path(database)) and was_found_apart(file, draft_path(database))
   }
 
-  for name in [record_path(database), draft_path(database)] {
+  for name in names(database) {
     if reading.leads_to(name, file) { fail NameTaken { name: name.display() } }
   }
 }
@@ -141,7 +143,7 @@ pub fn remove(database: Path) fails io.Error {
 
 // How much of the scratch space is already taken by what an earlier run left.
 pub fn space_held(database: Path) -> Int fails io.Error {
-  [record_path(database), draft_path(database)].sum(path => {
+  names(database).sum(path => {
     if file_details.metadata(path, follow: false) is some(file) { file.blocks * 512 } else { 0 }
   })
 }

@@ -1,4 +1,5 @@
 // Identifies files, and reads parts of one whose size is known. They may be far larger than memory.
+import file_details
 import io
 import sha256
 import ./patch { Fingerprint, PageSize, Source }
@@ -62,4 +63,14 @@ pub fn fingerprint(file: io.File, size: Size) -> Fingerprint {
 // A name that's too long, or a loop of links, is invalid and leads to no file.
 pub fn leads_to(name: Path, file: Path) -> Bool {
   io.is_same_file(file, name) catch io.Error { reason: :invalid, .. } { false }
+}
+
+// Whether `name` would lead to `file` once that was created.
+pub fn would_lead_to(name: Path, file: Path) -> Bool {
+  {
+    target = file_details.resolve_link(name)
+    io.is_within(file, target) and io.is_within(target, file)
+  } catch io.Error { reason: :invalid, .. } {
+    false
+  }
 }

@@ -1,5 +1,6 @@
-// Describes a file, a patch or its progress for a person.
+// Describes a file, a patch, its progress or an inventory for a person.
 import codec
+import ./inventory { Inventory }
 import ./patch { Fingerprint }
 import ./progress { Record }
 import ./schedule { Schedule }
@@ -35,4 +36,11 @@ pub fn of_patch(schedule: Schedule, size: Size) -> Text {
 
 pub fn of_progress(record: Record) -> Text {
   "{record.built.with_commas()} of {record.step_count.with_noun("page", "pages")} built"
+}
+
+pub fn of_inventory(inventory: Inventory) -> Text {
+  """
+    file     {of_file(inventory.file)}
+    pages    {inventory.page_count().with_commas()}, at {inventory.page_size.with_commas()} bytes each
+    """
 }

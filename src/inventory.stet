@@ -1,0 +1,55 @@
+// What a vessel sends ashore to say what its file holds: a short fingerprint of each page.
+import bytes { Bytes }
+import io
+import sha256
+import ./patch { Fingerprint, PageSize }
+import ./reading
+import ./seal
+
+pub const tag = "pagepatch inventory\n"
+
+// A page's fingerprint is the start of its SHA-256. Two pages may share one, so it only guides
+// `make`. The vessel goes by the hash of the whole file.
+const fingerprint_size = 8
+
+pub data Inventory {
+  page_size: PageSize,
+  file: Fingerprint,
+  fingerprints: List<u8>,  // end to end, since a list of arrays would be saved with their sizes
+} where fingerprints.size == fingerprint_size * file.size.ceil_div(page_size)
+
+pub Inventory is Bytes { is_saved = true }
+
+pub type BadInventory = not_an_inventory | damaged
+
+pub fn Inventory.of_file(file: io.File, page_size: PageSize) -> Inventory {
+  claim never uses files except [files.read]
+
+  size = file.size()
+  chunk_size = reading.chunk_size(page_size)
+  var fingerprints = List<u8>()
+  for start in 0..size by chunk_size {
+    chunk = reading.exactly(file, start, min(chunk_size, size - start))
+    for page in chunk.chunks(page_size) {
+      fingerprints.extend(sha256.sha256(page)[..fingerprint_size])
+    }
+  }
+
+  Inventory { page_size, file: reading.fingerprint(file, size), fingerprints }
+}
+
+pub fn Inventory.page_count(self) -> Size { @file.size.ceil_div(@page_size) }
+
+pub fn encode(inventory: Inventory) -> List<u8> {
+  var sealed = concat([tag, bytes.encode(inventory)])
+  seal.close(edit sealed)
+  sealed
+}
+
+pub fn decode(sealed: [u8]) -> Inventory fails BadInventory {
+  contents = seal.open(sealed, tag) catch broken {
+    fail if broken is :wrong_tag { BadInventory.not_an_inventory } else { BadInventory.damaged }
+  }
+
+  bytes.try_decode<Inventory>(contents) else fail BadInventory.damaged
+}
