@@ -1,6 +1,6 @@
 // Finds where some bytes of the new file were in the old one. As in rsync, the old file is cut into
 // blocks, and a rolling hash looks for those blocks at every offset of the new file.
-import io
+import ./known_file { KnownFile }
 import ./patch { PageSize }
 import ./reading
 
@@ -28,8 +28,9 @@ fn block_size_for(file_size: Size, page_size: PageSize) -> Int {
   min(max(file_size.ceil_div(usual_max_blocks), min_block_size), page_size.ceil_div(2))
 }
 
-pub fn BlockIndex.new(file: io.File, size: Size, page_size: PageSize) -> BlockIndex {
-  block_size = block_size_for(size, page_size)
+pub fn BlockIndex.new(file: KnownFile) -> BlockIndex {
+  size = file.size
+  block_size = block_size_for(size, file.page_size)
   var leaving_factor = multiplier
   for _ in 0..block_size { leaving_factor *%= multiplier }
 
@@ -38,7 +39,7 @@ pub fn BlockIndex.new(file: io.File, size: Size, page_size: PageSize) -> BlockIn
   end = size - size % block_size
   chunk_size = reading.chunk_size(block_size)
   for at in 0..end by chunk_size {
-    chunk = reading.exactly(file, at, min(chunk_size, end - at))
+    chunk = file.read(at, min(chunk_size, end - at))
     index.add(at / block_size, chunk.chunks(block_size).map(hash_of))
   }
 
@@ -56,7 +57,8 @@ fn BlockIndex.add(edit self, first_block: Int, hashes: [u64]) {
   }
 }
 
-// Returns the first hit at or after `from`. Only hashes are compared, so it may be a false one.
+// Returns the first hit at or after `from`. Only hashes are compared, so it may be a false one, or
+// be in a page that's unknown.
 pub fn BlockIndex.next_hit(self, bytes: [u8], from: Int) -> Hit? {
   last = bytes.size - @block_size
   if from > last { return none }

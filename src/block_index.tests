@@ -1,3 +1,4 @@
+import io
 import random
 import system { FakeDisk }
 
@@ -5,7 +6,8 @@ with Fs, Disk, FileInfo, FileControl = FakeDisk.new()
 
 fn index_of(contents: [u8]) -> BlockIndex {
   Fs.files["old"] = contents
-  BlockIndex(io.open("old"), contents.size, page_size: 64)
+  file = io.open("old")
+  BlockIndex(KnownFile.whole(file, contents.size, page_size: 64))
 }
 
 fn tag_at(bytes: [u8], at: Int) -> u64 { tag_of(hash_of(bytes[at..at + 16])) }

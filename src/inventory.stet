@@ -2,7 +2,7 @@
 import bytes { Bytes }
 import io
 import sha256
-import ./patch { Fingerprint, PageSize }
+import ./patch { Fingerprint, PageSize, extent_of }
 import ./reading
 import ./seal
 
@@ -39,6 +39,19 @@ pub fn Inventory.of_file(file: io.File, page_size: PageSize) -> Inventory {
 }
 
 pub fn Inventory.page_count(self) -> Size { @file.size.ceil_div(@page_size) }
+
+// Whether both files have this page, with the same length and fingerprint.
+pub fn Inventory.has_same_page(self, other: Inventory, page: Size) -> Bool {
+  require other.page_size == @page_size
+
+  extent = extent_of(page, @page_size, @file.size) else return false
+  extent_of(page, @page_size, other.file.size) == extent
+    and other.fingerprint_of(page) == @fingerprint_of(page)
+}
+
+fn Inventory.fingerprint_of(self, page: Size) -> [u8] {
+  @fingerprints[page * fingerprint_size..][..fingerprint_size]
+}
 
 pub fn encode(inventory: Inventory) -> List<u8> {
   var sealed = concat([tag, bytes.encode(inventory)])

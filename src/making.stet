@@ -3,10 +3,11 @@ import cores
 import io
 import ./block_index { BlockIndex }
 import ./building
+import ./known_file { KnownFile }
 import ./matcher { Matcher }
 import ./old_file { OldFile }
 import ./ordering
-import ./patch { PageSize, Patch, Step }
+import ./patch { Fingerprint, PageSize, Patch, Step }
 import ./patch_format
 import ./reading
 import ./schedule { Schedule }
@@ -20,7 +21,9 @@ pub fn make(old_file: io.File, new_file: io.File, page_size: PageSize, room: Siz
 
   // The link is too dear to find a fault at the other end, so the patch is tried here first.
   (made, forecast) = old_file.fail_if_changed(() => new_file.fail_if_changed(() => {
-    bytes = patch_format.encode(plan(old_file, new_file, page_size, room))
+    from = reading.fingerprint(old_file, old_file.size())
+    known = KnownFile.whole(old_file, from.size, page_size)
+    bytes = patch_format.encode(plan(known, from, new_file, room))
     schedule = Schedule(patch_format.decode(bytes)) catch e { panic("the patch is unusable: {e}") }
     outcome = building.forecast(old_file, schedule)
     (Made { bytes, schedule }, outcome)
@@ -30,28 +33,23 @@ pub fn make(old_file: io.File, new_file: io.File, page_size: PageSize, room: Siz
   made
 }
 
-fn plan(old_file: io.File, new_file: io.File, page_size: PageSize, room: Size) -> Patch {
-  claim if succeeds { result.page_size == page_size and result.room <= room }
+fn plan(known: KnownFile, from: Fingerprint, new_file: io.File, room: Size) -> Patch {
+  claim if succeeds { result.page_size == known.page_size and result.room <= room }
 
-  from = reading.fingerprint(old_file, old_file.size())
+  page_size = known.page_size
   to = reading.fingerprint(new_file, new_file.size())
-  changes = find_changes(old_file, from.size, new_file, to.size, page_size)
+  changes = find_changes(known, new_file, to.size)
 
   // Half of the room is kept for pages that pass straight through. With less, each round would save
   // all the waiting pages again in order to write only a few.
-  steps = ordering.arrange(changes, room / 2, source => reading.source(old_file, page_size, source))
+  steps = ordering.arrange(changes, room / 2, source => known.source(source))
   Patch { page_size, room: min(room, max(steps.size, 1)), old_file: from, new_file: to, steps }
 }
 
-// Returns a step for each page that differs, in the file's order.
-fn find_changes(
-  old_file: io.File,
-  old_size: Size,
-  new_file: io.File,
-  new_size: Size,
-  page_size: PageSize,
-) -> List<Step> {
-  index = BlockIndex(old_file, old_size, page_size)
+// Returns a step for each page that differs or is unknown, in the file's order.
+fn find_changes(known: KnownFile, new_file: io.File, new_size: Size) -> List<Step> {
+  page_size = known.page_size
+  index = BlockIndex(known)
   chunk_size = reading.chunk_size(page_size)
   starts = List.filled_by(new_size.ceil_div(chunk_size), chunk => chunk * chunk_size)
 
@@ -61,14 +59,14 @@ fn find_changes(
     List<Step>(),
     start => {
       new_bytes = reading.exactly(new_file, start, min(chunk_size, new_size - start))
-      old_bytes = reading.exactly(old_file, start, (old_size - start).clamp(0, new_bytes.size))
+      old_bytes = known.read(start, (known.size - start).clamp(0, new_bytes.size))
 
-      var matcher = Matcher(index, OldFile(old_file, old_size), page_size), steps = List<Step>()
+      var matcher = Matcher(index, OldFile(known), page_size), steps = List<Step>()
       for at in 0..new_bytes.size by page_size {
-        end = min(at + page_size, new_bytes.size)
-        if end <= old_bytes.size and old_bytes[at..end] == new_bytes[at..end] { continue }
-        pieces = matcher.describe(start + at, new_bytes[at..end])
-        steps.push(Step { page: (start + at) / page_size, pieces })
+        (page, end) = ((start + at) / page_size, min(at + page_size, new_bytes.size))
+        is_same = end <= old_bytes.size and old_bytes[at..end] == new_bytes[at..end]
+        if is_same and known.is_known(page) { continue }
+        steps.push(Step { page, pieces: matcher.describe(start + at, new_bytes[at..end]) })
       }
 
       steps

@@ -1,6 +1,8 @@
 import io
 import random
 import system { FakeDisk }
+import ./inventory { Inventory }
+import ./known_file { KnownFile }
 
 with Fs, Disk, FileInfo, FileControl = FakeDisk.new()
 
@@ -9,16 +11,21 @@ fn noise(size: Size) -> List<u8> {
   rng.bytes(size)
 }
 
-// Describes `bytes` as page 1 of the new file, and checks that the pieces add up to them.
-fn describe(contents: [u8], bytes: [u8]) -> List<Piece> {
+// Describes `bytes` as page 1 of the new file, and checks that the pieces add up to them. On board,
+// the `unknown` pages have been damaged.
+fn describe(contents: [u8], bytes: [u8], unknown: [Int] = []) -> List<Piece> {
   Fs.files["old"] = contents
+  Fs.files["db"] = contents
+  for page in unknown { Fs.files["db"][page * 100] ^= 1 }
   file = io.open("old")
-  index = BlockIndex(file, contents.size, page_size: 100)
-  var matcher = Matcher(index, OldFile(file, contents.size), page_size: 100)
+  known = KnownFile.listed(Inventory.of_file(io.open("db"), page_size: 100), file, file)
+  index = BlockIndex(known)
+  var matcher = Matcher(index, OldFile(known), page_size: 100)
   pieces = matcher.describe(100, bytes)
 
   expect pieces.all(piece => piece.size() > 0)
   expect pieces.all(piece => piece is not :copied(source) or source.offset + source.size <= 100)
+  expect pieces.all(piece => piece is not :copied(source) or not unknown.has(source.page))
   expect bytes == pieces.flat_map(piece => match piece {
     :copied(source) => copy contents[source.page * 100 + source.offset..][..source.size]
     :fresh(fresh) => copy fresh
@@ -70,12 +77,27 @@ test "a false hit isn't believed" {
   bytes = noise(100)
   Fs.files["indexed"] = bytes
   Fs.files["old"] = bytes.reversed()
-  (index, file) = (BlockIndex(io.open("indexed"), 100, page_size: 100), io.open("old"))
-  var matcher = Matcher(index, OldFile(file, 100), page_size: 100)
+  (indexed, file) = (io.open("indexed"), io.open("old"))
+  index = BlockIndex(KnownFile.whole(indexed, 100, page_size: 100))
+  known = KnownFile.whole(file, 100, page_size: 100)
+  var matcher = Matcher(index, OldFile(known), page_size: 100)
   expect matcher.describe(0, bytes) == [:fresh(bytes)]
 }
 
-test "any page is described exactly" (seed: u32) {
+test "a run stops at either end of an unknown page, even at bytes that were zeros" {
+  var contents = noise(500)
+  for at in [299, 300] { contents[at] = 0 }
+  bytes = contents[250..350]
+  expect describe(contents, bytes, unknown: [2]) == [:fresh(bytes[..50]), copied(3, 0, 50)]
+  expect describe(contents, bytes, unknown: [3]) == [copied(2, 50, 50), :fresh(bytes[50..])]
+}
+
+test "bytes of an unknown page are found in a later page that has them too" {
+  page = noise(100)
+  expect describe(concat([page, page, page]), page, unknown: [0, 1]) == [copied(2, 0, 100)]
+}
+
+test "any page is described exactly, whichever pages are unknown" (seed: u32) {
   // With few different bytes, there are many overlapping matches.
   var rng = random.new(seed), bytes = List<u8>()
   alphabet = 1 + rng.below(4)
@@ -85,5 +107,8 @@ test "any page is described exactly" (seed: u32) {
     bytes.extend(rng.bytes(rng.below(3)))
   }
 
-  _ = describe(contents, bytes[..1 + rng.below(100)])
+  bytes.truncate(1 + rng.below(100))
+  _ = describe(contents, bytes)
+  pages = List.filled_by(contents.size.ceil_div(100), page => page)
+  _ = describe(contents, bytes, unknown: pages.filter(_ => rng.chance(0.4)))
 }

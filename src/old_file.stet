@@ -1,6 +1,5 @@
-// Compares new bytes with any part of the old file, through a small cache.
-import io
-import ./reading
+// Compares new bytes with any known part of the old file, through a small cache.
+import ./known_file { KnownFile }
 
 const line_size = 4096
 
@@ -11,10 +10,10 @@ const set_count = 16
 
 type Line { start: Int = -1, bytes: List<u8> = [] }
 
-pub type OldFile { file: read io.File, size: Size, lines: List<Line> }
+pub type OldFile { file: read KnownFile, lines: List<Line> }
 
-pub fn OldFile.new(file: io.File, size: Size) -> OldFile {
-  OldFile { file, size, lines: List.filled(set_count * set_size, Line {}) }
+pub fn OldFile.new(file: KnownFile) -> OldFile {
+  OldFile { file, lines: List.filled(set_count * set_size, Line {}) }
 }
 
 // Returns the place in `lines` of the line that has this offset.
@@ -27,18 +26,27 @@ inline fn OldFile.load(edit self, at: Int) -> Int {
 
   // The new line goes first in its set, and the oldest drops out.
   for slot in reverse first + 1..first + set_size { @lines.swap(slot - 1, slot) }
-  @lines[first] = Line {
-    start,
-    bytes: reading.exactly(@file, start, min(line_size, @size - start)),
-  }
-
+  @lines[first] = Line { start, bytes: @file.read(start, min(line_size, @file.size - start)) }
   first
 }
 
 // How many of the first `bytes` are also in the old file from `start` on. That may be outside it.
 pub fn OldFile.match_after(edit self, start: Int, bytes: [u8]) -> Int {
+  count = @compare_after(start, bytes)
+  @file.known_after(start, start + count)
+}
+
+// How many of the last `bytes` are also in the old file just before `end`.
+pub fn OldFile.match_before(edit self, end: Int, bytes: [u8]) -> Int {
+  count = @compare_before(end, bytes)
+  @file.known_before(end - count, end)
+}
+
+// These two take an unknown page for zeros. Most comparisons fail at once, so it's quicker to ask
+// what's known afterward.
+inline fn OldFile.compare_after(edit self, start: Int, bytes: [u8]) -> Int {
   var count = 0
-  while count < bytes.size and 0 <= start + count < @size {
+  while count < bytes.size and 0 <= start + count < @file.size {
     slot = @load(start + count)
     for byte in @lines[slot].bytes[(start + count) % line_size..] {
       if count == bytes.size or bytes[count] != byte { return count }
@@ -49,10 +57,9 @@ pub fn OldFile.match_after(edit self, start: Int, bytes: [u8]) -> Int {
   count
 }
 
-// How many of the last `bytes` are also in the old file just before `end`.
-pub fn OldFile.match_before(edit self, end: Int, bytes: [u8]) -> Int {
+inline fn OldFile.compare_before(edit self, end: Int, bytes: [u8]) -> Int {
   var count = 0
-  while count < bytes.size and 0 < end - count <= @size {
+  while count < bytes.size and 0 < end - count <= @file.size {
     slot = @load(end - count - 1)
     for byte in reverse @lines[slot].bytes[..(end - count - 1) % line_size + 1] {
       if count == bytes.size or bytes[bytes.size - 1 - count] != byte { return count }

@@ -1,0 +1,89 @@
+// What shore knows of the file that a patch starts from. Each of its pages is the one at the same
+// place in the old file or in the new one, or else is unknown.
+import io
+import ./inventory { Inventory }
+import ./patch { Fingerprint, PageSize, Source }
+import ./reading
+
+type Edition = old_file | new_file
+
+pub type KnownFile {
+  old_file: read io.File,
+  new_file: read io.File,
+  pub readonly page_size: PageSize,
+  pub readonly size: Size,  // The file may be longer, but nothing is known past this.
+  pages: List<Edition?>,
+}
+
+// The vessel has the file that it should.
+pub fn KnownFile.whole(file: io.File, size: Size, page_size: PageSize) -> KnownFile {
+  pages = List<Edition?>.filled(size.ceil_div(page_size), :old_file)
+  KnownFile { old_file: file, new_file: file, page_size, size, pages }
+}
+
+// The vessel has sent an inventory of what it has instead.
+pub fn KnownFile.listed(on_board: Inventory, old_file: io.File, new_file: io.File) -> KnownFile {
+  page_size = on_board.page_size
+  in_old = Inventory.of_file(old_file, page_size)
+  in_new = Inventory.of_file(new_file, page_size)
+  size = min(on_board.file.size, max(in_old.file.size, in_new.file.size))
+
+  // The old file comes first, so that its own inventory gives the usual patch, even if fingerprints
+  // collide.
+  pages: List<Edition?> = List.filled_by(size.ceil_div(page_size), page => {
+    if on_board.has_same_page(in_old, page) { return :old_file }
+    if on_board.has_same_page(in_new, page) { :new_file } else { none }
+  })
+
+  KnownFile { old_file, new_file, page_size, size, pages }
+}
+
+pub fn KnownFile.is_known(self, page: Int) -> Bool { @pages.get(page) is some(some(_)) }
+
+pub fn KnownFile.known_count(self) -> Size { @pages.count(edition => edition is not none) }
+
+// How many of the bytes from `start` up to `end` come before the first unknown one.
+pub fn KnownFile.known_after(self, start: Int, end: Int) -> Int {
+  var at = start
+  while at < end and @is_known(at / @page_size) { at += @page_size - at % @page_size }
+  min(at, end) - start
+}
+
+// How many of them come after the last unknown one.
+pub fn KnownFile.known_before(self, start: Int, end: Int) -> Int {
+  var at = end
+  while at > start and @is_known((at - 1) / @page_size) { at -= (at - 1) % @page_size + 1 }
+  end - max(at, start)
+}
+
+// An unknown page reads as zeros, so ask which bytes are known before relying on them.
+pub fn KnownFile.read(self, start: Int, size: Int) -> List<u8> {
+  var bytes = List<u8>()
+  while bytes.size < size {
+    at = start + bytes.size
+    var page = at / @page_size
+    edition = @pages[page]
+
+    // Neighboring pages of one edition take one read.
+    while page * @page_size < start + size and @pages[page] == edition { page += 1 }
+    count = min(page * @page_size, start + size) - at
+    match edition {
+      some(known) => bytes.append(reading.exactly(@file_of(known), at, count))
+      none => bytes.grow_by(count, 0)
+    }
+  }
+
+  bytes
+}
+
+pub fn KnownFile.source(self, source: Source) -> List<u8> {
+  edition = @pages[source.page] else panic("a patch is only made of known pages")
+  reading.source(@file_of(edition), @page_size, source)
+}
+
+fn KnownFile.file_of(self, edition: Edition) -> read io.File {
+  match edition {
+    :old_file => @old_file
+    :new_file => @new_file
+  }
+}
