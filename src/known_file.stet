@@ -1,9 +1,11 @@
 // What shore knows of the file that a patch starts from. Each of its pages is the one at the same
 // place in the old file or in the new one, or else is unknown.
 import io
+import sha256
 import ./inventory { Inventory }
-import ./patch { Fingerprint, PageSize, Source }
+import ./patch { Fingerprint, PageSize, Piece, Source }
 import ./reading
+import ./schedule { Schedule }
 
 type Edition = old_file | new_file
 
@@ -79,6 +81,34 @@ pub fn KnownFile.read(self, start: Int, size: Int) -> List<u8> {
 pub fn KnownFile.source(self, source: Source) -> List<u8> {
   edition = @pages[source.page] else panic("a patch is only made of known pages")
   reading.source(@file_of(edition), @page_size, source)
+}
+
+// Identifies the file that the patch would leave on board. The vessel's own forecast would read
+// whatever was there, but this one panics if the patch copies or keeps any of an unknown page.
+pub fn KnownFile.forecast(self, schedule: Schedule) -> Fingerprint {
+  size = schedule.patch.new_file.size
+  var hash = sha256.Sha256.new()
+  for page in 0..size.ceil_div(@page_size) {
+    hash.add(match schedule.step_that_builds(page) {
+      some(step) => @join(schedule.patch.steps[step].pieces)
+      none => @source(Source { page, offset: 0, size: min(@page_size, size - page * @page_size) })
+    })
+  }
+
+  Fingerprint { size, sha256: hash.digest() }
+}
+
+fn KnownFile.join(self, pieces: [Piece]) -> List<u8> {
+  var contents = List<u8>()
+  for piece in pieces {
+    match piece {
+      :copied(source) => contents.extend(@source(source))
+      :fresh(bytes) => contents.extend(bytes)
+      :zeros(size) => contents.grow_by(size, 0)
+    }
+  }
+
+  contents
 }
 
 fn KnownFile.file_of(self, edition: Edition) -> read io.File {

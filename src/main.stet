@@ -7,7 +7,7 @@ import settings
 import sha256
 import system { Disk }
 import ./applying { Replaced, Stopped, WrongResult }
-import ./inventory { Inventory }
+import ./inventory { BadInventory, Inventory }
 import ./journals { Pending }
 import ./making
 import ./patch { Digest, PageSize }
@@ -30,9 +30,10 @@ type Command =
 const usual_page_size = 4096
 
 data MakeOptions {
-  page_size: PageSize = usual_page_size,  // the size of the database's pages
-  scratch: Text = "16M",                  // how much disk patching may use beside the database
-}
+  page_size: PageSize?,   // the size of the database's pages, 4096 by default
+  scratch: Text = "16M",  // how much disk patching may use beside the database
+  inventory: cli.File?,   // start from the vessel's file, which this inventory describes
+} where page_size is none or inventory is none, "--page-size can't be given with --inventory"
 
 data InventoryOptions {
   page_size: PageSize = usual_page_size,  // the size of the database's pages
@@ -42,7 +43,7 @@ Command is cli.Cli
 InventoryOptions is cli.Cli { page_size as "--page-size BYTES" }
 
 MakeOptions is cli.Cli {
-  page_size as "--page-size BYTES", scratch as "--scratch SIZE"
+  page_size as "--page-size BYTES", scratch as "--scratch SIZE", inventory as "--inventory FILE"
 }
 
 data Usage { message: Text }
@@ -60,7 +61,13 @@ fn make(old_path: Path, new_path: Path, patch_path: Path, options: MakeOptions) 
     has_no_pending_journal(old_path) and has_no_pending_journal(new_path)
   }
 
-  room = room_for(options)
+  claim before making.repair(_, _, _, _) {
+    has_no_pending_journal(old_path) and has_no_pending_journal(new_path)
+  }
+
+  on_board = options.inventory.map(file => load_inventory(file.path(), patch_path))
+  page_size = on_board?.page_size else options.page_size else usual_page_size
+  room = room_for(options.scratch, page_size)
   if io.is_same_file(patch_path, old_path) or io.is_same_file(patch_path, new_path) {
     fail Usage { message: "the patch would replace one of the files that it compares" }
   }
@@ -77,9 +84,24 @@ fn make(old_path: Path, new_path: Path, patch_path: Path, options: MakeOptions) 
     }
   }
 
-  made = making.make(old_file, new_file, options.page_size, room)
+  made = match on_board {
+    some(listed) => making.repair(old_file, new_file, listed, room)
+    none => making.make(old_file, new_file, page_size, room)
+  }
+
   io.save(patch_path, made.bytes)
   Console.print(summary.of_patch(made.schedule, made.bytes.size))
+  if on_board is some(listed) {
+    Console.print(summary.of_unknown(made.unknown_pages, listed))
+  }
+}
+
+fn load_inventory(path: Path, patch_path: Path) -> Inventory {
+  if io.is_same_file(patch_path, path) {
+    fail Usage { message: "the patch would replace the inventory" }
+  }
+
+  inventory.decode(read_tagged(path, inventory.tag) else fail BadInventory.not_an_inventory)
 }
 
 // Unlike `locate`, it follows links that mayn't be written through, such as /dev/stdin. An open
@@ -94,13 +116,13 @@ spec fn has_no_pending_journal(path: Path) -> Bool {
   }
 }
 
-fn room_for(options: MakeOptions) -> Size {
-  parsed = settings.SizeBase.binary.parse_size(options.scratch)
+fn room_for(scratch_option: Str, page_size: PageSize) -> Size {
+  parsed = settings.SizeBase.binary.parse_size(scratch_option)
   some(some(scratch)) = parsed.map(size => Size.of(size))
     else fail Usage { message: "--scratch has to be a size, such as 65536, 64K or 16M" }
 
-  progress.room_in(scratch, options.page_size) else {
-    least = progress.scratch_for(1, options.page_size)
+  progress.room_in(scratch, page_size) else {
+    least = progress.scratch_for(1, page_size)
     fail Usage { message: "--scratch has to be at least {least} bytes for pages of this size" }
   }
 }
@@ -285,14 +307,18 @@ fn load_patch(path: Path) -> (Schedule, Digest) {
   (Schedule(patch_format.decode(bytes)), sha256.sha256(bytes))
 }
 
-// It looks at the tag first, since a database that's named by mistake may not fit in memory.
 fn read_patch_file(path: Path) -> List<u8> {
   claim before io.reader(from) { from == path }
   claim if succeeds { io.Reader.read_all returned result }
 
+  read_tagged(path, patch_format.tag) else fail Unreadable.not_a_patch
+}
+
+// It looks at the tag first, since a database that's named by mistake may not fit in memory.
+fn read_tagged(path: Path, tag: Str) -> List<u8>? {
   var input = io.reader(path)
-  _ = input.fill(patch_format.tag.size)
-  if not input.buffered().starts_with(patch_format.tag) { fail Unreadable.not_a_patch }
+  _ = input.fill(tag.size)
+  if not input.buffered().starts_with(tag) { return none }
   input.read_all()
 }
 
@@ -326,6 +352,11 @@ table explain_unreadable(problem: Unreadable) -> Str {
   :not_a_patch => "this isn't a patch, or it's from another version of pagepatch"
   :damaged     => "the patch is damaged or incomplete, so send it again"
   :malformed   => "the patch is malformed"
+}
+
+table explain_bad_inventory(problem: BadInventory) -> Str {
+  :not_an_inventory => "this isn't an inventory"
+  :damaged          => "the inventory is damaged or incomplete, so send it again"
 }
 
 table explain_unworkable(problem: Unworkable) -> Str {
@@ -375,6 +406,7 @@ fn main() -> u8 {
     return match e {
       Unreadable(problem) => refuse(explain_unreadable(problem))
       Unworkable(problem) => refuse(explain_unworkable(problem))
+      BadInventory(problem) => refuse(explain_bad_inventory(problem))
       Refusal(refusal) => refuse(explain_refusal(refusal))
       InUse(_) => refuse("the database is in use")
       NameTaken(taken) =>

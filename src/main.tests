@@ -904,3 +904,156 @@ test "an inventory doesn't become a journal, the record or its draft, by any rou
 test "an inventory is written whole or not at all" with scenarios {
   with_files(old_text, new_text, () => check_all_or_nothing("inventory db inv --page-size 8"))
 }
+
+// Takes db's inventory, and makes the patch called repair from it. Returns what make printed.
+fn make_repair(room: Size = 2, page_size: PageSize = 8, editions: Str = "old new") -> Text {
+  expect run_command("inventory db inv --page-size {page_size}").exit_code == 0
+  scratch = progress.scratch_for(room, page_size)
+  made = run_command("make {editions} repair --inventory inv --scratch {scratch}")
+  expect made.exit_code == 0 and made.stderr == ""
+  made.stdout
+}
+
+test "a repair copies from pages of either edition, and sends what only an unknown page had"
+    with scenarios {
+  with_files(old_text, new_text, () => {
+    // Page 0 is the new file's, and has what the old page 1 had.
+    write_file("db", "Bivalve.????????Copepod.Dugong..Eelgrass")
+    write_file("new", new_text.replace("Fulmar", "Bivalv"))
+    printed = make_repair()
+    expect printed.contains("4 of 6 change") and printed.contains("20 copied, 0 zeros, 10 sent")
+    expect printed == run_command("show repair").stdout + "unknown  1 of 5 on board\n"
+    expect run_command("apply db repair") == CommandResult { stdout: "patched\n" }
+    expect read_file_bytes("db") == read_file_bytes("new")
+  })
+}
+
+test "the inventory of the old file gives the usual patch" (seed: u32) with scenarios {
+  var rng = random.new(seed)
+  old_bytes = rearranged(edit rng, rng.bytes(rng.below(300)))
+  new_bytes = rearranged(edit rng, old_bytes)
+  (room, page_size) = (1 + rng.below(6), 1 + rng.below(50))
+  with_files(old_bytes, new_bytes, () => {
+    pages = old_bytes.size.ceil_div(page_size).with_commas()
+    expect make_repair(room, page_size)
+      == make_patch(room, page_size) + "unknown  0 of {pages} on board\n"
+    expect read_file_bytes("repair") == read_file_bytes("patch")
+  })
+}
+
+// A mix of the two files' pages, with some damage, zeros and any length.
+fn mixed(edit rng: random.Rng, old_bytes: [u8], new_bytes: [u8], page_size: Int) -> List<u8> {
+  var bytes = List<u8>()
+  size = [old_bytes.size, new_bytes.size, rng.below(700)][rng.below(3)]
+  for start in 0..size by page_size {
+    edition = if rng.chance(0.5) { old_bytes } else { new_bytes }
+    if rng.chance(0.9) {
+      bytes.extend(edition[min(start, edition.size)..].first_items(page_size))
+    }
+
+    bytes.grow_to(start + page_size, 0)
+    if rng.chance(0.2) { bytes[start + rng.below(page_size)] ^= 1 }
+  }
+
+  bytes.truncate(size)
+  bytes
+}
+
+test "whatever the vessel has, its repair gives the new file, from known pages alone" (seed: u32)
+    with scenarios {
+  var rng = random.new(seed)
+  old_bytes = rearranged(edit rng, rng.bytes(rng.below(300)))
+  new_bytes = if rng.chance(0.2) { copy old_bytes } else { rearranged(edit rng, old_bytes) }
+  (room, page_size) = (1 + rng.below(6), 1 + rng.below(50))
+  on_board = mixed(edit rng, old_bytes, new_bytes, page_size)
+
+  // The ticket's rules, on the bytes themselves.
+  (old_pages, new_pages) = (old_bytes.chunks(page_size).list(), new_bytes.chunks(page_size).list())
+  var unknown = List<Int>(), finished = List<Int>()
+  for page, bytes in on_board.chunks(page_size).list() {
+    if new_pages.get(page) == bytes {
+      finished.push(page)
+    } else if old_pages.get(page) != bytes {
+      unknown.push(page)
+    }
+  }
+
+  with_files(old_bytes, new_bytes, () => {
+    write_file("db", on_board)
+    printed =
+      make_repair(room, page_size, if old_bytes == new_bytes { "new new" } else { "old new" })
+    pages = on_board.size.ceil_div(page_size)
+    expect printed.ends_with(
+      "unknown  {unknown.size.with_commas()} of {pages.with_commas()} on board\n"
+    )
+
+    patch = patch_format.decode(read_file_bytes("repair") else panic("the repair was made"))
+    for step in patch.steps {
+      expect not finished.has(step.page)
+      expect step.pieces.all(piece => piece is not :copied(source) or not unknown.has(source.page))
+    }
+
+    expect run_command("apply db repair").exit_code == 0
+    expect_patched(new_bytes)
+  })
+}
+
+test "a repair is refused if the database has changed since, even in an unknown page"
+    with scenarios {
+  with_files(old_text, new_text, () => {
+    write_file("db", old_text.replace("Cope", "????"))
+    _ = make_repair()
+    write_file("db", old_text.replace("Cope", each("!!!!", "Cope")))
+    expect_refusal("apply db repair", "the patch is for a file of 40 bytes")
+  })
+}
+
+test "a repair is refused if two fingerprints collided" with scenarios {
+  with_files(old_text, new_text, () => {
+    // A page that's copied, or one that stays, is damaged but has the old page's fingerprint.
+    damaged = old_text.replace(each("Cope", "Eelg"), "????")
+    _ = make_repair()
+    var listed = inventory.decode(read_file_bytes("inv") else panic("the inventory was taken"))
+    listed.file.sha256 = sha256.sha256(damaged)
+    write_file("inv", inventory.encode(listed))
+    write_file("db", damaged)
+
+    expect run_command("make old new repair --inventory inv").exit_code == 0
+    expect_refusal("apply db repair", "the patch's steps don't give the file that it names")
+  })
+}
+
+test "make refuses a bad inventory or bad arguments, and writes no repair" with scenarios {
+  with_files(old_text, new_text, () => {
+    _ = make_repair()
+    whole = read_file_bytes("inv") else panic("the inventory was taken")
+    hard_link("inv", at: "same")
+    for name in ["inv", "./same"] {
+      expect_usage("make old new {name} --inventory inv", "the patch would replace the inventory")
+    }
+
+    for size in [8, 4096] {
+      expect_usage("make old new p --inventory inv --page-size {size}", "--page-size")
+    }
+
+    expect_usage("make old new p --inventory inv --scratch 559", "at least 560 bytes")
+    for name in ["db", "repair"] {
+      expect_refusal("make old new p --inventory {name}", "this isn't an inventory")
+    }
+
+    for bad in [copy whole[..whole.size - 1], concat([whole, "\n"]), copy whole[..5], []] {
+      write_file("bad", bad)
+      expect_refusal("make old new p --inventory bad", "inventory")
+    }
+
+    write_file("new-wal", "changes")
+    expect_refusal("make old new p --inventory inv", "new-wal")
+  })
+}
+
+test "a database that's given as the inventory is refused without being read"
+    with Fs, Disk, FileInfo, FileControl = FakeDisk.new() {
+  Fs.files["db"] = List.filled(1 << 20, u8(7))
+  expect load_inventory("db", "patch") fails BadInventory.not_an_inventory
+  expect bytes_read() <= 1 << 16
+}

@@ -3,6 +3,7 @@ import cores
 import io
 import ./block_index { BlockIndex }
 import ./building
+import ./inventory { Inventory }
 import ./known_file { KnownFile }
 import ./matcher { Matcher }
 import ./old_file { OldFile }
@@ -13,24 +14,52 @@ import ./reading
 import ./schedule { Schedule }
 
 // The patch's file, and what the vessel will read from it.
-pub data Made { bytes: List<u8>, schedule: Schedule }
+pub data Made {
+  bytes: List<u8>,
+  schedule: Schedule,
+  unknown_pages: Size,  // of the file that it starts from
+}
 
 // `room` is how many pages the vessel's progress record may hold.
 pub fn make(old_file: io.File, new_file: io.File, page_size: PageSize, room: Size) -> Made {
   require room >= 1
 
-  // The link is too dear to find a fault at the other end, so the patch is tried here first.
-  (made, forecast) = old_file.fail_if_changed(() => new_file.fail_if_changed(() => {
+  rehearsed(old_file, new_file, () => {
     from = reading.fingerprint(old_file, old_file.size())
-    known = KnownFile.whole(old_file, from.size, page_size)
-    bytes = patch_format.encode(plan(known, from, new_file, room))
-    schedule = Schedule(patch_format.decode(bytes)) catch e { panic("the patch is unusable: {e}") }
-    outcome = building.forecast(old_file, schedule)
-    (Made { bytes, schedule }, outcome)
-  }))
+    made = write(KnownFile.whole(old_file, from.size, page_size), from, new_file, room)
+    forecast = building.forecast(old_file, made.schedule)
+    (made, forecast)
+  })
+}
 
+// The same, but the patch starts from the file that's on board.
+pub fn repair(old_file: io.File, new_file: io.File, on_board: Inventory, room: Size) -> Made {
+  require room >= 1
+
+  rehearsed(old_file, new_file, () => {
+    known = KnownFile.listed(on_board, old_file, new_file)
+    made = write(known, on_board.file, new_file, room)
+    forecast = known.forecast(made.schedule)
+    (made, forecast)
+  })
+}
+
+// The link is too dear to find a fault at the other end, so the patch is tried here first.
+// `attempt` returns a patch, and identifies the file that it gave.
+fn rehearsed(
+  old_file: io.File,
+  new_file: io.File,
+  attempt: fn() -> (Made, Fingerprint) fails io.Error,
+) -> Made {
+  (made, forecast) = old_file.fail_if_changed(() => new_file.fail_if_changed(attempt))
   if forecast != made.schedule.patch.new_file { panic("the patch doesn't give the new file") }
   made
+}
+
+fn write(known: KnownFile, from: Fingerprint, new_file: io.File, room: Size) -> Made {
+  bytes = patch_format.encode(plan(known, from, new_file, room))
+  schedule = Schedule(patch_format.decode(bytes)) catch e { panic("the patch is unusable: {e}") }
+  Made { bytes, schedule, unknown_pages: from.size.ceil_div(known.page_size) - known.known_count() }
 }
 
 fn plan(known: KnownFile, from: Fingerprint, new_file: io.File, room: Size) -> Patch {

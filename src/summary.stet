@@ -44,3 +44,7 @@ pub fn of_inventory(inventory: Inventory) -> Text {
     pages    {inventory.page_count().with_commas()}, at {inventory.page_size.with_commas()} bytes each
     """
 }
+
+pub fn of_unknown(count: Size, on_board: Inventory) -> Text {
+  "unknown  {count.with_commas()} of {on_board.page_count().with_commas()} on board"
+}
