@@ -25,10 +25,17 @@ pub data Stopped { cause: io.Error }
 pub type Outcome = already_new | patched
 
 // Starts the patch, or resumes it. `path` is the database's, and `id` is the SHA-256 of the patch's
-// file.
-pub fn apply(database: io.File, path: Path, schedule: Schedule, id: Digest) -> Outcome {
+// file. `abandon` lets it give up a record that's damaged or is another patch's. That record is
+// replaced by this patch's first, so there's never a moment with none.
+pub fn apply(
+  database: io.File,
+  path: Path,
+  schedule: Schedule,
+  id: Digest,
+  abandon: Bool = false,
+) -> Outcome {
   // Nothing changes until the survey has passed, and so a refusal changes nothing.
-  claim never uses files except [files.read, carry_on, finish]
+  claim never uses files except [files.read, io.File.sync, carry_on, finish]
   claim before carry_on(_, _, _, _) { survey.survey returned _ }
   claim before finish(_, _) { survey.survey returned _ }
   claim if fails Refusal(_) { carry_on never called and finish never called }
@@ -56,6 +63,8 @@ pub fn apply(database: io.File, path: Path, schedule: Schedule, id: Digest) -> O
     survey.check_space,
     progress.scratch_for,
     progress.space_held,
+    progress.space_to_begin,
+    progress.space_taken,
     prelude.Slice.sum,
   ]
 
@@ -67,8 +76,12 @@ pub fn apply(database: io.File, path: Path, schedule: Schedule, id: Digest) -> O
     last reading.fingerprint returned found and found == schedule.patch.new_file
   }
 
-  record = match take survey.survey(database, path, schedule, id) {
-    :from_old_file => Record { patch: id, step_count: schedule.patch.steps.size }
+  record = match take survey.survey(database, path, schedule, id, abandon) {
+    :from_old_file => {
+      // If a power cut undid the other patch's last writes, only its record could mend them.
+      if abandon { database.sync() }
+      Record { patch: id, step_count: schedule.patch.steps.size }
+    }
     :from_record(saved) => saved
     :already_new => {
       finish(database, path)

@@ -3,6 +3,7 @@ import file_details
 import random
 import sha256
 import system { FakeDisk }
+import ./inventory { Inventory }
 import ./making
 import ./patch { Fingerprint, Piece, Source, Step }
 import ./survey { Refusal }
@@ -14,7 +15,13 @@ const page_size = 1536
 
 type Resizing = grows | shrinks
 
-data Update { old_bytes: List<u8>, new_bytes: List<u8>, schedule: Schedule, id: Digest }
+data Update {
+  old_bytes: List<u8>,
+  new_bytes: List<u8>,
+  schedule: Schedule,
+  id: Digest,
+  abandon: Bool = false,
+}
 
 // Saves the old file as db. The new file has a cycle of five pages, a page that's rotated in place,
 // a page that stays, and a short last page.
@@ -42,7 +49,7 @@ fn set_up(resizing: Resizing, room: Size) -> Update {
 }
 
 fn run(update: Update) -> Outcome {
-  apply(io.open_to_write("db", create: false), "db", update.schedule, update.id)
+  apply(io.open_to_write("db", create: false), "db", update.schedule, update.id, update.abandon)
 }
 
 // Returns false if the disk failed. A refusal fails the test.
@@ -370,5 +377,70 @@ test "nor does it touch the record of a later run, on the file that took its pla
 
   _ = run(update)
   io.remove("aside")
+  expect_finished(update)
+}
+
+// Makes the patch from db, as it now reads, to the update's new file.
+fn repair_of(update: Update, room: Size) -> Update {
+  io.save("old", update.old_bytes)
+  io.save("new", update.new_bytes)
+  on_board = Inventory.of_file(io.open("db"), page_size)
+  made = making.repair(io.open("old"), io.open("new"), on_board, room)
+  io.remove("old")
+  io.remove("new")
+  Update { ..update, schedule: made.schedule, id: sha256.sha256(made.bytes), abandon: true }
+}
+
+test "a repair finishes, wherever the first patch stopped and however often the repair does" (
+  seed: u32,
+  resizing: Resizing,
+  is_record_damaged: Bool,
+) {
+  var rng = random.new(seed)
+  update = set_up(resizing, room: 1 + rng.below(4))
+  Disk.garbles_torn_writes = true
+  Disk.power_loss_after = rng.below(60)
+  _ = try_run(update)
+  Disk.restart(rng.below(1000))
+  if is_record_damaged { io.save("db.progress", "garbled") }
+
+  had_record = progress.exists("db")
+  repair = repair_of(update, room: 1 + rng.below(4))
+  stop_many_times(edit rng, repair)
+  if had_record {
+    expect progress.exists("db") or Fs.files["db"] == update.new_bytes
+  }
+
+  _ = run(repair)
+  expect_finished(repair)
+}
+
+test "a record isn't given up while a power cut could undo its patch's last writes" {
+  update = stop_halfway()
+  database = io.open_to_write("db")
+  database.write_at(0, update.new_bytes[..page_size].reversed())
+  repair = repair_of(update, room: 2)
+  record = copy Fs.files["db.progress"]
+
+  Disk.power_loss_after = each(0..20)
+  _ = try_run(repair)
+  Disk.restart(each(0..4))
+  if Fs.files["db.progress"] != record {
+    _ = run(repair)
+    expect_finished(repair)
+  }
+}
+
+test "a large record that's given up makes room for the patch, but not for its first record" {
+  update = Update { ..set_up(:grows, room: 1), abandon: true }
+  io.save("db.progress", List.filled(100_000, u8(7)))
+  Fs.free_bytes = 0
+  expect refusal_of(update) == :no_space(needed: 256, free: 0)
+
+  Fs.free_bytes = 256
+  Disk.power_loss_after = each(0..20)
+  _ = try_run(update)
+  Disk.restart(each(0..4))
+  _ = run(update)
   expect_finished(update)
 }

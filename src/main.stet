@@ -21,9 +21,10 @@ import ./survey { Refusal }
 // Patches a database in place, without room for a second copy.
 type Command =
   | make(old_file: cli.File, new_file: cli.File, patch: cli.File, MakeOptions)  // compare two files
-  | show(patch: cli.File)  // describe a patch
-  | check(database: cli.File, patch: cli.File)  // say what apply would do, and change nothing
-  | apply(database: cli.File, patch: cli.File)  // start or resume patching
+  | show(patch: cli.File)                                                       // describe a patch
+  // say what apply would do, and change nothing
+  | check(database: cli.File, patch: cli.File, ApplyOptions)
+  | apply(database: cli.File, patch: cli.File, ApplyOptions)  // start or resume patching
   | status(database: cli.File)  // say whether a patch is unfinished
   | inventory(database: cli.File, file: cli.File, InventoryOptions)  // list its pages, for a repair
 
@@ -35,11 +36,16 @@ data MakeOptions {
   inventory: cli.File?,   // start from the vessel's file, which this inventory describes
 } where page_size is none or inventory is none, "--page-size can't be given with --inventory"
 
+data ApplyOptions {
+  abandon: Bool,  // give up a progress record that's damaged or is another patch's
+}
+
 data InventoryOptions {
   page_size: PageSize = usual_page_size,  // the size of the database's pages
 }
 
 Command is cli.Cli
+ApplyOptions is cli.Cli
 InventoryOptions is cli.Cli { page_size as "--page-size BYTES" }
 
 MakeOptions is cli.Cli {
@@ -134,25 +140,25 @@ fn show(patch_path: Path) {
   Console.print(summary.of_patch(Schedule(patch_format.decode(bytes)), bytes.size))
 }
 
-fn check(database_path: Path, patch_path: Path) {
+fn check(database_path: Path, patch_path: Path, abandon: Bool = false) {
   // It changes nothing, and doesn't look at a database that's being patched.
   claim never uses files except [files.read, io.File.lock, Disk.lock]
-  claim before survey.survey(file, _, _, _) { has_locked(file, shared: true) }
-  claim before survey.survey(_, path, _, _) {
+  claim before survey.survey(file, _, _, _, _) { has_locked(file, shared: true) }
+  claim before survey.survey(_, path, _, _, _) {
     journals.refuse_pending(path) returned _ and progress.refuse_clash(path, patch_path) returned _
   }
 
   (schedule, id) = load_patch(patch_path)
   database = file_details.open_regular_file(database_path)
   admit(database, database_path, patch_path, shared: true)
-  Console.print(match survey.survey(database, database_path, schedule, id) {
+  Console.print(match survey.survey(database, database_path, schedule, id, abandon) {
     :already_new => "already up to date"
     :from_old_file => "ready to patch"
     :from_record(record) => "ready to resume, with {summary.of_progress(record)}"
   })
 }
 
-fn apply(database_path: Path, patch_path: Path) {
+fn apply(database_path: Path, patch_path: Path, abandon: Bool = false) {
   // Nothing changes unless the patch can be read, and the database has been locked.
   claim never uses files except [
     files.read,
@@ -163,7 +169,7 @@ fn apply(database_path: Path, patch_path: Path) {
   ]
 
   claim before io.open_to_write(_, create, _) { not create }
-  claim before applying.apply(file, _, _, _) {
+  claim before applying.apply(file, _, _, _, _) {
     load_patch returned _ and has_locked(file, shared: false)
   }
 
@@ -171,13 +177,13 @@ fn apply(database_path: Path, patch_path: Path) {
   claim before Disk.lock(_, _, _, mode) { mode is :exclusive }
 
   // Nothing changes while a journal is pending, or if the record would take the patch's place.
-  claim before applying.apply(_, path, _, _) {
+  claim before applying.apply(_, path, _, _, _) {
     journals.refuse_pending(path) returned _ and progress.refuse_clash(path, patch_path) returned _
   }
 
   // It applies that patch to that database, and only says so once it has succeeded.
   claim before io.open_to_write(path, _, _) { path == database_path }
-  claim before applying.apply(_, path, schedule, id) {
+  claim before applying.apply(_, path, schedule, id, _) {
     path == database_path
       and last load_patch(patch_path) returned loaded
       and identical(loaded, (schedule, id))
@@ -188,7 +194,7 @@ fn apply(database_path: Path, patch_path: Path) {
   (schedule, id) = load_patch(patch_path)
   database = io.open_to_write(database_path, create: false)
   admit(database, database_path, patch_path, shared: false)
-  Console.print(match applying.apply(database, database_path, schedule, id) {
+  Console.print(match applying.apply(database, database_path, schedule, id, abandon) {
     :already_new => "already up to date"
     :patched => "patched"
   })
@@ -375,7 +381,10 @@ fn main() -> u8 {
   // No other command changes a file, even on the way to its own function.
   claim never uses files except [files.read, io.File.lock, Disk.lock, make, apply, take_inventory]
   claim before make(_, _, _, _) { cli.read<Command> returned :make(_, _, _, _) }
-  claim before apply(_, _) { cli.read<Command> returned :apply(_, _) }
+  claim before apply(_, _, abandon) {
+    any cli.read<Command> returned :apply(_, _, options) { abandon == options.abandon }
+  }
+
   claim before take_inventory(_, _, _) { cli.read<Command> returned :inventory(_, _, _) }
 
   // `apply` exits with 0 only if it finished, with 1 only if it changed nothing, and with 4 if the
@@ -395,8 +404,8 @@ fn main() -> u8 {
         make(old_file.path(), new_file.path(), patch.path(), options)
       }
       :show(patch) => show(patch.path())
-      :check(database, patch) => check(locate(database), patch.path())
-      :apply(database, patch) => apply(locate(database), patch.path())
+      :check(database, patch, options) => check(locate(database), patch.path(), options.abandon)
+      :apply(database, patch, options) => apply(locate(database), patch.path(), options.abandon)
       :status(database) => return status(locate(database))
       :inventory(database, file, options) => {
         take_inventory(locate(database), file.path(), options.page_size)

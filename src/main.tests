@@ -401,6 +401,7 @@ test "a patch is resumed through a link to the database" with scenarios {
 table Concurrent | arguments: Str {
   apply          | "apply db patch"
   apply_other    | "apply db other"
+  abandon        | "apply db other --abandon"
   check          | "check db patch"
   inventory      | "inventory db inv"
 }
@@ -1056,4 +1057,127 @@ test "a database that's given as the inventory is refused without being read"
   Fs.files["db"] = List.filled(1 << 20, u8(7))
   expect load_inventory("db", "patch") fails BadInventory.not_an_inventory
   expect bytes_read() <= 1 << 16
+}
+
+// A record that isn't the patch's own.
+type Blocking = garbled | other_patch | misfit
+
+fn Blocking.put_in_the_way(self, patch: Str = "patch") {
+  id = sha256.sha256(read_file_bytes(patch) else panic("the patch was made"))
+  record = match self {
+    :garbled => return write_file("db.progress", "garbled\n")
+    :other_patch => progress.Record { patch: [0; 32], step_count: 5 }
+    :misfit => progress.Record { patch: id, step_count: 5, built: 99 }
+  }
+
+  main_host().run_function(() => progress.save("db", record))
+}
+
+test "a record is only abandoned on request, and for the patch's starting file or its finished one"
+    with scenarios {
+  with_files(old_text, new_text, () => {
+    stage = each(Stage.not_begun, :finished, :stopped, :another_file)
+    reach(stage)
+    blocking = each(Blocking.all)
+    blocking.put_in_the_way()
+    reason = if blocking is :other_patch { "another patch" } else { "record is damaged" }
+    for command in ["check", "apply"] { expect_refusal("{command} db patch", reason) }
+
+    (checked, applied) = match stage {
+      :not_begun => ("ready to patch\n", "patched\n")
+      :finished => ("already up to date\n", "already up to date\n")
+      else => {
+        for command in ["check", "apply"] {
+          expect_refusal("{command} db patch --abandon", "is for a file of 40")
+        }
+
+        return
+      }
+    }
+
+    before = every_file()
+    expect run_command("check db patch --abandon") == CommandResult { stdout: checked }
+    expect every_file() == before
+    expect run_command("apply db patch --abandon") == CommandResult { stdout: applied }
+    expect_patched(new_text)
+  })
+}
+
+test "with no record or the patch's own, --abandon changes nothing" with scenarios {
+  with_files(old_text, new_text, () => {
+    reach(each(Stage.not_begun, :stopped))
+    if each(false, true) { write_file("db", each(old_text, new_text, "something else")) }
+    command = "{each("check", "apply")} db patch"
+    start = every_file()
+    usual = run_command(command)
+    end = every_file()
+    for name, contents in start { write_file(name, contents) }
+    expect run_command("{command} --abandon") == usual
+    expect every_file() == end
+  })
+}
+
+test "every other refusal leaves the record that would have been abandoned" with scenarios {
+  with_files(old_text, new_text, () => {
+    reach(:not_begun)
+    each(Blocking.all).put_in_the_way()
+    var holder: io.File? = none
+    reason = match each(0..5) {
+      0 => {
+        holder = OtherLock.flock.try_to_take(shared: false)
+        "in use"
+      }
+      1 => {
+        write_file("db-wal", "changes")
+        "move the journal away"
+      }
+      2 => {
+        hard_link("db", at: "backup")
+        "hard link"
+      }
+      3 => {
+        hard_link("patch", at: "db.progress.new")
+        "rename"
+      }
+      else => {
+        main_host().edit_disk((edit disk) => disk.free_bytes = 0)
+        "only 0 are free"
+      }
+    }
+
+    for command in ["check", "apply"] { expect_refusal("{command} db patch --abandon", reason) }
+    expect (holder is not none) == (reason == "in use")
+  })
+}
+
+test "whatever fails, status shows a patch until the same command has finished the repair"
+    with scenarios {
+  with_files(old_text, new_text, () => {
+    reach(each(Stage.stopped, :record_damaged))
+    _ = make_repair()
+    if simulate(() => run_command("apply db repair --abandon")).exit_code != 0 {
+      expect run_command("status db").exit_code == 1 or read_database() == new_text.bytes
+      expect run_command("apply db repair --abandon").exit_code == 0
+    }
+
+    power_loss()
+    expect_patched(new_text)
+  })
+}
+
+test "status shows a patch at every moment of a repair" with scenarios {
+  with_files(old_text, new_text, () => {
+    reach(each(Stage.stopped, :record_damaged))
+    _ = make_repair(room: 100)
+    operation = each(1..=max_file_operations)
+    (result, seen) = sim.pause_at_file_operation(
+      operation,
+      1m,
+      () => run_command("apply db repair --abandon"),
+      _ => main_host().run_function(() => progress.exists("db") or io.read("db") == new_text.bytes),
+    )
+
+    if operation == max_file_operations { expect seen is none }
+    expect seen != false and result == CommandResult { stdout: "patched\n" }
+  })
 }

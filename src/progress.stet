@@ -142,8 +142,14 @@ pub fn remove(database: Path) fails io.Error {
 }
 
 // How much of the scratch space is already taken by what an earlier run left.
-pub fn space_held(database: Path) -> Int fails io.Error {
-  names(database).sum(path => {
-    if file_details.metadata(path, follow: false) is some(file) { file.blocks * 512 } else { 0 }
-  })
+pub fn space_held(database: Path) -> Int fails io.Error { names(database).sum(space_taken) }
+
+// The free space that a patch's first record needs, which has no pages. An earlier record may be
+// far larger, but it only frees its space once this one has replaced it.
+pub fn space_to_begin(database: Path) -> Int fails io.Error {
+  record_overhead - space_taken(draft_path(database))
+}
+
+fn space_taken(path: Path) -> Int fails io.Error {
+  if file_details.metadata(path, follow: false) is some(file) { file.blocks * 512 } else { 0 }
 }

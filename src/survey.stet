@@ -33,8 +33,15 @@ pub spec fn can_resume(schedule: Schedule, record: Record, disk: [u8]) -> Bool {
     and schedule.patch.new_file.is_of(outcome(schedule, record.built, record.pages, disk))
 }
 
-// `path` is the database's, and `id` is the SHA-256 of the patch's file.
-pub fn survey(database: io.File, path: Path, schedule: Schedule, id: Digest) -> Start {
+// `path` is the database's, and `id` is the SHA-256 of the patch's file. With `abandon`, a record
+// that's damaged or is another patch's counts as none.
+pub fn survey(
+  database: io.File,
+  path: Path,
+  schedule: Schedule,
+  id: Digest,
+  abandon: Bool,
+) -> Start {
   claim never uses files except [files.read]
 
   // A patch only starts on a file that has the old one's size and hash.
@@ -104,13 +111,14 @@ pub fn survey(database: io.File, path: Path, schedule: Schedule, id: Digest) -> 
   }
 
   patch = schedule.patch
-  saved = progress.load(path) catch progress.Damaged(_) { fail Refusal.damaged_record }
+  saved = load_own_record(path, schedule, id) catch Refusal(refusal) {
+    if not abandon { fail refusal }
+    none
+  }
 
   // The record comes first, even if the database reads as the new file. After a failed sync, its
   // last pages may read back without being on the disk.
   if saved is some(record) {
-    if record.patch != id { fail Refusal.other_patch(record.patch) }
-    if not fits(record, schedule) { fail Refusal.damaged_record }
     if is_possible_size(database.size(), patch, record.built)
         and building.forecast(database, schedule, record.built, record.pages) == patch.new_file {
       return :from_record(record)
@@ -131,6 +139,16 @@ pub fn survey(database: io.File, path: Path, schedule: Schedule, id: Digest) -> 
   :from_old_file
 }
 
+fn load_own_record(path: Path, schedule: Schedule, id: Digest) -> Record? {
+  saved = progress.load(path) catch progress.Damaged(_) { fail Refusal.damaged_record }
+  if saved is some(record) {
+    if record.patch != id { fail Refusal.other_patch(record.patch) }
+    if not fits(record, schedule) { fail Refusal.damaged_record }
+  }
+
+  saved
+}
+
 // A disk that fills up does no lasting harm, but leaves the database unusable until there's room.
 fn check_space(database: io.File, path: Path, schedule: Schedule) {
   claim if fails Refusal(refusal) { refusal is :no_space(needed, free) and free < needed }
@@ -138,7 +156,8 @@ fn check_space(database: io.File, path: Path, schedule: Schedule) {
   patch = schedule.patch
   growth = max(patch.new_file.size - patch.old_file.size, 0)
   holes = holes_to_fill(database, schedule)
-  needed = growth + holes + schedule.scratch_size() - progress.space_held(path)
+  at_most = growth + holes + schedule.scratch_size() - progress.space_held(path)
+  needed = max(at_most, progress.space_to_begin(path))
   match Disk.free_space(database.handle) {
     :ok(free) => if free < needed { fail Refusal.no_space(needed, free) }
     :failed(:unsupported) => {}
