@@ -418,7 +418,7 @@ test "a repair finishes, wherever the first patch stopped and however often the 
 test "a record isn't given up while a power cut could undo its patch's last writes" {
   update = stop_halfway()
   database = io.open_to_write("db")
-  database.write_at(0, update.new_bytes[..page_size].reversed())
+  database.write_at(0, update.new_bytes)  // It was killed before it synced or cut the file.
   repair = repair_of(update, room: 2)
   record = copy Fs.files["db.progress"]
 
