@@ -328,6 +328,9 @@ fn read_tagged(path: Path, tag: Str) -> List<u8>? {
   input.read_all()
 }
 
+// A vessel may have no copy to restore. There's a record in the way whenever this is advised.
+const or_repair = "or send an inventory ashore and apply the repair with --abandon"
+
 fn explain_refusal(refusal: Refusal) -> Text {
   match refusal {
     :different_file(found, expected) => {
@@ -336,8 +339,10 @@ fn explain_refusal(refusal: Refusal) -> Text {
     }
     :false_patch => "the patch's steps don't give the file that it names"
     :other_patch(id) => "another patch is unfinished, whose SHA-256 is {codec.hex(id)}"
-    :damaged_record => "the progress record is damaged, so restore the database and remove it"
-    :changed_since_record => "the database has changed since the patch stopped, so restore it"
+    :damaged_record =>
+      "the progress record is damaged, so restore the database and remove it, {or_repair}"
+    :changed_since_record =>
+      "the database has changed since the patch stopped, so restore it, {or_repair}"
     :hard_linked => "the database has a hard link, which would change too, so make that a copy"
     :no_space(needed, free) => {
       "the patch needs {needed.with_commas()} bytes of disk, but only {free.with_commas()} are free"
@@ -424,7 +429,8 @@ fn main() -> u8 {
       Usage(usage) => report(2, usage.message)
       io.Error(problem) => io.report(3, "pagepatch: {problem}")
       Stopped(stop) => io.report(3, "pagepatch: {stop.cause}; apply the patch again to finish it")
-      WrongResult(_) => report(4, "the database was changed during the patch, so restore it")
+      WrongResult(_) =>
+        report(4, "the database was changed during the patch, so restore it, {or_repair}")
       Replaced(_) => report(4, "the database was moved or replaced, so the patch is unfinished")
     }
   }

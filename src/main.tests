@@ -209,8 +209,10 @@ test "another program's write is noticed, unless the file was already finished" 
         expect read_file_bytes("db") == old_text.replace("Eel", "?el").bytes
         expect read_file_bytes("db.progress") is none
       }
-      else =>
-        expect result == failure(4, "the database was changed during the patch, so restore it")
+      else => {
+        advice = "restore it, or send an inventory ashore and apply the repair with --abandon"
+        expect result == failure(4, "the database was changed during the patch, so {advice}")
+      }
     }
   })
 }
@@ -1179,5 +1181,70 @@ test "status shows a patch at every moment of a repair" with scenarios {
 
     if operation == max_file_operations { expect seen is none }
     expect seen != false and result == CommandResult { stdout: "patched\n" }
+  })
+}
+
+test "a refusal that says to restore the database suggests an inventory, and that mends it"
+    with scenarios {
+  with_files(old_text, new_text, () => {
+    reach(:stopped)
+    if each(false, true) {
+      _ = meddle()
+    } else {
+      write_file("db.progress", "")
+      expect_refusal("status db", "or send an inventory")
+    }
+
+    for command in ["check db patch", "apply db patch"] {
+      for words in ["so restore", "or send an inventory"] { expect_refusal(command, words) }
+    }
+
+    _ = make_repair()
+    expect run_command("apply db repair --abandon") == CommandResult { stdout: "patched\n" }
+    expect_patched(new_text)
+  })
+}
+
+test "a power cut after an inventory doesn't change the file that it describes" with scenarios {
+  with_files(old_text, new_text, () => {
+    _ = meddle()  // That write isn't synced.
+    _ = make_repair()
+    main_host().edit_disk((edit disk) => disk.restart(0))
+    expect run_command("apply db repair") == CommandResult { stdout: "patched\n" }
+  })
+}
+
+test "a database with two damaged pages and a damaged record is repaired" with scenarios {
+  old_pages =
+    "anchovy 0123456\nBARRACUDA 78 90\ncuttlefish,deep\nDOLPHIN;SURFACE\neel/migrating/w\n"
+  new_pages =
+    "anchovy 0123456\ncuttlefish,deep\nDOLPHIN;SURFACE\nkrill+swarm+big\neel/migrating/w\n"
+  with_files(old_pages, new_pages, () => {
+    write_file("db", old_pages.replace("anchovy", "anch#vy").replace("DOLPHIN", "DOL#HIN"))
+    write_file("other", old_pages)
+    for name in ["db", "other"] { write_file("{name}.progress", "garbled\n") }
+
+    file = "80 bytes, SHA-256 76801d7e83dd9452ed640e2b96e325d54385dedc03bceebc87c27946bda90415"
+    expect run_command("inventory db inv --page-size 16")
+      == CommandResult { stdout: "file     {file}\npages    5, at 16 bytes each\n" }
+    expect_usage("inventory db new", "exists")
+    expect_refusal("make old new q --inventory db", "inventory")
+
+    expected = """
+      from     {file}
+      to       80 bytes, SHA-256 b1baf8217b4a6de49f542cd73761af5560fea0870a019dc75f813897c11f0bff
+      pages    4 of 5 change, at 16 bytes each
+      bytes    16 copied, 0 zeros, 48 sent
+      scratch  768 bytes, with up to 0 pages waiting
+      patch    169 bytes
+      unknown  2 of 5 on board
+
+      """
+    expect run_command("make old new p --inventory inv") == CommandResult { stdout: expected }
+    expect_refusal("apply db p", "inventory")
+    expect_refusal("apply other p --abandon", "refused")
+    expect run_command("apply db p --abandon") == CommandResult { stdout: "patched\n" }
+    expect run_command("check db p") == CommandResult { stdout: "already up to date\n" }
+    expect_patched(new_pages)
   })
 }
