@@ -1,5 +1,6 @@
 #!/bin/sh
 # Patches a file of $MIB mebibytes whose halves swap, and which grows, so that every page changes.
+# Then it damages the file's first and last pages, and repairs it.
 # It runs the built program, $PROGRAM, in an empty folder.
 set -eu
 size=$((${MIB:-128} * 1024 * 1024))
@@ -10,4 +11,14 @@ head -c "$size" /dev/urandom > db
 "$PROGRAM" make db new patch
 [ "$(wc -c < patch)" -lt $((size / 200)) ]
 "$PROGRAM" apply db patch
+cmp db new
+
+for at in 0 $(($(wc -c < db) - 6)); do
+  printf damage | dd of=db bs=1 seek="$at" conv=notrunc status=none
+done
+
+"$PROGRAM" inventory db inventory
+"$PROGRAM" make new new repair --inventory inventory | grep "^unknown  2 of"
+[ "$(wc -c < repair)" -lt 9000 ]
+"$PROGRAM" apply db repair
 cmp db new
