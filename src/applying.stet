@@ -38,6 +38,7 @@ pub fn apply(
   claim never uses files except [files.read, io.File.sync, carry_on, finish]
   claim before carry_on(_, _, _, _) { survey.survey returned _ }
   claim before finish(_, _) { survey.survey returned _ }
+  claim before io.File.sync(_) { survey.survey returned _ }
   claim if fails Refusal(_) { carry_on never called and finish never called }
 
   // It carries on from the record that the survey loaded, or else from the beginning. Each record
@@ -54,6 +55,17 @@ pub fn apply(
   claim before progress.save(beside, saved) { beside == path and saved.patch == id }
   claim before progress.remove(beside) { beside == path }
 
+  // A record is only given up on request, and once the database is durable.
+  claim before survey.survey(_, _, _, _, may_abandon) { may_abandon == abandon }
+  claim before progress.save(_, _) {
+    not abandon or survey.survey returned :from_record(_) or io.File.sync returned _
+  }
+
+  // There's a record until the database is the new file.
+  claim before progress.remove(_) {
+    last reading.fingerprint returned found and found == schedule.patch.new_file
+  }
+
   // Success is durable, even if the database was already the new file.
   claim if succeeds { finish returned _ }
 
@@ -62,7 +74,6 @@ pub fn apply(
   claim never panics except [
     survey.check_space,
     progress.scratch_for,
-    progress.space_held,
     progress.space_to_begin,
     progress.space_taken,
     prelude.Slice.sum,

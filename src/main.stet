@@ -183,8 +183,9 @@ fn apply(database_path: Path, patch_path: Path, abandon: Bool = false) {
 
   // It applies that patch to that database, and only says so once it has succeeded.
   claim before io.open_to_write(path, _, _) { path == database_path }
-  claim before applying.apply(_, path, schedule, id, _) {
+  claim before applying.apply(_, path, schedule, id, may_abandon) {
     path == database_path
+      and may_abandon == abandon
       and last load_patch(patch_path) returned loaded
       and identical(loaded, (schedule, id))
   }

@@ -94,8 +94,21 @@ pub fn survey(
       refusal is :no_space(_, _)
         or (refusal is :hard_linked
           and any file_details.metadata_of<io.File>(_) returned metadata { metadata.links > 1 })
-        or progress.load returned some(_)
-        or progress.load failed progress.Damaged(_)
+        or (not abandon
+          and (progress.load returned some(_) or progress.load failed progress.Damaged(_)))
+    }
+  }
+
+  // Unless it's asked to, it never passes over a record that isn't its own.
+  claim if succeeds and not abandon {
+    last progress.load(path) returned loaded
+      and (loaded is not some(record) or (record.patch == id and is_record_for(schedule, record)))
+  }
+
+  // If it is, no record gets the finished file refused.
+  claim every disk: List<u8> {
+    if abandon and io.holds(database.name, disk) and schedule.patch.new_file.is_of(disk) {
+      succeeds or fails io.Error(_)
     }
   }
 
