@@ -24,6 +24,9 @@ pub type BadInventory = not_an_inventory | damaged
 
 pub fn Inventory.of_file(file: io.File, page_size: PageSize) -> Inventory {
   claim never uses files except [files.read]
+  claim every disk: List<u8> {
+    if succeeds and io.holds(file.name, disk) { result.file.is_of(disk) }
+  }
 
   size = file.size()
   chunk_size = reading.chunk_size(page_size)
@@ -53,13 +56,28 @@ fn Inventory.fingerprint_of(self, page: Size) -> [u8] {
   @fingerprints[page * fingerprint_size..][..fingerprint_size]
 }
 
+spec fn is_file_of(file: [u8], inventory: Inventory) -> Bool {
+  any contents: List<u8> {
+    bytes.spells(contents, inventory) and file == seal.sealed(tag, contents)
+  }
+}
+
 pub fn encode(inventory: Inventory) -> List<u8> {
+  claim is_file_of(result, inventory)
+
   var sealed = concat([tag, bytes.encode(inventory)])
   seal.close(edit sealed)
   sealed
 }
 
 pub fn decode(sealed: [u8]) -> Inventory fails BadInventory {
+  // An inventory reads back as it was written, and never with a wrong checksum.
+  claim every inventory: Inventory {
+    if is_file_of(sealed, inventory) { succeeds and result == inventory }
+  }
+
+  claim if succeeds { seal.open(sealed, tag) succeeds }
+
   contents = seal.open(sealed, tag) catch broken {
     fail if broken is :wrong_tag { BadInventory.not_an_inventory } else { BadInventory.damaged }
   }

@@ -2,9 +2,10 @@
 // place in the old file or in the new one, or else is unknown.
 import io
 import sha256
+import ./building { joined, outcome }
 import ./inventory { Inventory }
-import ./patch { Fingerprint, PageSize, Piece, Source }
-import ./reading
+import ./patch { Fingerprint, PageSize, Piece, Source, size_of }
+import ./reading { bytes_at }
 import ./schedule { Schedule }
 
 type Edition = old_file | new_file
@@ -78,7 +79,34 @@ pub fn KnownFile.read(self, start: Int, size: Int) -> List<u8> {
   bytes
 }
 
+// Whether each known page of `disk` is the same, in length and bytes, as the one that it's taken
+// for. The other pages may hold anything.
+pub spec fn KnownFile.could_be(self, disk: [u8]) -> Bool {
+  any old_bytes: List<u8> {
+    any new_bytes: List<u8> {
+      io.holds(@old_file.name, old_bytes)
+        and io.holds(@new_file.name, new_bytes)
+        and every page, edition in @pages {
+          every at in page * @page_size..(page + 1) * @page_size {
+            match edition {
+              some(:old_file) => disk.get(at) == old_bytes.get(at)
+              some(:new_file) => disk.get(at) == new_bytes.get(at)
+              none => true
+            }
+          }
+        }
+    }
+  }
+}
+
 pub fn KnownFile.source(self, source: Source) -> List<u8> {
+  claim if succeeds { result.size == source.size }
+  claim every disk: List<u8> {
+    if succeeds and @could_be(disk) and source.offset + source.size <= @page_size {
+      result == bytes_at(disk, source.page * @page_size + source.offset, source.size)
+    }
+  }
+
   edition = @pages[source.page] else panic("a patch is only made of known pages")
   reading.source(@file_of(edition), @page_size, source)
 }
@@ -86,19 +114,62 @@ pub fn KnownFile.source(self, source: Source) -> List<u8> {
 // Identifies the file that the patch would leave on board. The vessel's own forecast would read
 // whatever was there, but this one panics if the patch copies or keeps any of an unknown page.
 pub fn KnownFile.forecast(self, schedule: Schedule) -> Fingerprint {
-  size = schedule.patch.new_file.size
-  var hash = sha256.Sha256.new()
-  for page in 0..size.ceil_div(@page_size) {
-    hash.add(match schedule.step_that_builds(page) {
-      some(step) => @join(schedule.patch.steps[step].pieces)
-      none => @source(Source { page, offset: 0, size: min(@page_size, size - page * @page_size) })
-    })
+  require schedule.patch.page_size == @page_size
+
+  // It's the vessel's forecast, whatever the unknown pages hold.
+  claim never uses files except [files.read]
+  claim every disk: List<u8> {
+    if succeeds and @could_be(disk) { result.is_of(outcome(schedule, 0, [], disk)) }
   }
 
+  size = schedule.patch.new_file.size
+  var hash = sha256.Sha256.new()
+  spec var hashed: [u8] = []
+  for page in 0..size.ceil_div(@page_size) {
+    invariant hash.has_input(hashed) and hashed.size == min(page * @page_size, size)
+    invariant every disk: List<u8> {
+      if @could_be(disk) { appears_at(outcome(schedule, 0, [], disk), hashed, 0) }
+    }
+
+    start = page * @page_size
+    contents = match schedule.step_that_builds(page) {
+      some(step) => @join(schedule.patch.steps[step].pieces)
+      none => @source(Source { page, offset: 0, size: min(@page_size, size - start) })
+    }
+
+    prove contents.size == min(@page_size, size - start)
+    prove every i in 0..contents.size {
+      (start + i) / @page_size == page and (start + i) % @page_size == i
+    }
+
+    prove every disk: List<u8> {
+      if @could_be(disk) { appears_at(outcome(schedule, 0, [], disk), contents, start) }
+    }
+
+    spec before = hash
+    hash.add(contents)
+    proof hash.add_appends_input(before, hashed, contents)
+    spec hashed = hashed + contents
+  }
+
+  prove every disk: List<u8> {
+    if @could_be(disk) { hashed == outcome(schedule, 0, [], disk) }
+  }
+
+  proof hash.digest_matches_spec(hashed)
   Fingerprint { size, sha256: hash.digest() }
 }
 
 fn KnownFile.join(self, pieces: [Piece]) -> List<u8> {
+  proved require every piece in pieces {
+    if piece is :copied(source) { source.offset + source.size <= @page_size }
+  }
+
+  claim if succeeds { result.size == size_of(pieces) }
+  claim every disk: List<u8> {
+    if succeeds and @could_be(disk) { result == joined(pieces, @page_size, disk) }
+  }
+
   var contents = List<u8>()
   for piece in pieces {
     match piece {

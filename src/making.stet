@@ -36,6 +36,13 @@ pub fn make(old_file: io.File, new_file: io.File, page_size: PageSize, room: Siz
 pub fn repair(old_file: io.File, new_file: io.File, on_board: Inventory, room: Size) -> Made {
   require room >= 1
 
+  // The patch that's returned was rehearsed, and gave the file that it names.
+  claim if succeeds {
+    last KnownFile.forecast(_, tried) returned found
+      and tried.patch == result.schedule.patch
+      and found == tried.patch.new_file
+  }
+
   rehearsed(old_file, new_file, () => {
     known = KnownFile.listed(on_board, old_file, new_file)
     made = write(known, on_board.file, new_file, room)
