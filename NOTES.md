@@ -33,7 +33,9 @@
   file that it opened. It looks before each round, and before it says that it has finished.
 - A damaged record, or another patch's, is only given up with `--abandon`, and only if the database is
   this patch's starting file or its finished one. Any other file is refused as a different starting
-  file. A record that names this patch but doesn't fit it is damaged. An unfinished patch can't be undone.
+  file. An unfinished patch can't be undone.
+- A record that names this patch but doesn't fit it is damaged. One that can't be read at all exits
+  with 3, even with `--abandon`.
 - A record that's given up stays until this patch's first record replaces it. So the disk needs room
   for that one, of up to 256 bytes, however much the old one will free.
 - A patch is refused at its start if the disk hasn't room for the file's growth, the scratch space,

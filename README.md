@@ -18,14 +18,14 @@ Close the database first. Until `apply` has succeeded, don't read, move or repla
 patch and `reference.db.progress`, since the patch can't be finished without them.
 
 `apply` is refused at once while another program holds an `flock` on the database, or a lock on a
-range of its bytes, as SQLite does. It keeps both kinds out while it runs. `check` is only refused by
-an exclusive lock.
+range of its bytes, as SQLite does. It keeps both kinds out while it runs. `check` and `inventory`
+are only refused by an exclusive lock.
 
-`apply` and `check` refuse a database that has a pending journal, and `make` refuses either file if
-it has one. A file's journals have its name plus `-wal` or `-journal`, after following a symbolic
-link, and one is pending if it has a first byte that isn't zero. Open and close the database in its
-own program to clear it, or move the journal away if a patch is unfinished. pagepatch never changes
-or removes a journal.
+`apply`, `check` and `inventory` refuse a database that has a pending journal, and `make` refuses
+either file if it has one. A file's journals have its name plus `-wal` or `-journal`, after following
+a symbolic link, and one is pending if it has a first byte that isn't zero. Open and close the
+database in its own program to clear it, or move the journal away if a patch is unfinished. pagepatch
+never changes or removes a journal.
 
 A patch won't start on a database that has a hard link, since a backup that was made that way would
 change too. One that was stopped still resumes. A patch that's the same file as `DATABASE.progress`
@@ -41,7 +41,42 @@ and takes fewer syncs to apply. Patches aren't compressed, so it may pay to comp
 | 1 | Refused, and nothing has changed |
 | 2 | A mistake in the command line |
 | 3 | A file couldn't be read or written. Mend that, and run it again |
-| 4 | Something else changed or moved the database during the patch. Restore it or move it back, and run it again |
+| 4 | Something else changed or moved the database during the patch. Restore it or move it back and run it again, or repair it |
+
+## Repairing a database
+If a patch is refused because the database isn't the file that shore expects, or the progress record
+is damaged, the vessel can tell shore what it has.
+
+1. On board, take an inventory and send it ashore. Then leave the database and its record alone.
+
+       pagepatch inventory reference.db vessel.inventory
+
+   It takes 8 bytes a page and at most 200 more, so about 480 KB for a database of 240 MB. Give it the
+   `--page-size` that your patches use. It exits with 2 if its file exists, or would be one of the
+   database's journals, its record or the record's draft.
+
+2. On shore, make a patch from it. `old.db` is the edition that the vessel should have had, and may be
+   `new.db` itself.
+
+       pagepatch make old.db new.db repair.patch --inventory vessel.inventory
+
+   A page on board is known if it's the same as the one at its place in either edition. The patch
+   leaves alone those that are already new, and copies only from known pages, so light damage or a
+   half-finished patch costs little more than the usual patch. The summary's last line counts the
+   unknown pages. The page size is the inventory's, so `--page-size` is a mistake here.
+
+3. On board, apply it. If it's stopped, run the same command again.
+
+       pagepatch check reference.db repair.patch --abandon
+       pagepatch apply reference.db repair.patch --abandon
+
+   `--abandon` gives up a record that's damaged or is another patch's, but only if the database is
+   exactly this patch's starting file or its finished one. `check`, and any refusal, leave the record.
+   With no record, or this patch's own, the option changes nothing.
+
+If the database has changed since the inventory, the repair is refused, so take another. If it's
+refused because its steps "don't give the file that it names", two fingerprints have collided, so take
+another at a different page size.
 
 ## Limits
 - A power cut counts as a kill, so long as a torn write damages only its own bytes. On a disk that can
@@ -51,7 +86,13 @@ and takes fewer syncs to apply. Patches aren't compressed, so it may pay to comp
   Nothing keeps them out while the patch is stopped.
 - A file that's put there while a patch is stopped is accepted if finishing gives the new one. Any
   bytes of its own are then lost.
-- Patches have a checksum, and aren't signed.
+- That goes for a backup that's linked into the database's place, as by `ln -f backup reference.db`.
+  If the patch stopped early enough, it resumes, and the backup changes too. So restore by copying.
+- After a disk error, restart the machine before you take an inventory or use `--abandon`. Pages that
+  failed to reach the disk may read back until then, and only their own patch would write them again.
+- If `inventory` is killed, it may leave a hidden, unfinished file beside its own. It compares names
+  as they're spelled, so on a disk that ignores case, don't call its file `REFERENCE.DB-WAL`.
+- Patches and inventories have a checksum, and aren't signed.
 - The record goes with the database's name, so `status` doesn't find it by a hard link or after a
   rename. If the file is replaced in the instant after a run has checked its name, that run may still
   save or remove the record once, even if the record is by then another run's.
@@ -64,7 +105,8 @@ and takes fewer syncs to apply. Patches aren't compressed, so it may pay to comp
 `make` describes each changed page as pieces of old pages, zeros and fresh bytes (src/matcher.stet).
 It orders the pages so that readers come before the pages that they read (src/ordering.stet). In a
 cycle, a new page waits in scratch space until its old bytes have been read. If too many wait, the
-one with the least left to read is written, and those bytes go in the patch.
+one with the least left to read is written, and those bytes go in the patch. For a repair,
+the known pages stand in for the old file (src/known_file.stet).
 
 `apply` doesn't trust that order, and works out for itself when each page may be overwritten
 (src/schedule.stet). It checks the file's SHA-256, and rehearses the whole patch without writing
@@ -74,7 +116,7 @@ that needn't wait, and syncs (src/applying.stet). A run that resumes repeats the
 Neither end holds the database in memory, but both hold the patch, which takes about twice its size,
 plus some tens of bytes for each piece and some hundreds for each changed page. `apply` also needs
 about twice the scratch size, and `make` an index of up to 512 MiB (or 1/128 of a file of over 64 GiB,
-at the default page size).
+at the default page size). `inventory` and `make` hold about three times an inventory's size.
 
 | On four cores | Patch | make | apply |
 |-|-:|-:|-:|
@@ -99,14 +141,25 @@ nothing else changes it meanwhile, and they know the old and new files by size a
   never used.
 - **A database that's in use, or has a pending journal, isn't changed.** `apply` first gets an
   exclusive `flock` and an exclusive lock on the file's bytes. Then it finds that each journal is
-  missing, empty or begins with a zero. `check` does the same with shared locks, and `make` looks at
-  both files' journals. The journals' names, and that the locks last for the run, are only tested.
+  missing, empty or begins with a zero. `check` and `inventory` do the same with shared locks, and
+  `make` looks at both files' journals. The journals' names, and that the locks last for the run, are
+  only tested.
 - **A patch doesn't start on a hard link, or remove itself.** It only starts on a file that it found to
   have one name. Nothing changes unless the patch was found to be neither the record nor its draft.
 - **The right file is accepted.** If the patch turns it into the new one and there's no record, then
   once it's past the checks on locks, journals and the patch's name, it's only refused for a hard link
   or for want of disk space. That those checks refuse nothing else is only tested, and so is how much
   space it asks for.
+- **A record is only given up on request.** Without `--abandon`, one that's damaged or is another
+  patch's is never passed over. With it, the database still has to be the patch's old file or its new
+  one, and no record gets either refused. A record is only removed once the database has been read
+  as the new file.
+- **A repair's rehearsal is right, whatever the unknown pages hold.** If the pages that `make` took for
+  known are on board, it computes the hash of just the file that `apply` would leave. Telling
+  which pages are known is only tested, but `apply` rehearses again on the real file.
+- **An inventory replaces nothing.** `inventory` only locks, reads and syncs, and saves its own file
+  under a name that's free. It has the database's size and hash, reads back as it was written, and is
+  never used with a wrong checksum.
 - **The record that's loaded is the one that was saved.** It's only replaced by a durable rename of a
   finished draft, and only a missing file counts as no record. Each record fits its patch, and none
   has fewer steps built than the one before.
@@ -132,12 +185,17 @@ pieces, ordering them or encoding them.
   without it, or before the database is synced and the record is removed.
 - Before it saves or removes the record, `apply` checks that the database's name still leads to the
   file that it opened.
-- `make` decodes its patch and rehearses it on the old file before saving it.
+- `make` decodes its patch and rehearses it before saving it, on the old file or on the known pages.
+  It panics if that gives another file, or uses an unknown page.
 
 ## What's only tested
 - The whole job: the file ends up as the new one, byte for byte, after kills, power cuts with torn
   writes, and failed writes and syncs. A simulated disk tries these at each change, and many times in
   a row, also on steps in random orders with the least room. test/killed.py kills the real program.
+- The whole repair, from any mix of pages and under the same faults, and that `status` shows a patch
+  throughout. test/repair.py repairs a real SQLite database, and checks what that costs.
+- An inventory's fingerprints, its size, the names that it won't take, and that it's whole or absent.
+  The old file's inventory gives the usual patch, and no page that's known to be new is sent.
 - A stop leaves the database at a size that the next run expects, and a draft never harms the last
   record.
 - The patch that `make` writes names the two files that it was given, and reads back as it was planned.
@@ -147,4 +205,4 @@ pieces, ordering them or encoding them.
 - The records fit in `--scratch`, and patching fits in the space that it asks for, even in a sparse
   file. That leaves out the disk's rounding to blocks, and a disk that compresses or keeps snapshots.
 - Ordering only adds bytes to the patch if they lie on a cycle. How few it adds is a heuristic.
-- slow/huge.sh patches a file of 5 GiB.
+- slow/huge.sh patches and repairs a file of 5 GiB.
