@@ -1,10 +1,7 @@
 # Notes
 
 ## Open questions about the spec
-- **Should `--abandon` be allowed after a disk error, before the machine has restarted?** After a
-  failed sync, pages may read back though they aren't on the disk. A patch that resumes writes them
-  again, but a repair takes them as they read, so rule 1 may not hold. No later run can tell that this
-  happened, so we allow it, and README.md says to restart first.
+None.
 
 ## Rules that must always hold
 1. When patching says that it has finished, my file is the new one, byte for byte, and stays so.
@@ -20,6 +17,10 @@
 10. However often a repair is killed, running the same command again finishes it. From the old record
     until the database is the new file, `status` never says that no patch is in progress.
 11. Taking an inventory changes no existing file.
+12. When `apply` succeeds, my database is the last patch's new file, byte for byte, and no progress
+    record is left. It stays locked from the first patch to the last.
+13. With several patches, rules 2, 4 and 8 hold for the whole command. Running the same one again
+    finishes it, and a refusal of any patch comes before the first one changes anything.
 
 ## Other rules
 - A database that's already the new file is a success, and not a different starting file.
@@ -42,6 +43,19 @@
   and the holes that it may fill in a sparse file. There, a block of zeros is taken for a hole.
 - The refusals come in this order: a patch that can't be read as one, "in use", a patch that has one
   of the record's names, a pending journal, the wrong record or file, a hard link, and want of space.
+- With several patches, each of those refusals is looked for in all of them, as far as the wrong file.
+  The rest are then looked for a patch at a time.
+- Several patches begin at the one whose record is there, if it can go on, and otherwise at the first
+  whose old or new file the database is. So a list that comes back to an earlier file, or has a patch
+  twice, may do some work again.
+- Each patch has to start from the new file of the one before it, or to end with that same file. That
+  goes for those that are already applied too. The refusal names both patches.
+- If the database has changed since one of several patches stopped, and none of them fits it, the
+  refusal is in the first one's name, and names the stopped one too.
+- A hard link or want of space that would refuse a later patch refuses the whole command, even if an
+  earlier one could resume. That one can still be applied by itself.
+- Between two patches there's no record, so after a kill there `status` says that none is in progress.
+  The database is then the earlier patch's new file.
 - `check` and `inventory` hold shared locks while they run, so SQLite can read meanwhile, but can't
   write to the database's own file. `make` takes no lock.
 - On a disk that can't lock ranges of bytes, `apply`, `check` and `inventory` exit with 3.
