@@ -5,7 +5,7 @@ import file_details
 import io
 import settings
 import sha256
-import system { Disk }
+import system { Disk, Stdout }
 import ./applying { Replaced, Stopped, WrongResult }
 import ./inventory { BadInventory, Inventory }
 import ./journals { Pending }
@@ -24,9 +24,12 @@ type Command =
   | show(patch: cli.File)                                                       // describe a patch
   // say what apply would do, and change nothing
   | check(database: cli.File, patch: cli.File, ApplyOptions)
-  | apply(database: cli.File, patch: cli.File, ApplyOptions)  // start or resume patching
+  // start or resume patching, with each patch in turn
+  | apply(database: cli.File, patches: Patches, ApplyOptions)
   | status(database: cli.File)  // say whether a patch is unfinished
   | inventory(database: cli.File, file: cli.File, InventoryOptions)  // list its pages, for a repair
+
+type Patches = List<cli.File> where it.size > 0
 
 const usual_page_size = 4096
 
@@ -56,6 +59,26 @@ data Usage { message: Text }
 
 // Another program has locked the database.
 data InUse {}
+
+// One patch was refused, and nothing has changed.
+data Refused { name: Text, reason: Text }
+
+// A patch couldn't start, but it's too late to refuse it, since an earlier one has been applied.
+data Interrupted { name: Text, refusal: Refusal }
+
+// A patch that's the only one goes unnamed.
+data PatchFile { path: Path, name: Text = "" }
+
+fn patch_files(patches: Patches) -> List<PatchFile> {
+  patches.map(file => PatchFile {
+    path: file.path(),
+    name: if patches.size > 1 { file.text() } else { "" },
+  })
+}
+
+fn about(name: Str, message: Str) -> Text {
+  if name.is_empty() { message } else { "{name}: {message}" }
+}
 
 fn make(old_path: Path, new_path: Path, patch_path: Path, options: MakeOptions) {
   // It only writes the patch.
@@ -150,7 +173,7 @@ fn check(database_path: Path, patch_path: Path, abandon: Bool = false) {
 
   (schedule, id) = load_patch(patch_path)
   database = file_details.open_regular_file(database_path)
-  admit(database, database_path, patch_path, shared: true)
+  admit(database, database_path, [PatchFile { path: patch_path }], shared: true)
   Console.print(match survey.survey(database, database_path, schedule, id, abandon) {
     :already_new => "already up to date"
     :from_old_file => "ready to patch"
@@ -158,8 +181,8 @@ fn check(database_path: Path, patch_path: Path, abandon: Bool = false) {
   })
 }
 
-fn apply(database_path: Path, patch_path: Path, abandon: Bool = false) {
-  // Nothing changes unless the patch can be read, and the database has been locked.
+fn apply(database_path: Path, patches: [PatchFile], abandon: Bool = false) {
+  // Nothing changes unless every patch can be read, and the database has been locked.
   claim never uses files except [
     files.read,
     io.open_to_write,
@@ -170,35 +193,52 @@ fn apply(database_path: Path, patch_path: Path, abandon: Bool = false) {
 
   claim before io.open_to_write(_, create, _) { not create }
   claim before applying.apply(file, _, _, _, _) {
-    load_patch returned _ and has_locked(file, shared: false)
+    has_locked(file, shared: false) and every patch in patches { load_patch(patch.path) returned _ }
   }
 
   // It never loosens or lets go of a range.
   claim before Disk.lock(_, _, _, mode) { mode is :exclusive }
 
-  // Nothing changes while a journal is pending, or if the record would take the patch's place.
+  // Nothing changes while a journal is pending, or if the record would take a patch's place.
   claim before applying.apply(_, path, _, _, _) {
-    journals.refuse_pending(path) returned _ and progress.refuse_clash(path, patch_path) returned _
+    journals.refuse_pending(path) returned _
+      and every patch in patches { progress.refuse_clash(path, patch.path) returned _ }
   }
 
-  // It applies that patch to that database, and only says so once it has succeeded.
+  // It applies those patches to that database, and only says so once it has succeeded.
   claim before io.open_to_write(path, _, _) { path == database_path }
   claim before applying.apply(_, path, schedule, id, may_abandon) {
-    path == database_path
-      and may_abandon == abandon
-      and last load_patch(patch_path) returned loaded
-      and identical(loaded, (schedule, id))
+    path == database_path and may_abandon == abandon and any patch in patches {
+      any load_patch(from) returned loaded {
+        from == patch.path and identical(loaded, (schedule, id))
+      }
+    }
   }
 
   claim before Console.print(_) { applying.apply returned _ }
 
-  (schedule, id) = load_patch(patch_path)
+  var links = List<Link>()
+  for patch in patches { links.push(load_link(patch)) }
   database = io.open_to_write(database_path, create: false)
-  admit(database, database_path, patch_path, shared: false)
-  Console.print(match applying.apply(database, database_path, schedule, id, abandon) {
-    :already_new => "already up to date"
-    :patched => "patched"
-  })
+  admit(database, database_path, patches, shared: false)
+
+  for at, link in links {
+    name = patches[at].name
+    outcome = applying.apply(
+      database, database_path, link.schedule, link.id, abandon,
+    ) catch Refusal(refusal) {
+      if at > 0 { fail Interrupted { name, refusal } }
+      fail Refused { name, reason: explain_refusal(refusal) }
+    }
+
+    Console.print(about(name, describe(outcome)))
+    _ = Stdout.flush()  // The next patch may take minutes.
+  }
+}
+
+table describe(outcome: applying.Outcome) -> Str {
+  :already_new => "already up to date"
+  :patched     => "patched"
 }
 
 // It takes no lock, so that it can watch a patch that's running. Returns the exit code.
@@ -254,14 +294,22 @@ fn take_inventory(database_path: Path, inventory_path: Path, page_size: PageSize
 fn locate(database: cli.File) -> Path { file_details.resolve_link(database.path()) }
 
 // Locks the database, and makes the refusals that don't depend on its bytes.
-fn admit(database: io.File, database_path: Path, patch_path: Path, shared: Bool) {
+fn admit(database: io.File, database_path: Path, patches: [PatchFile], shared: Bool) {
   // Once the lock is held, SQLite can't start a journal.
   claim before journals.refuse_pending(_) { lock returned _ }
 
   lock(database, shared)
 
-  // A journal's advice depends on whether there's a record, and the patch mustn't pass for one.
-  progress.refuse_clash(database_path, patch_path)
+  // A journal's advice depends on whether there's a record, and a patch mustn't pass for one.
+  for patch in patches {
+    progress.refuse_clash(database_path, patch.path) catch NameTaken(taken) {
+      fail Refused {
+        name: patch.name,
+        reason: "the patch is at {taken.name}, which the progress record needs, so rename it",
+      }
+    }
+  }
+
   journals.refuse_pending(database_path)
 }
 
@@ -296,6 +344,22 @@ fn lock(database: io.File, shared: Bool) {
       :failed(reason) => fail database.error(reason)
     }
   }
+}
+
+data Link { schedule: Schedule, id: Digest }
+
+fn load_link(patch: PatchFile) -> Link {
+  (schedule, id) = load_patch(patch.path) catch e {
+    reason: Text = match e {
+      Unreadable(problem) => explain_unreadable(problem)
+      Unworkable(problem) => explain_unworkable(problem)
+      io.Error(problem) => fail problem
+    }
+
+    fail Refused { name: patch.name, reason }
+  }
+
+  Link { schedule, id }
 }
 
 fn load_patch(path: Path) -> (Schedule, Digest) {
@@ -383,6 +447,20 @@ fn report(exit_code: u8, message: Str) -> u8 {
 
 fn refuse(reason: Str) -> u8 { report(1, "refused: {reason}") }
 
+fn report_interruption(stop: Interrupted) -> u8 {
+  if stop.refusal is :hard_linked | :no_space(_, _) {
+    return report(
+      3,
+      about(stop.name, "{explain_refusal(stop.refusal)}; mend that, and run it again"),
+    )
+  }
+
+  report(
+    4,
+    about(stop.name, "the database changed between two patches, so restore it, {or_repair}"),
+  )
+}
+
 fn main() -> u8 {
   // No other command changes a file, even on the way to its own function.
   claim never uses files except [files.read, io.File.lock, Disk.lock, make, apply, take_inventory]
@@ -411,7 +489,8 @@ fn main() -> u8 {
       }
       :show(patch) => show(patch.path())
       :check(database, patch, options) => check(locate(database), patch.path(), options.abandon)
-      :apply(database, patch, options) => apply(locate(database), patch.path(), options.abandon)
+      :apply(database, patches, options) =>
+        apply(locate(database), patch_files(patches), options.abandon)
       :status(database) => return status(locate(database))
       :inventory(database, file, options) => {
         take_inventory(locate(database), file.path(), options.page_size)
@@ -424,8 +503,8 @@ fn main() -> u8 {
       BadInventory(problem) => refuse(explain_bad_inventory(problem))
       Refusal(refusal) => refuse(explain_refusal(refusal))
       InUse(_) => refuse("the database is in use")
-      NameTaken(taken) =>
-        refuse("the patch is at {taken.name}, which the progress record needs, so rename it")
+      Refused(refused) => refuse(about(refused.name, refused.reason))
+      Interrupted(stop) => report_interruption(stop)
       Pending(pending) => refuse(explain_pending(pending))
       Usage(usage) => report(2, usage.message)
       io.Error(problem) => io.report(3, "pagepatch: {problem}")

@@ -426,11 +426,17 @@ fn bytes_read() -> Int {
     + Disk.read_at_yielding.calls.sum(call => if call.result is :ok(count) { count } else { 0 })
 }
 
+const not_a_patch = "this isn't a patch, or it's from another version of pagepatch"
+
 test "a database that's given as the patch is refused without being read"
     with Fs, Disk, FileInfo, FileControl = FakeDisk.new() {
   Fs.files["patch"] = "pagepatch 1\n".bytes
   Fs.files["db"] = List.filled(1 << 20, u8(7))
-  expect apply("patch", "db") fails Unreadable.not_a_patch
+  expect apply("patch", [PatchFile { path: "db" }]) fails Refused {
+    name: "",
+    reason: main.not_a_patch,
+  }
+
   expect bytes_read() <= 1 << 16
 }
 
@@ -441,7 +447,10 @@ test "no command reads far into a file that doesn't begin as a patch does"
   match each(0..3) {
     0 => expect show("other") fails Unreadable.not_a_patch
     1 => expect check("db", "other") fails Unreadable.not_a_patch
-    else => expect apply("db", "other") fails Unreadable.not_a_patch
+    else => expect apply("db", [PatchFile { path: "other" }]) fails Refused {
+      name: "",
+      reason: main.not_a_patch,
+    }
   }
 
   expect bytes_read() <= 1 << 16
@@ -1246,5 +1255,139 @@ test "a database with two damaged pages and a damaged record is repaired" with s
     expect run_command("apply db p --abandon") == CommandResult { stdout: "patched\n" }
     expect run_command("check db p") == CommandResult { stdout: "already up to date\n" }
     expect_patched(new_pages)
+  })
+}
+
+// Four editions, which grow, shrink and grow again.
+const weekly_texts: List<Str> = [
+  old_text,
+  new_text,
+  "Fulmar..Copepod.Bivalve.Grebe",
+  "Copepod.Bivalve.Fulmar..Grebe...Halibut.Isopod..Jellyfish",
+]
+
+const weeks = "week1 week2 week3"
+
+// Runs a test's commands with the editions v0 to v3, the patches between them, and db, a copy of
+// v0. Each patch has its own page size and scratch size.
+fn with_weeks(scene: fn()) {
+  with_files(old_text, new_text, () => {
+    for number, edition in weekly_texts { write_file("v{number}", edition) }
+    for (week, page_size, room) in [(1, 8, 2), (2, 16, 1), (3, 12, 100)] {
+      options = "--page-size {page_size} --scratch {progress.scratch_for(room, page_size)}"
+      expect run_command("make v{week - 1} v{week} week{week} {options}").exit_code == 0
+    }
+
+    scene()
+  })
+}
+
+// What `apply` prints for the weeks, if the first `done` had nothing left to do.
+fn lines_after(done: Int) -> Text {
+  [1, 2, 3]
+    .map(week => "week{week}: {if week <= done { "already up to date" } else { "patched" }}\n")
+    .join("")
+}
+
+test "two weeks are applied with one command" with scenarios {
+  with_files("alpha\n", "bravo\n", () => {
+    files: List<(Str, Str)> = [
+      ("newest", "delta\n"),
+      ("half", "bravo\n"),
+      ("stranger", "other\n"),
+      ("stuck", "alpha\n"),
+      ("stuck.progress", "garbled\n"),
+    ]
+
+    for (name, text) in files { write_file(name, text) }
+    for arguments in ["old new week1", "new newest week2"] {
+      expect run_command("make {arguments}").stdout.ends_with("patch    121 bytes\n")
+    }
+
+    both = CommandResult { stdout: "week1: patched\nweek2: patched\n" }
+    expect run_command("apply db week1 week2") == both
+    expect run_command("apply db week2") == CommandResult { stdout: "already up to date\n" }
+    expect run_command("apply half week1 ./week2")
+      == CommandResult { stdout: "week1: already up to date\n./week2: patched\n" }
+    expect_refusal("apply stranger week1 week2", "refused: week1: the patch is for a file of")
+    expect run_command("apply stuck week1 week2 --abandon") == both
+    for name in ["db", "half", "stuck"] {
+      expect read_file_bytes(name) == "delta\n".bytes and read_file_bytes("{name}.progress") is none
+    }
+
+    for command in ["apply db", "check db week1 week2", "show week1 week2"] {
+      expect_usage(command, "")
+    }
+  })
+}
+
+test "patches of different page sizes are applied in order, under the names that were given"
+    with scenarios {
+  with_weeks(() => {
+    expect run_command("apply db ././week1 /here/week2 week3")
+      == CommandResult { stdout: "././week1: patched\n/here/week2: patched\nweek3: patched\n" }
+    expect_patched(weekly_texts[3])
+  })
+}
+
+test "whichever patch can't be read, or has the draft's name, it's refused by name before any starts"
+    with scenarios {
+  with_weeks(() => {
+    name = "week{each(1..=3)}"
+    bytes = read_file_bytes(name) else panic("the patch was made")
+    reason = match each(0..4) {
+      0 => {
+        write_file(name, bytes[..bytes.size - 1])
+        "the patch is damaged"
+      }
+      1 => {
+        write_file(name, old_text)
+        "this isn't a patch"
+      }
+      2 => {
+        var patch = patch_format.decode(bytes)
+        patch.steps.push(patch.steps[0])
+        write_file(name, patch_format.encode(patch))
+        "the patch builds a page twice"
+      }
+      else => {
+        hard_link("./{name}", at: "db.progress.new")
+        "the patch is at db.progress.new"
+      }
+    }
+
+    expect_refusal("apply db {weeks}", "refused: {name}: {reason}")
+  })
+}
+
+test "a missing patch stops the command before any starts" with scenarios {
+  with_weeks(() => {
+    before = every_file()
+    expect run_command("apply db week1 gone") == failure(3, "\"gone\": no such file or folder")
+    expect every_file() == before
+  })
+}
+
+// More than `apply` makes for the three weeks.
+const max_weekly_operations = 400
+
+test "no other program gets a lock between two patches" with scenarios {
+  with_weeks(() => {
+    other: OtherLock = each(:flock, :range((1 << 30) + 2, 510))
+    operation = each(1..=max_weekly_operations)
+    (result, paused) = sim.pause_at_file_operation(
+      operation,
+      1m,
+      () => run_command("apply db {weeks}"),
+      _ => (other.try_to_take(shared: true), read_database()),
+    )
+
+    if operation == max_weekly_operations { expect paused is none }
+    if paused is some((some(_), seen)) and seen != weekly_texts[3].bytes {
+      expect result == failure(1, "refused: the database is in use")
+      expect read_database() == old_text.bytes
+    } else {
+      expect result == CommandResult { stdout: lines_after(0) }
+    }
   })
 }
