@@ -7,6 +7,7 @@ import settings
 import sha256
 import system { Disk, Stdout }
 import ./applying { Replaced, Stopped, WrongResult }
+import ./chain { Blocked, Link }
 import ./inventory { BadInventory, Inventory }
 import ./journals { Pending }
 import ./making
@@ -222,13 +223,22 @@ fn apply(database_path: Path, patches: [PatchFile], abandon: Bool = false) {
   database = io.open_to_write(database_path, create: false)
   admit(database, database_path, patches, shared: false)
 
-  for at, link in links {
-    name = patches[at].name
+  first = chain.plan(database, database_path, links) catch Blocked(blocked) {
+    fail explain_blocked(blocked, patches, links)
+  }
+
+  for at in first..links.size {
+    (name, link) = (patches[at].name, links[at])
     outcome = applying.apply(
       database, database_path, link.schedule, link.id, abandon,
     ) catch Refusal(refusal) {
-      if at > 0 { fail Interrupted { name, refusal } }
+      if at > first { fail Interrupted { name, refusal } }
       fail Refused { name, reason: explain_refusal(refusal) }
+    }
+
+    // A refusal prints nothing, so these lines have waited until now.
+    if at == first {
+      for done in patches[..first] { Console.print(about(done.name, describe(:already_new))) }
     }
 
     Console.print(about(name, describe(outcome)))
@@ -346,8 +356,6 @@ fn lock(database: io.File, shared: Bool) {
   }
 }
 
-data Link { schedule: Schedule, id: Digest }
-
 fn load_link(patch: PatchFile) -> Link {
   (schedule, id) = load_patch(patch.path) catch e {
     reason: Text = match e {
@@ -411,6 +419,21 @@ fn explain_refusal(refusal: Refusal) -> Text {
     :hard_linked => "the database has a hard link, which would change too, so make that a copy"
     :no_space(needed, free) => {
       "the patch needs {needed.with_commas()} bytes of disk, but only {free.with_commas()} are free"
+    }
+  }
+}
+
+fn explain_blocked(blocked: Blocked, patches: [PatchFile], links: [Link]) -> Refused {
+  match blocked {
+    :gap_before(at) => Refused {
+      name: patches[at].name,
+      reason: "the patch is for a file of {summary.of_file(links[at].old_file())}, "
+        + "but it comes after {patches[at - 1].name}, "
+        + "which gives {summary.of_file(links[at - 1].new_file())}",
+    }
+    :changed_since(at) => Refused {
+      name: patches[0].name,
+      reason: "the database has changed since {patches[at].name} stopped, so restore it, {or_repair}",
     }
   }
 }

@@ -399,13 +399,14 @@ test "a patch is resumed through a link to the database" with scenarios {
   })
 }
 
-// Both patches start from the old file.
+// Two patches start from the old file, and onward from the new one.
 table Concurrent | arguments: Str {
   apply          | "apply db patch"
   apply_other    | "apply db other"
   abandon        | "apply db other --abandon"
   check          | "check db patch"
   inventory      | "inventory db inv"
+  apply_both     | "apply db patch onward"
 }
 
 test "two commands at once act as if one ran after the other" (
@@ -416,6 +417,7 @@ test "two commands at once act as if one ran after the other" (
     _ = make_patch(room: 3)
     write_file("third", "Eelgrass")
     expect run_command("make old third other").exit_code == 0
+    expect run_command("make new third onward").exit_code == 0
     check_concurrent(first.arguments, second.arguments, busy: ["in use"])
   })
 }
@@ -1389,5 +1391,180 @@ test "no other program gets a lock between two patches" with scenarios {
     } else {
       expect result == CommandResult { stdout: lines_after(0) }
     }
+  })
+}
+
+test "the weeks that the database already has may still be listed" with scenarios {
+  with_weeks(() => {
+    done = each(0..=3)
+    write_file("db", weekly_texts[done])
+    expect run_command("apply db {weeks} {each("", "--abandon")}")
+      == CommandResult { stdout: lines_after(done) }
+    expect_patched(weekly_texts[3])
+  })
+}
+
+test "a week that's missing or out of order is refused, whichever edition the database is"
+    with scenarios {
+  with_weeks(() => {
+    (before, after, edition) = each(
+      ("week1", "week3", each(0..=3)),
+      ("week2", "week1", each(0..=2)),
+      ("week1 week2 week3", "week2", each(0..=3)),
+    )
+
+    write_file("db", weekly_texts[edition])
+    for words in ["refused: {after}: the patch is for", "it comes after {before.last_bytes(5)},"] {
+      expect_refusal("apply db {before} {after}", words)
+    }
+  })
+}
+
+test "a database that no patch fits is refused in the first one's name, even if they have a gap"
+    with scenarios {
+  with_weeks(() => {
+    write_file("db", "something else")
+    expect_refusal(
+      "apply db week2 {each("week3", "week3 week1")} {each("", "--abandon")}",
+      "refused: week2: the patch is for a file of 46 bytes",
+    )
+  })
+}
+
+test "a patch may be listed twice, or undo the one before" with scenarios {
+  with_weeks(() => {
+    expect run_command("make v1 v0 undo").exit_code == 0
+    expect run_command("apply db week1 week1 undo week1 week2") == CommandResult {
+      stdout: "week1: patched\nweek1: already up to date\nundo: patched\n"
+        + "week1: patched\nweek2: patched\n",
+    }
+
+    expect_patched(weekly_texts[2])
+  })
+}
+
+// Returns what the command did when this one of its changes to the disk failed.
+fn fail_at(change: Int, command: Str) -> CommandResult {
+  main_host().edit_disk((edit disk) => disk.failing_changes = [change])
+  result = run_command(command)
+  main_host().edit_disk((edit disk) => disk.failing_changes = [])
+  result
+}
+
+// More than `apply` makes for the three weeks.
+const max_weekly_changes = 150
+
+test "wherever the weeks stop, the same command finishes them for good" with scenarios {
+  with_weeks(() => {
+    abandon = each(false, true)
+    if abandon { write_file("db.progress", "garbled\n") }
+    command = "apply db {weeks} {if abandon { "--abandon" } else { "" }}"
+    change = each(0..=max_weekly_changes)
+    stopped = fail_at(change, command)
+    expect stopped.exit_code == 0 or (stopped.exit_code == 3 and change < max_weekly_changes)
+    expect lines_after(0).starts_with(stopped.stdout)
+
+    // Only the patch that stopped may have finished without saying so.
+    done = stopped.stdout.lines().size
+    again = run_command(command)
+    expect again.exit_code == 0 and [lines_after(done), lines_after(done + 1)].has(again.stdout)
+    power_loss()
+    expect_patched(weekly_texts[3])
+  })
+}
+
+test "whatever fails, the same command finishes a repair and the weeks after it" with scenarios {
+  with_weeks(() => {
+    reach(each(Stage.stopped, :record_damaged))
+    _ = make_repair()
+    command = "apply db repair week2 week3 --abandon"
+    if simulate(() => run_command(command)).exit_code != 0 {
+      expect run_command("status db").exit_code == 1
+        or weekly_texts[1..].any(text => read_database() == text.bytes)
+      expect run_command(command).exit_code == 0
+    }
+
+    power_loss()
+    expect_patched(weekly_texts[3])
+  })
+}
+
+// Applies the patch to this file, and stops it at the first change where db is part old and part
+// new.
+fn stop_partway(patch: Str, start: Str) {
+  for change in 0..max_weekly_changes {
+    main_host().run_function(() => progress.remove("db"))
+    write_file("db", start)
+    if fail_at(change, "apply db {patch}").exit_code == 3 and read_database() != start.bytes {
+      return
+    }
+  }
+
+  panic("the patch never stopped")
+}
+
+fn stop_in_week2() {
+  stop_partway("week2", weekly_texts[1])
+  expect weekly_texts.all(text => read_database() != text.bytes)
+}
+
+test "a stopped week that's restored goes on from its own files, and needs --abandon from others"
+    with scenarios {
+  with_weeks(() => {
+    stop_in_week2()
+    done = each(0..=3)
+    write_file("db", weekly_texts[done])
+    var command = "apply db {weeks}"
+    if done is 0 | 3 {
+      expect_refusal(command, "refused: week{max(done, 1)}: another patch is unfinished")
+      command += " --abandon"
+    }
+
+    expect run_command(command) == CommandResult { stdout: lines_after(done) }
+    expect_patched(weekly_texts[3])
+  })
+}
+
+test "a database that has changed since a week stopped is refused, with both names" with scenarios {
+  with_weeks(() => {
+    stop_in_week2()
+    write_file("db", "something else")
+    option = each("", "--abandon")
+    expect_refusal(
+      "apply db {weeks} {option}",
+      "refused: week1: the database has changed since week2 stopped, so restore it, or send",
+    )
+
+    expect_refusal(
+      "apply db week2 week3 {option}",
+      "refused: week2: the database has changed since the patch stopped",
+    )
+  })
+}
+
+test "a record that's no listed patch's is only given up on request, whichever week is next"
+    with scenarios {
+  with_weeks(() => {
+    done = each(0..=3)
+    write_file("db", weekly_texts[done])
+    blocking = each(Blocking.all)
+    blocking.put_in_the_way("week{max(done, 1)}")
+    reason = if blocking is :other_patch { "another patch" } else { "record is damaged" }
+    expect_refusal("apply db {weeks}", reason)
+    expect_refusal("apply db {weeks} week1 --abandon", "refused: week1: the patch is for")
+    expect run_command("apply db {weeks} --abandon") == CommandResult { stdout: lines_after(done) }
+    expect_patched(weekly_texts[3])
+  })
+}
+
+test "a half-patched file that's the same as another edition is still resumed" with scenarios {
+  with_files("Anemone.Bivalve.", "Copepod.Bivalve.", () => {
+    write_file("last", "Anemone.Dugong..")
+    _ = make_patch(room: 1)
+    expect run_command("make new last next --page-size 8 --scratch 560").exit_code == 0
+    stop_partway("next", "Copepod.Bivalve.")
+    expect read_database() == "Anemone.Bivalve.".bytes
+    expect run_command("apply db patch next {each("", "--abandon")}")
+      == CommandResult { stdout: "patch: already up to date\nnext: patched\n" }
   })
 }

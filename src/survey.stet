@@ -131,12 +131,7 @@ pub fn survey(
 
   // The record comes first, even if the database reads as the new file. After a failed sync, its
   // last pages may read back without being on the disk.
-  if saved is some(record) {
-    if is_possible_size(database.size(), patch, record.built)
-        and building.forecast(database, schedule, record.built, record.pages) == patch.new_file {
-      return :from_record(record)
-    }
-  }
+  if saved is some(record) and resumes(database, schedule, record) { return :from_record(record) }
 
   // If there's a record here, someone has replaced the database, perhaps from a backup.
   found = reading.fingerprint(database, database.size())
@@ -150,6 +145,14 @@ pub fn survey(
   if file_details.metadata_of(database).links > 1 { fail Refusal.hard_linked }
   check_space(database, path, schedule)
   :from_old_file
+}
+
+// Whether going on from this record would give the new file.
+pub fn resumes(database: io.File, schedule: Schedule, record: Record) -> Bool {
+  patch = schedule.patch
+  fits(record, schedule)
+    and is_possible_size(database.size(), patch, record.built)
+    and building.forecast(database, schedule, record.built, record.pages) == patch.new_file
 }
 
 fn load_own_record(path: Path, schedule: Schedule, id: Digest) -> Record? {

@@ -1,0 +1,58 @@
+// Looks over several patches before any of them is applied, so that a refusal still changes
+// nothing, and finds how far along them the database is. It only reads.
+import io
+import ./patch { Digest, Fingerprint }
+import ./progress
+import ./reading
+import ./schedule { Schedule }
+import ./survey
+
+// One of the patches. `id` is the SHA-256 of its file.
+pub data Link { schedule: Schedule, id: Digest }
+
+// Why the patches can't be applied. Each number is a patch's place among them.
+pub type Blocked =
+  | gap_before(Size)     // That patch doesn't fit the new file of the one before.
+  | changed_since(Size)  // That patch stopped, and now none of them fits the database.
+
+// Returns the place of the first patch to apply. The earlier ones have nothing left to do.
+pub fn plan(database: io.File, path: Path, links: [Link]) -> Size {
+  require links.size > 0
+
+  claim never uses files except [files.read]
+
+  // `applying.apply` makes one patch's checks for itself.
+  if links.size == 1 { return 0 }
+
+  first = find_place(database, path, links) else return 0
+  for at in 1..links.size {
+    if not links[at].fits(links[at - 1].new_file()) { fail Blocked.gap_before(at) }
+  }
+
+  first
+}
+
+pub fn Link.old_file(self) -> Fingerprint { @schedule.patch.old_file }
+pub fn Link.new_file(self) -> Fingerprint { @schedule.patch.new_file }
+
+// Whether the patch starts from this file, or has nothing to do to it.
+fn Link.fits(self, file: Fingerprint) -> Bool { file == @old_file() or file == @new_file() }
+
+// Returns none if no patch fits the database, for the first one's survey to say why.
+fn find_place(database: io.File, path: Path, links: [Link]) -> Size? {
+  // Whether a record may be given up is also for the survey to say.
+  saved = progress.load(path) catch progress.Damaged(_) { none }
+  stopped = links.find_where(link => saved?.patch == link.id)
+
+  // The record comes first, since a half-patched file can be the same as another edition.
+  if saved is some(record) and stopped is some(at) {
+    if survey.resumes(database, links[at].schedule, record) { return at }
+  }
+
+  found = reading.fingerprint(database, database.size())
+  if stopped is some(at) and links[at].fits(found) { return at }
+
+  place = links.find_where(link => link.fits(found))
+  if place is none and stopped is some(at) and at > 0 { fail Blocked.changed_since(at) }
+  place
+}
