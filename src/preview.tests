@@ -1,0 +1,76 @@
+import random
+import system { FakeDisk }
+import ./building
+import ./making
+
+with Fs, Disk, FileInfo, FileControl = FakeDisk.new()
+
+fn fingerprint_of(contents: [u8]) -> Fingerprint {
+  Fingerprint { size: contents.size, sha256: sha256.sha256(contents) }
+}
+
+// Keeps some stretches in place, and fills the rest from elsewhere, with fresh bytes or with zeros.
+fn next_edition(edit rng: random.Rng, previous: [u8]) -> List<u8> {
+  var bytes = List<u8>()
+  for _ in 0..rng.below(12) {
+    size = rng.below(80)
+    match rng.below(4) {
+      0 => bytes.extend(previous[min(bytes.size, previous.size)..].first_items(size))
+      1 => bytes.extend(previous[rng.below(previous.size + 1)..].first_items(size))
+      2 => bytes.extend(rng.bytes(size))
+      else => bytes.grow_by(size, 0)
+    }
+  }
+
+  bytes
+}
+
+fn schedule_between(old_bytes: [u8], new_bytes: [u8], page_size: Int, room: Int) -> Schedule {
+  Fs.files["old"] = old_bytes
+  Fs.files["new"] = new_bytes
+  making.make(io.open("old"), io.open("new"), page_size, room).schedule
+}
+
+test "each later edition is previewed, from any point in the first patch" (seed: u32) {
+  var rng = random.new(seed)
+  var editions = [rng.bytes(rng.below(400))].map(bytes => bytes), schedules = List<Schedule>()
+  for at in 0..1 + rng.below(5) {
+    editions.push(next_edition(edit rng, editions[at]))
+    schedules.push(
+      schedule_between(editions[at], editions[at + 1], 1 + rng.below(50), 1 + rng.below(6))
+    )
+  }
+
+  // A page that has been built is held, and then may be torn, or else is written.
+  Fs.files["old"] = editions[0]
+  first = schedules[0]
+  built = rng.below(first.patch.steps.size + 1)
+  var disk = copy editions[0], held = List<NewPage>()
+  if built > 0 { disk.grow_to(max(disk.size, editions[1].size), 0) }
+  for step in first.patch.steps[..built] {
+    page = building.build(io.open("old"), first.patch.page_size, step)
+    edit place = disk[page.number * first.patch.page_size..][..page.contents.size]
+    if first.is_needed(page.number, built) {
+      held.push(page)
+    } else if rng.chance(0.5) {
+      place.copy_from(rng.bytes(place.size))
+      held.push(page)
+    } else {
+      place.copy_from(page.contents)
+    }
+  }
+
+  Fs.files["db"] = disk
+  var layers = List<Layer>()
+  for at, schedule in schedules {
+    layers.push(if at == 0 { Layer(schedule, built, held) } else { Layer(schedule) })
+    expect fingerprint(io.open("db"), layers) == fingerprint_of(editions[at + 1])
+  }
+}
+
+test "a preview follows the steps, and not the file that they name" {
+  one = schedule_between("Anemone.Bivalve.Copepod.", "Bivalve.Anemone.Copepod.", 8, room: 2)
+  two = schedule_between("Bivalve.Anemone.Copepod.", "Copepod.Anemone.", 8, room: 2)
+  Fs.files["db"] = "AnemoneABivalveBCopepodC".bytes
+  expect fingerprint(io.open("db"), [Layer(one), Layer(two)]) == fingerprint_of("CopepodCAnemoneA")
+}
