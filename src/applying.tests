@@ -3,6 +3,7 @@ import file_details
 import random
 import sha256
 import system { FakeDisk }
+import ./chain { Blocked, Link }
 import ./inventory { Inventory }
 import ./making
 import ./patch { Fingerprint, Piece, Source, Step }
@@ -296,12 +297,12 @@ fn set_up_sparse(blocks: [Block], page_bytes: Int, is_changed: fn(Int) -> Bool) 
 }
 
 // The fake disk gives holes no space, but counts them among a file's blocks. A real one doesn't.
-fn report_holes(blocks: [Block]) {
+fn report_holes(blocks: [Block], patches: Int = 1) {
   var metadata = file_details.metadata_of(io.open("db"))
   metadata.blocks = blocks.count(block => block is not :hole) * disk_block_size / 512
 
-  // A run asks once to count the file's names, and once to count its blocks.
-  for _ in 0..2 { FileInfo.stat_of.answer_next(:ok(metadata)) }
+  // For each patch, a run asks once to count the file's names, and once to count its blocks.
+  for _ in 0..2 * patches { FileInfo.stat_of.answer_next(:ok(metadata)) }
 }
 
 test "a sparse database is refused if the disk hasn't room to fill its holes" {
@@ -338,6 +339,33 @@ test "holes that the patch leaves alone need no space" {
   report_holes(blocks)
   _ = run(update)
   expect_finished(update)
+}
+
+test "a later patch needs space for the holes that earlier ones fill or cut off, and no others" {
+  blocks: List<Block> = [:hole, :hole, :hole, :filled, :hole]
+  update = set_up_sparse(blocks, disk_block_size, index => index == 0)
+  var rng = random.new(2), editions = List<List<u8>>()
+  editions.push(update.new_bytes)
+  editions.push(update.new_bytes[..4 * disk_block_size])
+  editions.push(concat([editions[1], rng.bytes(3 * disk_block_size)]))
+  editions[2][disk_block_size] = 1
+
+  schedules = [0, 1].map(at => {
+    io.save("old", editions[at])
+    io.save("new", editions[at + 1])
+    making.make(io.open("old"), io.open("new"), disk_block_size, room: 2).schedule
+  })
+
+  // The file ends up two blocks longer, and only its third block is still a hole.
+  needed = (2 + 3) * disk_block_size + schedules[1].scratch_size()
+  Fs.free_bytes = needed - 1
+  links =
+    [update.schedule, schedules[0], schedules[1]].map(schedule => Link { schedule, id: [1; 32] })
+  report_holes(blocks, patches: 3)
+  expect chain.plan(io.open("db"), "db", links, abandon: false) fails Blocked.refused(
+    2,
+    :no_space(needed, free: needed - 1),
+  )
 }
 
 test "a change by another program after the survey isn't reported as success" {

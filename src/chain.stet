@@ -2,21 +2,23 @@
 // nothing, and finds how far along them the database is. It only reads.
 import io
 import ./patch { Digest, Fingerprint }
+import ./preview { Layer }
 import ./progress
 import ./reading
 import ./schedule { Schedule }
-import ./survey
+import ./survey { Refusal }
 
 // One of the patches. `id` is the SHA-256 of its file.
 pub data Link { schedule: Schedule, id: Digest }
 
 // Why the patches can't be applied. Each number is a patch's place among them.
 pub type Blocked =
+  | refused(Size, Refusal)
   | gap_before(Size)     // That patch doesn't fit the new file of the one before.
   | changed_since(Size)  // That patch stopped, and now none of them fits the database.
 
 // Returns the place of the first patch to apply. The earlier ones have nothing left to do.
-pub fn plan(database: io.File, path: Path, links: [Link]) -> Size {
+pub fn plan(database: io.File, path: Path, links: [Link], abandon: Bool) -> Size {
   require links.size > 0
 
   claim never uses files except [files.read]
@@ -29,7 +31,40 @@ pub fn plan(database: io.File, path: Path, links: [Link]) -> Size {
     if not links[at].fits(links[at - 1].new_file()) { fail Blocked.gap_before(at) }
   }
 
+  check_from(first, database, path, links, abandon)
   first
+}
+
+// Makes the refusals that each patch's own survey would, if the ones before it had been applied.
+fn check_from(first: Size, database: io.File, path: Path, links: [Link], abandon: Bool) {
+  link = links[first]
+  start = survey.survey(database, path, link.schedule, link.id, abandon) catch Refusal(refusal) {
+    fail Blocked.refused(first, refusal)
+  }
+
+  var layers = List<Layer>(), earlier = List<read Schedule>()
+  match start {
+    :already_new => {}
+    :from_old_file => layers.push(Layer(link.schedule))
+    :from_record(record) => layers.push(Layer(link.schedule, record.built, record.pages))
+  }
+
+  if start is not :already_new { earlier.push(link.schedule) }
+  for at in first + 1..links.size {
+    later = links[at]
+    if later.new_file() == links[at - 1].new_file() { continue }
+
+    layers.push(Layer(later.schedule))
+    {
+      if preview.fingerprint(database, layers) != later.new_file() { fail Refusal.false_patch }
+      survey.refuse_hard_link(database)
+      survey.check_space(database, path, database.size(), later.schedule, earlier)
+    } catch Refusal(refusal) {
+      fail Blocked.refused(at, refusal)
+    }
+
+    earlier.push(later.schedule)
+  }
 }
 
 pub fn Link.old_file(self) -> Fingerprint { @schedule.patch.old_file }

@@ -223,7 +223,7 @@ fn apply(database_path: Path, patches: [PatchFile], abandon: Bool = false) {
   database = io.open_to_write(database_path, create: false)
   admit(database, database_path, patches, shared: false)
 
-  first = chain.plan(database, database_path, links) catch Blocked(blocked) {
+  first = chain.plan(database, database_path, links, abandon) catch Blocked(blocked) {
     fail explain_blocked(blocked, patches, links)
   }
 
@@ -425,6 +425,7 @@ fn explain_refusal(refusal: Refusal) -> Text {
 
 fn explain_blocked(blocked: Blocked, patches: [PatchFile], links: [Link]) -> Refused {
   match blocked {
+    :refused(at, refusal) => Refused { name: patches[at].name, reason: explain_refusal(refusal) }
     :gap_before(at) => Refused {
       name: patches[at].name,
       reason: "the patch is for a file of {summary.of_file(links[at].old_file())}, "
@@ -470,6 +471,7 @@ fn report(exit_code: u8, message: Str) -> u8 {
 
 fn refuse(reason: Str) -> u8 { report(1, "refused: {reason}") }
 
+// Every refusal was looked for before the first patch, so something has happened since.
 fn report_interruption(stop: Interrupted) -> u8 {
   if stop.refusal is :hard_linked | :no_space(_, _) {
     return report(

@@ -1568,3 +1568,127 @@ test "a half-patched file that's the same as another edition is still resumed" w
       == CommandResult { stdout: "patch: already up to date\nnext: patched\n" }
   })
 }
+
+test "whichever week's steps are wrong, it's refused by name before any starts or resumes"
+    with scenarios {
+  with_weeks(() => {
+    is_stopped = each(false, true)
+    if is_stopped { stop_partway("week1", old_text) }
+    name = "week{if is_stopped { each(2, 3) } else { each(1, 2, 3) }}"
+    var patch = patch_format.decode(read_file_bytes(name) else panic("the patch was made"))
+    edit piece = patch.steps[0].pieces[0]
+    piece = :zeros(piece.size())
+    write_file(name, patch_format.encode(patch))
+    expect_refusal("apply db {weeks}", "refused: {name}: the patch's steps don't give the file")
+  })
+}
+
+test "a hard link is refused before any week changes anything, if one of them has yet to start"
+    with scenarios {
+  with_weeks(() => {
+    next = match each(0..3) {
+      0 => "week1"
+      1 => {
+        stop_partway("week1", old_text)
+        "week2"
+      }
+      else => {
+        write_file("db", weekly_texts[2])
+        write_file("db.progress", "garbled\n")
+        "week3"
+      }
+    }
+
+    hard_link("db", at: "backup")
+    expect_refusal("apply db {weeks} --abandon", "refused: {next}: the database has a hard link")
+  })
+}
+
+test "a hard link doesn't stop the last week from resuming" with scenarios {
+  with_weeks(() => {
+    stop_in_week2()
+    hard_link("db", at: "backup")
+    expect run_command("apply db week1 week2 week2").stdout
+      == "week1: already up to date\nweek2: patched\nweek2: already up to date\n"
+  })
+}
+
+test "a disk that's too full for a later week is refused first, and a byte more is enough"
+    with scenarios {
+  with_weeks(() => {
+    // The last week needs the most: 17 bytes more than v0, and two records of five pages.
+    needed = 17 + progress.scratch_for(5, 12)
+    main_host().edit_disk((edit disk) => disk.free_bytes = needed - 1)
+    expect_refusal("apply db {weeks}", "refused: week3: the patch needs {needed} bytes of disk")
+    main_host().edit_disk((edit disk) => disk.free_bytes = needed)
+    expect run_command("apply db {weeks}") == CommandResult { stdout: lines_after(0) }
+  })
+}
+
+type Interference = writes | links | fills_the_disk
+
+test "whenever something interferes, 0 means that the weeks are done, and 1 that none began"
+    with scenarios {
+  with_weeks(() => {
+    (interference, operation) = (each(Interference.all), each(1..=max_weekly_operations))
+    (result, seen) = sim.pause_at_file_operation(
+      operation,
+      1m,
+      () => run_command("apply db {weeks}"),
+      _ => {
+        before = read_database()
+        match interference {
+          :writes => main_host().run_function(() => io.open_to_write("db").write_at(8, "?"))
+          :links => hard_link("db", at: "backup")
+          :fills_the_disk => main_host().edit_disk((edit disk) => disk.free_bytes = 0)
+        }
+
+        before
+      },
+    )
+
+    expect lines_after(0).starts_with(result.stdout)
+    match result.exit_code {
+      0 => expect seen == weekly_texts[3].bytes or read_database() == weekly_texts[3].bytes
+      1 => {
+        expect seen == old_text.bytes
+          and result.stdout == ""
+          and read_file_bytes("db.progress") is none
+        expect read_database()
+          == old_text.replace("B", if interference is :writes { "?" } else { "B" }).bytes
+      }
+      else => expect result.exit_code == if interference is :writes { 4 } else { 3 }
+    }
+  })
+}
+
+test "any list of patches does what they would do one by one, or else changes nothing" (seed: u32)
+    with scenarios {
+  var rng = random.new(seed)
+  var files = List<List<u8>>()
+  files.push(rng.bytes(1 + rng.below(200)))
+  for at in 0..3 { files.push(rearranged(edit rng, files[at])) }
+
+  with_files(files[0], files[0], () => {
+    for number, file in files { write_file("v{number}", file) }
+    var names = "", lines = "", is_refused = false, from = 0
+    var file = copy files[0]
+    for number in 0..2 + rng.below(3) {
+      if number > 0 and rng.chance(0.2) { from = rng.below(4) }
+      (to, page_size) = (rng.below(4), 1 + rng.below(50))
+      options =
+        "--page-size {page_size} --scratch {progress.scratch_for(1 + rng.below(6), page_size)}"
+      expect run_command("make v{from} v{to} p{number} {options}").exit_code == 0
+
+      names += " p{number}"
+      lines += "p{number}: {if file == files[to] { "already up to date" } else { "patched" }}\n"
+      if file != files[from] and file != files[to] { is_refused = true }
+      file = files[to]
+      from = to
+    }
+
+    if is_refused { return expect_refusal("apply db{names}", "it comes after") }
+    expect run_command("apply db{names}") == CommandResult { stdout: lines }
+    expect_patched(file)
+  })
+}

@@ -142,8 +142,8 @@ pub fn survey(
   }
 
   if building.forecast(database, schedule) != patch.new_file { fail Refusal.false_patch }
-  if file_details.metadata_of(database).links > 1 { fail Refusal.hard_linked }
-  check_space(database, path, schedule)
+  refuse_hard_link(database)
+  check_space(database, path, patch.old_file.size, schedule)
   :from_old_file
 }
 
@@ -165,13 +165,24 @@ fn load_own_record(path: Path, schedule: Schedule, id: Digest) -> Record? {
   saved
 }
 
+pub fn refuse_hard_link(database: io.File) {
+  if file_details.metadata_of(database).links > 1 { fail Refusal.hard_linked }
+}
+
 // A disk that fills up does no lasting harm, but leaves the database unusable until there's room.
-fn check_space(database: io.File, path: Path, schedule: Schedule) {
+// `size` is the database's now, and the `earlier` patches will be applied to it before this one.
+pub fn check_space(
+  database: io.File,
+  path: Path,
+  size: Size,
+  schedule: Schedule,
+  earlier: [read Schedule] = [],
+) {
   claim if fails Refusal(refusal) { refusal is :no_space(needed, free) and free < needed }
 
   patch = schedule.patch
-  growth = max(patch.new_file.size - patch.old_file.size, 0)
-  holes = holes_to_fill(database, schedule)
+  growth = max(patch.old_file.size, patch.new_file.size) - size
+  holes = holes_to_fill(database, size, schedule, earlier)
   at_most = growth + holes + schedule.scratch_size() - progress.space_held(path)
   needed = max(at_most, progress.space_to_begin(path))
   match Disk.free_space(database.handle) {
@@ -184,20 +195,30 @@ fn check_space(database: io.File, path: Path, schedule: Schedule) {
 // The usual unit in which a disk gives out space.
 const disk_block_size = 4096
 
-// A sparse file has holes, which take no disk until they're written. Returns the most that this
-// patch could fill. We can't ask where they are, but each reads as a block of zeros.
-fn holes_to_fill(database: io.File, schedule: Schedule) -> Int {
-  patch = schedule.patch
-  all_holes = patch.old_file.size - i128(file_details.metadata_of(database).blocks) * 512
+// A sparse file has holes, which take no disk until they're written. Returns the most that these
+// patches could fill. We can't ask where they are, but each reads as a block of zeros. One that an
+// earlier patch cuts off counts too, since that frees nothing.
+fn holes_to_fill(
+  database: io.File,
+  size: Size,
+  schedule: Schedule,
+  earlier: [read Schedule],
+) -> Int {
+  all_holes = size - i128(file_details.metadata_of(database).blocks) * 512
   if all_holes <= 0 { return 0 }
 
+  // The zeros that a stopped patch has added to the file aren't holes.
+  end = min(size, (earlier.first() else schedule).patch.old_file.size)
   var zeros = 0
-  for start in 0..min(patch.old_file.size, patch.new_file.size) by disk_block_size {
-    size = min(disk_block_size, patch.old_file.size - start)
-    if writes_between(schedule, start, start + size)
-        and reading.exactly(database, start, size).all(byte => byte == 0) {
-      zeros += size
-    }
+  for start in 0..end by disk_block_size {
+    count = min(disk_block_size, end - start)
+    is_lost = (start < schedule.patch.new_file.size
+        and writes_between(schedule, start, start + count))
+      or earlier.any(each => {
+        start >= each.patch.new_file.size or writes_between(each, start, start + count)
+      })
+
+    if is_lost and reading.exactly(database, start, count).all(byte => byte == 0) { zeros += count }
   }
 
   Int(min(zeros, all_holes))
