@@ -1,6 +1,7 @@
 #!/bin/sh
 # Patches a file of $MIB mebibytes whose halves swap, and which grows, so that every page changes.
-# Then it damages the file's first and last pages, and repairs it.
+# Then it damages the file's first and last pages, and repairs it. Last, one command lists the
+# first patch again, and two more that each add a line.
 # It runs the built program, $PROGRAM, in an empty folder.
 set -eu
 size=$((${MIB:-128} * 1024 * 1024))
@@ -21,4 +22,15 @@ done
 "$PROGRAM" make new new repair --inventory inventory | grep "^unknown  2 of"
 [ "$(wc -c < repair)" -lt 9000 ]
 "$PROGRAM" apply db repair
+cmp db new
+
+for week in 2 3; do
+  echo "week $week" >> new
+  "$PROGRAM" make db new "week$week" > /dev/null
+  echo "week $week" >> db
+done
+
+truncate -s -14 db
+"$PROGRAM" apply db patch week2 week3 > lines
+printf 'patch: already up to date\nweek2: patched\nweek3: patched\n' | cmp - lines
 cmp db new
