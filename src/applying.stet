@@ -69,6 +69,12 @@ pub fn apply(
   // Success is durable, even if the database was already the new file.
   claim if succeeds { finish returned _ }
 
+  // It leaves no record.
+  claim if succeeds {
+    progress.remove returned _
+      and after progress.save(_, _) returned _ { progress.remove returned _ }
+  }
+
   // A panic would leave the database half patched at every retry. The exceptions only add up disk
   // space before a patch starts, and would need exabytes to overflow.
   claim never panics except [

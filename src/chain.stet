@@ -6,7 +6,7 @@ import ./preview { Layer }
 import ./progress
 import ./reading
 import ./schedule { Schedule }
-import ./survey { Refusal }
+import ./survey { Refusal, Start }
 
 // One of the patches. `id` is the SHA-256 of its file.
 pub data Link { schedule: Schedule, id: Digest }
@@ -22,25 +22,49 @@ pub fn plan(database: io.File, path: Path, links: [Link], abandon: Bool) -> Size
   require links.size > 0
 
   claim never uses files except [files.read]
+  claim if succeeds { result < links.size }
+
+  // No patch is for another file than the one that the patch before it leaves.
+  claim if succeeds {
+    every at in 1..links.size {
+      left = links[at - 1].schedule.patch.new_file
+      left == links[at].schedule.patch.old_file or left == links[at].schedule.patch.new_file
+    }
+  }
+
+  // Each later patch that has work to do has been previewed, and gave its new file.
+  claim if succeeds {
+    every at in result + 1..links.size {
+      goal = links[at].schedule.patch.new_file
+      goal == links[at - 1].schedule.patch.new_file or preview.fingerprint returned goal
+    }
+  }
 
   // `applying.apply` makes one patch's checks for itself.
   if links.size == 1 { return 0 }
 
-  first = find_place(database, path, links) else return 0
+  // If none of them fits the database, the first one's survey says why, whatever follows it.
+  place = find_place(database, path, links)
+  if place is none { _ = survey_of(0, database, path, links, abandon) }
   for at in 1..links.size {
     if not links[at].fits(links[at - 1].new_file()) { fail Blocked.gap_before(at) }
   }
 
+  first = place else 0
   check_from(first, database, path, links, abandon)
   first
+}
+
+fn survey_of(at: Size, database: io.File, path: Path, links: [Link], abandon: Bool) -> Start {
+  survey.survey(database, path, links[at].schedule, links[at].id, abandon) catch Refusal(refusal) {
+    fail Blocked.refused(at, refusal)
+  }
 }
 
 // Makes the refusals that each patch's own survey would, if the ones before it had been applied.
 fn check_from(first: Size, database: io.File, path: Path, links: [Link], abandon: Bool) {
   link = links[first]
-  start = survey.survey(database, path, link.schedule, link.id, abandon) catch Refusal(refusal) {
-    fail Blocked.refused(first, refusal)
-  }
+  start = survey_of(first, database, path, links, abandon)
 
   var layers = List<Layer>(), earlier = List<read Schedule>()
   match start {
@@ -73,9 +97,9 @@ pub fn Link.new_file(self) -> Fingerprint { @schedule.patch.new_file }
 // Whether the patch starts from this file, or has nothing to do to it.
 fn Link.fits(self, file: Fingerprint) -> Bool { file == @old_file() or file == @new_file() }
 
-// Returns none if no patch fits the database, for the first one's survey to say why.
+// Returns none if no patch fits the database.
 fn find_place(database: io.File, path: Path, links: [Link]) -> Size? {
-  // Whether a record may be given up is also for the survey to say.
+  // Whether a record may be given up is for the survey to say.
   saved = progress.load(path) catch progress.Damaged(_) { none }
   stopped = links.find_where(link => saved?.patch == link.id)
 

@@ -183,6 +183,8 @@ fn check(database_path: Path, patch_path: Path, abandon: Bool = false) {
 }
 
 fn apply(database_path: Path, patches: [PatchFile], abandon: Bool = false) {
+  require patches.size > 0
+
   // Nothing changes unless every patch can be read, and the database has been locked.
   claim never uses files except [
     files.read,
@@ -206,31 +208,81 @@ fn apply(database_path: Path, patches: [PatchFile], abandon: Bool = false) {
       and every patch in patches { progress.refuse_clash(path, patch.path) returned _ }
   }
 
-  // It applies those patches to that database, and only says so once it has succeeded.
+  // It applies those patches to that database, once they've all been looked over.
   claim before io.open_to_write(path, _, _) { path == database_path }
-  claim before applying.apply(_, path, schedule, id, may_abandon) {
-    path == database_path and may_abandon == abandon and any patch in patches {
-      any load_patch(from) returned loaded {
-        from == patch.path and identical(loaded, (schedule, id))
+  claim before apply_from(first, _, path, _, links, may_abandon) {
+    path == database_path
+      and may_abandon == abandon
+      and (last load_links(patches) returned loaded and identical(loaded, links))
+      and any chain.plan(_, _, planned, _) returned place {
+        identical(planned, links) and place == first
       }
-    }
   }
 
-  claim before Console.print(_) { applying.apply returned _ }
+  claim before applying.apply(_, path, _, _, may_abandon) {
+    path == database_path and may_abandon == abandon
+  }
 
-  var links = List<Link>()
-  for patch in patches { links.push(load_link(patch)) }
+  // It only says so once it has succeeded.
+  claim before Console.print(_) { applying.apply returned _ }
+  claim if succeeds { apply_from returned _ and applying.apply returned _ }
+
+  // A refusal of any patch comes before the first change.
+  claim if fails Refused(_) {
+    applying.carry_on never called and applying.finish never called
+  }
+
+  links = load_links(patches)
   database = io.open_to_write(database_path, create: false)
   admit(database, database_path, patches, shared: false)
-
   first = chain.plan(database, database_path, links, abandon) catch Blocked(blocked) {
     fail explain_blocked(blocked, patches, links)
+  }
+
+  apply_from(first, database, database_path, patches, links, abandon)
+}
+
+// Applies the patch at `first` and those after it, and prints a line for every patch.
+fn apply_from(
+  first: Size,
+  database: io.File,
+  path: Path,
+  patches: [PatchFile],
+  links: [Link],
+  abandon: Bool,
+) {
+  proved require first < links.size and links.size == patches.size
+
+  // They're applied in order, and none is left out.
+  claim before applying.apply(_, _, schedule, id, _) {
+    links.get(first + applying.apply.calls.size) is some(link)
+      and identical(link, Link { schedule, id })
+  }
+
+  claim if succeeds {
+    applying.apply returned _ and applying.apply.calls.size == links.size - first
+  }
+
+  // It only succeeds if the database, as it last read it, was the last patch's new file, and no
+  // record is left.
+  claim if succeeds {
+    last reading.fingerprint returned found
+      and found == links[links.size - 1].schedule.patch.new_file
+  }
+
+  claim if succeeds {
+    progress.remove returned _
+      and after progress.save(_, _) returned _ { progress.remove returned _ }
+  }
+
+  claim if fails Refused(_) {
+    applying.carry_on never called and applying.finish never called
   }
 
   for at in first..links.size {
     (name, link) = (patches[at].name, links[at])
     outcome = applying.apply(
-      database, database_path, link.schedule, link.id, abandon,
+      database, path, link.schedule, link.id, abandon,
     ) catch Refusal(refusal) {
       if at > first { fail Interrupted { name, refusal } }
       fail Refused { name, reason: explain_refusal(refusal) }
@@ -356,18 +408,35 @@ fn lock(database: io.File, shared: Bool) {
   }
 }
 
-fn load_link(patch: PatchFile) -> Link {
-  (schedule, id) = load_patch(patch.path) catch e {
-    reason: Text = match e {
-      Unreadable(problem) => explain_unreadable(problem)
-      Unworkable(problem) => explain_unworkable(problem)
-      io.Error(problem) => fail problem
-    }
-
-    fail Refused { name: patch.name, reason }
+fn load_links(patches: [PatchFile]) -> List<Link> {
+  claim if succeeds {
+    result.size == patches.size and every at, link in result { was_loaded(patches[at].path, link) }
   }
 
-  Link { schedule, id }
+  var links = List<Link>()
+  for done, patch in patches {
+    invariant links.size == done and every at, link in links { was_loaded(patches[at].path, link) }
+
+    (schedule, id) = load_patch(patch.path) catch e {
+      reason: Text = match e {
+        Unreadable(problem) => explain_unreadable(problem)
+        Unworkable(problem) => explain_unworkable(problem)
+        io.Error(problem) => fail problem
+      }
+
+      fail Refused { name: patch.name, reason }
+    }
+
+    links.push(Link { schedule, id })
+  }
+
+  links
+}
+
+spec fn was_loaded(path: Path, link: Link) -> Bool {
+  any load_patch(from) returned loaded {
+    from == path and identical(loaded, (link.schedule, link.id))
+  }
 }
 
 fn load_patch(path: Path) -> (Schedule, Digest) {
