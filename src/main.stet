@@ -26,7 +26,7 @@ type Command =
   // say what apply would do, and change nothing
   | check(database: cli.File, patch: cli.File, ApplyOptions)
   // start or resume patching, with each patch in turn
-  | apply(database: cli.File, patches: Patches, ApplyOptions)
+  | apply(database: cli.File, patch: Patches, ApplyOptions)
   | status(database: cli.File)  // say whether a patch is unfinished
   | inventory(database: cli.File, file: cli.File, InventoryOptions)  // list its pages, for a repair
 
@@ -224,7 +224,7 @@ fn apply(database_path: Path, patches: [PatchFile], abandon: Bool = false) {
   }
 
   // It only says so once it has succeeded.
-  claim before Console.print(_) { applying.apply returned _ }
+  claim before Stdout.write(_) { applying.apply returned _ }
   claim if succeeds { apply_from returned _ and applying.apply returned _ }
 
   // A refusal of any patch comes before the first change.
@@ -290,17 +290,21 @@ fn apply_from(
 
     // A refusal prints nothing, so these lines have waited until now.
     if at == first {
-      for done in patches[..first] { Console.print(about(done.name, describe(:already_new))) }
+      for done in patches[..first] { print_outcome(done.name, :already_new) }
     }
 
-    Console.print(about(name, describe(outcome)))
-    _ = Stdout.flush()  // The next patch may take minutes.
+    print_outcome(name, outcome)
   }
 }
 
-table describe(outcome: applying.Outcome) -> Str {
-  :already_new => "already up to date"
-  :patched     => "patched"
+fn print_outcome(name: Str, outcome: applying.Outcome) {
+  line = about(name, match outcome {
+    :already_new => "already up to date\n"
+    :patched => "patched\n"
+  })
+
+  Stdout.write(system.raw_name_bytes(line))  // The name needn't be UTF-8.
+  _ = Stdout.flush()                         // The next patch may take minutes.
 }
 
 // It takes no lock, so that it can watch a patch that's running. Returns the exit code.

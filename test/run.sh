@@ -33,3 +33,9 @@ cat patch | "$PROGRAM" check ship/db /dev/stdin | grep -q "ready to patch"
 "$PROGRAM" apply ship/db patch
 cmp ship/db new
 [ "$(ls -A ship)" = db ]
+
+name=$(printf 'caf\351 1')
+cp patch "$name"
+cp old ship/db
+cat patch | "$PROGRAM" apply ship/db "$name" /dev/stdin > lines
+printf '%s: patched\n/dev/stdin: already up to date\n' "$name" | cmp - lines
