@@ -1621,7 +1621,13 @@ test "a disk that's too full for a later week is refused first, and a byte more 
     main_host().edit_disk((edit disk) => disk.free_bytes = needed - 1)
     expect_refusal("apply db {weeks}", "refused: week3: the patch needs {needed} bytes of disk")
     main_host().edit_disk((edit disk) => disk.free_bytes = needed)
-    expect run_command("apply db {weeks}") == CommandResult { stdout: lines_after(0) }
+
+    // What a stop leaves behind mustn't take the space that the next run asks for.
+    if fail_at(each(0..=max_weekly_changes), "apply db {weeks}").exit_code != 0 {
+      expect run_command("apply db {weeks}").exit_code == 0
+    }
+
+    expect_patched(weekly_texts[3])
   })
 }
 
