@@ -29,7 +29,8 @@ None.
 - A power cut may tear a page, so every new page passes through the progress record, and the least
   scratch space is a little over two pages.
 - If the database is replaced by the old file or the new one while a patch is stopped, applying that
-  patch again puts things right. Any other patch needs `--abandon` while the record is there.
+  patch again puts things right. Any other patch needs `--abandon` while the record is there, even
+  if the stopped one is listed with it.
 - A run stops, and leaves the progress record alone, if the database's name no longer leads to the
   file that it opened. It looks before each round, and before it says that it has finished.
 - A damaged record, or another patch's, is only given up with `--abandon`, and only if the database is
@@ -54,6 +55,8 @@ None.
   refusal is in the first one's name, and names the stopped one too.
 - A hard link or want of space that would refuse a later patch refuses the whole command, even if an
   earlier one could resume. That one can still be applied by itself.
+- A later patch that can't start after all isn't a refusal, since the database has changed. It exits
+  with 3 for a hard link or want of space, and otherwise with 4.
 - Between two patches there's no record, so after a kill there `status` says that none is in progress.
   The database is then the earlier patch's new file.
 - `check` and `inventory` hold shared locks while they run, so SQLite can read meanwhile, but can't

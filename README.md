@@ -43,6 +43,24 @@ and takes fewer syncs to apply. Patches aren't compressed, so it may pay to comp
 | 3 | A file couldn't be read or written. Mend that, and run it again |
 | 4 | Something else changed or moved the database during the patch. Restore it or move it back and run it again, or repair it |
 
+## Catching up on several patches
+    pagepatch apply reference.db week1.patch week2.patch week3.patch
+
+    week1.patch: already up to date
+    week2.patch: patched
+    week3.patch: patched
+
+The patches are applied in the order given, and the database stays locked from the first to the last.
+They may have different page sizes and scratch sizes, and you may list those that are already applied.
+If it's stopped, run the same command again. `check` and `show` take one patch.
+
+All of them are checked before the first one starts. So if one is damaged, doesn't follow the one
+before it or wouldn't have room, the command is refused in that patch's name, and nothing has changed.
+A database that none of them fits is refused in the first one's name.
+
+`--abandon` is given once, as in `apply reference.db repair.patch week4.patch --abandon`. You also need
+it if one patch stopped, and you've restored the database to an edition from before that patch's.
+
 ## Repairing a database
 If a patch is refused because the database isn't the file that shore expects, or the progress record
 is damaged, the vessel can tell shore what it has.
@@ -98,8 +116,12 @@ another at a different page size.
   save or remove the record once, even if the record is by then another run's.
 - A program that holds no lock isn't noticed, and an idle SQLite connection holds none unless it's in
   WAL mode. Nor is a lock that starts at byte 3 × 2^61 or later, far past any of SQLite's.
-- Each run looks for journals and hard links once, before its first change. SQLite can't start a
-  journal after that, but one that's copied there isn't noticed.
+- Each run looks for journals once, before its first change. SQLite can't start a journal after that,
+  but one that's copied there isn't noticed.
+- Hard links and disk space are looked at again as each patch starts. If a link has been made or the
+  disk has filled meanwhile, the command stops between two patches, and exits with 3. That can also
+  happen to a sparse file on a nearly full disk, since zeros that a patch wrote are taken for holes.
+- If nobody reads its output any more, as after `| head -1`, `apply` may end between two patches.
 
 ## How it works
 `make` describes each changed page as pieces of old pages, zeros and fresh bytes (src/matcher.stet).
@@ -112,11 +134,14 @@ the known pages stand in for the old file (src/known_file.stet).
 (src/schedule.stet). It checks the file's SHA-256, and rehearses the whole patch without writing
 (src/survey.stet). Then, in rounds, it builds pages, saves them in the progress record, writes those
 that needn't wait, and syncs (src/applying.stet). A run that resumes repeats the last round.
+With several patches, it first finds where to begin and checks the rest (src/chain.stet). It rehearses
+each later one by reading the database through the patches before it (src/preview.stet).
 
 Neither end holds the database in memory, but both hold the patch, which takes about twice its size,
 plus some tens of bytes for each piece and some hundreds for each changed page. `apply` also needs
 about twice the scratch size, and `make` an index of up to 512 MiB (or 1/128 of a file of over 64 GiB,
 at the default page size). `inventory` and `make` hold about three times an inventory's size.
+With several patches, `apply` holds them all at once. Three took a third longer than one by one.
 
 | On four cores | Patch | make | apply |
 |-|-:|-:|-:|
@@ -136,17 +161,22 @@ nothing else changes it meanwhile, and they know the old and new files by size a
 - **A page is its pieces, joined.** The pieces fill it exactly, each source lies within the old page
   that it names, and building it reads nothing else.
 - **A refusal changes nothing.** Nothing is written until the checks have passed, or in a run that
-  exits with 1. A patch only starts on the old file, only resumes from its own record, and does
+  exits with 1, however many patches it has. A patch only starts on the old file, only resumes from its own record, and does
   neither unless finishing would give the new file. A patch or a record with a wrong checksum is
   never used.
+- **Several patches are applied in order.** Before the first starts, each has been read, and starts from
+  or ends with the new file of the one before. From the patch where it begins, none is left out. Success
+  means that the database was last read as the last patch's new file, and that the record is removed.
+  Finding where to begin is only tested, and so are the early checks of a later patch's steps, space
+  and hard links. Each patch is checked again, as proved here, when its turn comes.
 - **A database that's in use, or has a pending journal, isn't changed.** `apply` first gets an
   exclusive `flock` and an exclusive lock on the file's bytes. Then it finds that each journal is
   missing, empty or begins with a zero. `check` and `inventory` do the same with shared locks, and
   `make` looks at both files' journals. The journals' names, and that the locks last for the run, are
   only tested.
 - **A patch doesn't start on a hard link, or remove itself.** It only starts on a file that it found to
-  have one name. Nothing changes unless the patch was found to be neither the record nor its draft.
-- **The right file is accepted.** If the patch turns it into the new one and there's no record, then
+  have one name. Nothing changes unless each patch was found to be neither the record nor its draft.
+- **The right file is accepted.** If a single patch turns it into the new one and there's no record, then
   once it's past the checks on locks, journals and the patch's name, it's only refused for a hard link
   or for want of disk space. That those checks refuse nothing else is only tested, and so is how much
   space it asks for.
@@ -194,6 +224,8 @@ pieces, ordering them or encoding them.
   a row, also on steps in random orders with the least room. test/killed.py kills the real program.
 - The whole repair, from any mix of pages and under the same faults, and that `status` shows a patch
   throughout. test/repair.py repairs a real SQLite database, and checks what that costs.
+- Several patches do what they would one by one, the same command finishes them after a fault at any
+  change, and no other program gets a lock between two. test/weeks.py tries that on a real database.
 - An inventory's fingerprints, its size, the names that it won't take, and that it's whole or absent.
   The old file's inventory gives the usual patch, and no page that's known to be new is sent.
 - A stop leaves the database at a size that the next run expects, and a draft never harms the last
@@ -205,4 +237,4 @@ pieces, ordering them or encoding them.
 - The records fit in `--scratch`, and patching fits in the space that it asks for, even in a sparse
   file. That leaves out the disk's rounding to blocks, and a disk that compresses or keeps snapshots.
 - Ordering only adds bytes to the patch if they lie on a cycle. How few it adds is a heuristic.
-- slow/huge.sh patches and repairs a file of 5 GiB.
+- slow/huge.sh patches and repairs a file of 5 GiB, and gives it several patches at once.
