@@ -15,7 +15,7 @@ None.
 9. Whatever bytes the vessel has, the patch from its inventory gives the new file, byte for byte. If
    the database has changed since, or two fingerprints collide, it's refused before anything changes.
 10. However often a repair is killed, running the same command again finishes it. From the old record
-    until the database is the new file, `status` never says that no patch is in progress.
+    until the database is the repair's new file, `status` never says that no patch is in progress.
 11. Taking an inventory changes no existing file.
 12. When `apply` succeeds, my database is the last patch's new file, byte for byte, and no progress
     record is left. It stays locked from the first patch to the last.

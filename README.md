@@ -59,7 +59,7 @@ before it or wouldn't have room, the command is refused in that patch's name, an
 A database that none of them fits is refused in the first one's name.
 
 `--abandon` is given once, as in `apply reference.db repair.patch week4.patch --abandon`. You also need
-it if one patch stopped, and you've restored the database to an edition from before that patch's.
+it if one patch stopped, and you've put back an edition other than that patch's old or new one.
 
 ## Repairing a database
 If a patch is refused because the database isn't the file that shore expects, or the progress record
