@@ -160,61 +160,67 @@ nothing else changes it meanwhile, and they know the old and new files by size a
   the first step.
 - **A page is its pieces, joined.** The pieces fill it exactly, each source lies within the old page
   that it names, and building it reads nothing else.
-- **A refusal changes nothing.** Nothing is written until the checks have passed, or in a run that
-  exits with 1, however many patches it has. A patch only starts on the old file, only resumes from its own record, and does
-  neither unless finishing would give the new file. A patch or a record with a wrong checksum is
-  never used.
-- **Several patches are applied in order.** Before the first starts, each has been read, and starts from
-  or ends with the new file of the one before. From the patch where it begins, none is left out. Success
-  means that the database was last read as the last patch's new file, and that the record is removed.
-  Finding where to begin is only tested, and so are the early checks of a later patch's steps, space
-  and hard links. Each patch is checked again, as proved here, when its turn comes.
+- **A refusal changes nothing.** `apply` writes nothing until its checks have passed, or in a run that
+  exits with 1, however many patches it has. A patch only starts on the old file, only resumes from its
+  own record, and does neither unless finishing would give the new file. A patch or a record with a
+  wrong checksum is never used.
+- **Several patches are applied in order.** Before any starts, all have been read, and each either starts
+  from the new file of the one before or ends with that same file. Once `apply` has chosen where to
+  begin, it leaves none out. It only finishes once it has read the database as the last patch's new file,
+  and removed the record. Choosing where to begin is only tested, and so is checking a later patch's
+  steps, space and hard links in advance. Each patch still gets the proved checks when its turn comes.
 - **A database that's in use, or has a pending journal, isn't changed.** `apply` first gets an
   exclusive `flock` and an exclusive lock on the file's bytes. Then it finds that each journal is
   missing, empty or begins with a zero. `check` and `inventory` do the same with shared locks, and
   `make` looks at both files' journals. The journals' names, and that the locks last for the run, are
   only tested.
 - **A patch doesn't start on a hard link, or remove itself.** It only starts on a file that it found to
-  have one name. Nothing changes unless each patch was found to be neither the record nor its draft.
-- **The right file is accepted.** If a single patch turns it into the new one and there's no record, then
-  once it's past the checks on locks, journals and the patch's name, it's only refused for a hard link
-  or for want of disk space. That those checks refuse nothing else is only tested, and so is how much
-  space it asks for.
+  have one name. Nothing changes unless each patch was found to be neither the record nor the record's
+  draft, `DATABASE.progress.new`.
+- **The right file is accepted.** This is proved of the check that compares the database with one patch.
+  If there's no record, that check only refuses a working patch's old file for a hard link or for want
+  of disk space. It lets a stopped patch resume if finishing would give the new file, and the database
+  has a size that it expects. That nothing else in `apply` refuses the right file is only tested, and
+  so is how much space it asks for.
 - **A record is only given up on request.** Without `--abandon`, one that's damaged or is another
-  patch's is never passed over. With it, the database still has to be the patch's old file or its new
-  one, and no record gets either refused. A record is only removed once the database has been read
-  as the new file.
+  patch's is never passed over. With it, that same check ignores such a record, but the database still
+  has to be the patch's old file or its new one. A record is only removed once the database has been
+  read as the new file.
 - **A repair's rehearsal is right, whatever the unknown pages hold.** If the pages that `make` took for
   known are on board, it computes the hash of just the file that `apply` would leave. Telling
   which pages are known is only tested, but `apply` rehearses again on the real file.
 - **An inventory replaces nothing.** `inventory` only locks, reads and syncs, and saves its own file
-  under a name that's free. It has the database's size and hash, reads back as it was written, and is
-  never used with a wrong checksum.
+  under a name that's free. The inventory that it takes has the database's size and hash, decodes as it
+  was encoded, and is never used with a wrong checksum. That the saved file holds it is only tested.
 - **The record that's loaded is the one that was saved.** It's only replaced by a durable rename of a
-  finished draft, and only a missing file counts as no record. Each record fits its patch, and none
-  has fewer steps built than the one before.
-- **A stop doesn't change where the patch leads.** A record and the database together determine the
-  finished file, and the rehearsal computes just that file's hash. Garbage in the bytes that `apply`
-  may write doesn't change it, and nor does the next round, once this round's pages are in the
-  database. They're written and synced first. A run that finds such a record and database resumes,
-  if the database's size is one that it expects. After the last round, the database holds that file.
+  finished draft, and only a missing file counts as no record. Each record fits its patch, and while a
+  patch runs, none has fewer steps built than the one before.
+- **A stop doesn't change where the patch leads.** The record and the database together determine the
+  finished file, and the rehearsal computes that file's hash. It's still the same file if a stop leaves
+  garbage wherever `apply` was writing. It's also the same from round to round, since each round's
+  pages are written and synced before the next begins. After the last round, the database holds it.
 - **Every round gets further.** The pages that wait always leave room for one more, and none is
-  dropped. Patching never panics once it has begun, and nor does decoding a patch, whatever its bytes.
+  dropped. `apply` never panics partway through a patch, or while decoding one, whatever its bytes.
+  That it doesn't panic before a patch or between two is only tested.
 - `check`, `status` and `show` change nothing, and `make` only writes the patch.
 - No record holds more pages than the patch allows, and nothing is written past the new file's end.
 
-**Where the proofs stop.** They have no model of a disk. Each part of surviving a stop is proved, but
-the argument that joins the parts across runs is only written out, at the top of src/recovery.stet.
-It takes for granted that a write, even a torn one, changes no bytes but its own, that synced bytes
-stay, and that a rename happens wholly or not at all. On shore, nothing is proved about finding the
-pieces, ordering them or encoding them.
+**Where the proofs stop.**
+- They have no model of a disk. Each part of surviving a stop is proved, but the argument that joins the
+  parts across runs is only written out, at the top of src/recovery.stet. It takes for granted that a
+  write, even a torn one, changes no bytes but its own, that synced bytes stay, and that a rename
+  happens wholly or not at all.
+- They begin once the command line has been read. Using just the files that you named, in your order,
+  and following a symbolic link to the database are only tested. So is what the commands print, and that
+  exit 0 means that all of several patches finished.
+- On shore, nothing is proved about finding the pieces, ordering them or encoding them.
 
 ## What's checked on every run
 - `apply` reads the finished file back after its last change, and only succeeds if it has the new
-  file's size and hash. It's proved that this check is right, and that `apply` can't exit with 0
+  file's size and hash. It's proved that this check is right, and that no patch succeeds
   without it, or before the database is synced and the record is removed.
 - Before it saves or removes the record, `apply` checks that the database's name still leads to the
-  file that it opened.
+  file that it opened. If you named a symbolic link, it checks the name that the link first led to.
 - `make` decodes its patch and rehearses it before saving it, on the old file or on the known pages.
   It panics if that gives another file, or uses an unknown page.
 
