@@ -86,3 +86,75 @@ In a scratch copy, I made four slips at once, and all 176 claims were still prov
 after the second from the command line, saving only an inventory's first 50 bytes, refusing any single
 patch with `--abandon`, and a panic between two patches. Also, the claim on exit 0 only says that some
 patch succeeded. The program has none of these faults, but README.md called more proved than is.
+
+## 2027-01-07, a second review, at 77fc4e0
+The code hasn't changed, so the five bugs above are still open. I looked mostly at the shore's end.
+
+### What I tried
+- `make` on timestamps, fill bytes, DNA, flags and fixed-width text, with pages down to 1 byte, and a
+  patch of 4.4 GB. `make` and `inventory` on files that changed meanwhile, or had an open transaction.
+- What a repair costs, after 19 different stops.
+- 285,000 patches, records and inventories that were altered and then given a right checksum. None
+  panicked or hung. Each was refused with the database unchanged, or ended as the right file.
+- Odd and long names, `..` through a linked folder, and links, folders and pipes at the record's names.
+  Signals, `status` during a run, 9,000 small patches in one command, and faked disks that lack owners,
+  permissions or locks.
+- I didn't try a real power cut, a real full disk, or running as another user.
+
+### Bugs, worst first
+None of them lost data or left a wrong file. I used a release build, with default options unless given.
+
+1. **Repairing a half-finished patch can cost 20 times the usual patch.**
+   - Input: `old` is 8,000,000 random bytes, and `new` is its records of 10,000 bytes, sorted. After
+     `pagepatch make old new p; cp old db`, kill `pagepatch apply db p` halfway, by putting
+     `strace -f -o /dev/null -e inject=pwrite64:signal=KILL:when=1000` before it. Then
+     `pagepatch inventory db inv; pagepatch make old new r --inventory inv`.
+   - Right: README.md says that "a half-finished patch costs little more than the usual patch".
+   - Seen: the first row below. In each row the summary counts 0 unknown pages, and the repair works.
+     The promise held for weekly changes, an inserted byte and shuffled whole pages.
+
+     | Change, stopped halfway | `--scratch` | Usual patch | Repair |
+     |-|-:|-:|-:|
+     | 8 MB, with records of 10,000 bytes sorted | 16M | 24 KB | 440 KB |
+     | 64 MiB, with records of 1,000 bytes sorted | 256M | 567 KB | 11.1 MB |
+     | The SQLite file above, after a week and a vacuum | 2G | 10.1 MB | 17.6 MB |
+
+2. **One inserted page gives a patch of 10 MB, if the file has few distinct values.**
+   - Input: `old` is 64 MiB of lines. Each is a random one of eight words, such as `sand` or `mud`,
+     padded with spaces to 16 bytes with its newline. `new` is 256 more such lines, which fill one page,
+     and then `old`. Then `pagepatch make old new p`.
+   - Right: about 53 KB, which the same change takes on random bytes, since every page but the first is
+     a whole old page. No size is promised, but the link is thin, and README.md gives 1.3 MB for an
+     insertion into a file 16 times as large.
+   - Seen: a working patch of 10,022,872 bytes. It gzips to 3.6 MB, and all of `new` gzips to 3.1 MB.
+     A page put before 128 MiB of bytes that are each 0 or 1 takes 32.5 MB, in place of 103 KB.
+
+3. **`make` panics if a program changes NEW through a memory map.**
+   - Input: `old` and `new` are the same 64 MiB of random bytes. Map `new` with Python's `mmap`, and change
+     `m[200]`. Then set `m[200:208] = os.urandom(8)` every 10 ms while `pagepatch make old new p` runs.
+   - Right: exit 3 and "it has changed since it was read", as for a change by `write`. README.md
+     mentions this panic, but the user isn't told that the file changed.
+   - Seen: exit 101 and `Panic at src/making.stet:62 "the patch doesn't give the new file"`, in five runs
+     of five. No patch is saved.
+
+4. **A finished patch exits with 101 if its log is on a full disk.**
+   - Input: with the small files of the first review, `pagepatch apply db p > /dev/full`.
+   - Right: 0, since the database is the new file, or 3, for a file that couldn't be written. README.md
+     has no other code for it.
+   - Seen: exit 101 and "The program couldn't write its standard output", though `db` is patched. A list
+     of patches, `inventory` and `status` give 101 too.
+
+### Gaps that could hurt, for the owner to decide
+- **`make` can ship a transaction that was never committed.** NOTES.md says that it takes no lock. With
+  `pragma journal_mode=memory`, I updated all 50,000 rows of an 11 MB NEW, ran `make`, and rolled back.
+  `make` and `apply` exited with 0. The vessel then had 41,819 rows with the uncommitted value, and passed
+  `integrity_check`. `inventory` refused that same NEW as in use, and `make` refuses it in the usual modes.
+- **`apply` can need ten times the database's size in memory.** README.md says "some tens of bytes for each
+  piece", but no command shows the number of pieces. I added 18 to each 64-bit timestamp in a file of
+  1 GiB. The patch was 411 MB, and `apply` took 11 GB and 82 s. Replacing every byte takes 2.2 GB and 10 s.
+- A program that keeps its WAL, as after `.filectrl persist_wal 1` in `sqlite3`, has its database refused
+  even after a clean close. Opening and closing it in that program, as advised, doesn't help. Nor does
+  `sqlite3 db .quit`. It takes a query, without that setting.
+- These are unlikely, and no page names them. `status` on a folder says "no patch is in progress" and
+  exits with 0. A named pipe at `db.progress` makes `status`, `check` and `apply` hang. A database with a
+  name of 243 bytes or more can't be patched, and gives exit 3.
