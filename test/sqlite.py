@@ -101,6 +101,19 @@ expect_refusal("check db patch", "the database is in use")
 other.close()
 expect_output("apply db patch", "patched")
 
+# In these modes an open transaction spills into the database, and only its lock gives it away.
+for mode in ["memory", "off"]:
+    set_up("uncommitted", mode)
+    other = connect(
+        "new",
+        f"pragma journal_mode = {mode}",
+        "pragma cache_size = 1",
+        "begin",
+        "update samples set reading = randomblob(1e5)",
+    )
+    expect_refusal("make old new other", "new is in use")
+    other.close()
+
 set_up("locked", "delete")
 for take_lock in [
     lambda file, kind: fcntl.flock(file, kind),
