@@ -639,9 +639,9 @@ type Offset = Int where 0 <= it <= 1 << 62
 type Count = Int where 1 <= it <= 1 << 61
 
 // Returns the file that holds the lock, or none if it's kept out.
-fn OtherLock.try_to_take(self, shared: Bool) -> io.File? {
+fn OtherLock.try_to_take(self, shared: Bool, on: Path = "db") -> io.File? {
   main_host().run_function(() => {
-    file = io.open_to_write("db", create: false)
+    file = io.open_to_write(on, create: false)
     mode: system.Lock = if shared { :shared } else { :exclusive }
     is_taken = match self {
       :flock => FileControl.flock(file.handle, mode) is :done
@@ -698,6 +698,76 @@ test "whenever another program gets a lock, the database doesn't change under it
       expect seen == new_text.bytes or result == failure(1, "refused: the database is in use")
     } else {
       expect result == CommandResult { stdout: "patched\n" }
+    }
+  })
+}
+
+// The option, if any, that has `make` write a repair for db.
+fn inventory_option(is_repair: Bool) -> Str {
+  if not is_repair { return "" }
+  expect run_command("inventory db inv").exit_code == 0
+  "--inventory inv"
+}
+
+test "an exclusive lock on either file stops make before any journal does, and a shared one doesn't" (
+  other: OtherLock,
+  shared: Bool,
+  is_old: Bool,
+  is_one_file: Bool,
+  is_repair: Bool,
+  has_journals: Bool,
+) with scenarios {
+  with_files(old_text, new_text, () => {
+    file: Path = if is_old { "old" } else { "new" }
+    editions: Text = if is_one_file { "{file} {file}" } else { "old new" }
+    command = "make {editions} patch {inventory_option(is_repair)}"
+    if has_journals {
+      for journal in ["old-wal", "new-journal"] { write_file(journal, "changes") }
+    }
+
+    unlocked = run_command(command)
+    expect unlocked.exit_code == Int(has_journals)
+    write_file("patch", "an earlier patch")
+
+    _holder = other.try_to_take(shared, on: file) else panic("nothing else is running")
+    if shared {
+      expect run_command(command) == unlocked
+    } else {
+      expect_refusal(command, "refused: {file} is in use")
+    }
+  })
+}
+
+test "whenever a writer gets its lock, make doesn't ship what it writes, and readers always get in"
+    with scenarios {
+  with_files(old_text, new_text, () => {
+    option = inventory_option(each(false, true))
+    usual = run_command("make old new usual {option}")
+    file: Path = if each(false, true) { "old" } else { "new" }
+    other: OtherLock = each(:flock, :range((1 << 30) + 2, 510))
+    operation = each(1..=max_file_operations)
+    (result, paused) = sim.pause_at_file_operation(
+      operation,
+      1m,
+      () => run_command("make old new patch {option}"),
+      _ => {
+        reader = other.try_to_take(shared: true, on: file) else panic("a reader was kept out")
+        expect main_host().run_function(() => Disk.close(reader.handle)) is :done
+        writer = other.try_to_take(shared: false, on: file)
+        if writer is some(held) {
+          main_host().run_function(() => held.write_at(0, "uncommitted"))
+        }
+
+        writer
+      },
+    )
+
+    if operation == max_file_operations { expect paused is none }
+    if result == usual {
+      expect read_file_bytes("patch") == read_file_bytes("usual")
+    } else {
+      expect paused is some(some(_)) and result == failure(1, "refused: {file} is in use")
+      expect read_file_bytes("patch") is none
     }
   })
 }
