@@ -59,9 +59,10 @@ None.
   with 3 for a hard link or want of space, and otherwise with 4.
 - Between two patches there's no record, so after a kill there `status` says that none is in progress.
   The database is then the earlier patch's new file.
-- `check` and `inventory` hold shared locks while they run, so SQLite can read meanwhile, but can't
-  write to the database's own file. `make` takes no lock.
-- On a disk that can't lock ranges of bytes, `apply`, `check` and `inventory` exit with 3.
+- `make`, `check` and `inventory` hold shared locks while they run, so SQLite can read meanwhile, but
+  can't write to the database's own file.
+- On a disk that can't lock ranges of bytes, `apply`, `check` and `inventory` exit with 3. `make` does
+  without whichever kind of lock the disk lacks, and exits with 3 if a lock fails in another way.
 - Any record, even a damaged one, makes the advice on a journal "move the journal away".
 - A journal that's a folder, a pipe or a device can't be read. A link to nothing is no journal.
 - `make` won't save its patch over either file's `-wal`, `-journal` or `-shm`, and exits with 2.

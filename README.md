@@ -19,7 +19,8 @@ patch and `reference.db.progress`, since the patch can't be finished without the
 
 `apply` is refused at once while another program holds an `flock` on the database, or a lock on a
 range of its bytes, as SQLite does. It keeps both kinds out while it runs. `check` and `inventory`
-are only refused by an exclusive lock.
+are only refused by an exclusive lock, and only keep those out. `make` does the same for both its files,
+unless their disk can't lock.
 
 `apply`, `check` and `inventory` refuse a database that has a pending journal, and `make` refuses
 either file if it has one. A file's journals have its name plus `-wal` or `-journal`, after following

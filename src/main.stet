@@ -58,8 +58,8 @@ MakeOptions is cli.Cli {
 
 data Usage { message: Text }
 
-// Another program has locked the database.
-data InUse {}
+// Another program has locked this file.
+data InUse { name: Text = "the database" }
 
 // One patch was refused, and nothing has changed.
 data Refused { name: Text, reason: Text }
@@ -83,8 +83,12 @@ fn about(name: Str, message: Str) -> Text {
 
 fn make(old_path: Path, new_path: Path, patch_path: Path, options: MakeOptions) {
   // It only writes the patch.
-  claim never uses files except [files.read, io.save]
+  claim never uses files except [files.read, io.File.lock, Disk.lock, io.save]
   claim before io.save(path, _, _) { path == patch_path }
+
+  // Neither file is locked for writing.
+  claim before making.make(from, to, _, _) { has_barred_writers(from) and has_barred_writers(to) }
+  claim before making.repair(from, to, _, _) { has_barred_writers(from) and has_barred_writers(to) }
 
   // Neither file has changes that are still in a journal.
   claim before making.make(_, _, _, _) {
@@ -104,6 +108,8 @@ fn make(old_path: Path, new_path: Path, patch_path: Path, options: MakeOptions) 
 
   old_file = file_details.open_regular_file(old_path)
   new_file = file_details.open_regular_file(new_path)
+  bar_writers(old_file) catch InUse(_) { fail InUse { name: old_path.display() } }
+  bar_writers(new_file) catch InUse(_) { fail InUse { name: new_path.display() } }
   for path in [old_path, new_path] {
     database = real_name(path)
     journals.refuse_pending(database)
@@ -384,24 +390,63 @@ const longest_range = 1 << 61
 const lockable_size = 3 * longest_range
 
 spec fn has_locked(database: io.File, shared: Bool) -> Bool {
-  (any io.File.lock(file, _, is_shared) returned _ {
+  has_flock(database, shared) and has_locked_ranges(database, shared)
+}
+
+spec fn has_flock(database: io.File, shared: Bool) -> Bool {
+  any io.File.lock(file, _, is_shared) returned _ {
     file.name == database.name and is_shared == shared
-  })
-    and every byte in 0..lockable_size {
-      any Disk.lock(handle, at, count, mode) returned answer {
-        answer is :done
-          and identical(handle, database.handle)
-          and at <= byte < at + count
-          and mode == if shared { :shared } else { :exclusive }
-      }
+  }
+}
+
+spec fn has_locked_ranges(database: io.File, shared: Bool) -> Bool {
+  every byte in 0..lockable_size {
+    any Disk.lock(handle, at, count, mode) returned answer {
+      answer is :done
+        and identical(handle, database.handle)
+        and at <= byte < at + count
+        and mode == if shared { :shared } else { :exclusive }
     }
+  }
+}
+
+// Whether it has taken a shared lock of each kind, but for any that the disk said it lacks.
+spec fn has_barred_writers(edition: io.File) -> Bool {
+  (has_flock(edition, shared: true) or any io.File.lock(file, _, _) failed problem {
+    file.name == edition.name and means_no_locks(problem.reason)
+  })
+    and (has_locked_ranges(edition, shared: true)
+      or any Disk.lock(handle, _, _, _) returned :failed(reason) {
+        identical(handle, edition.handle) and means_no_locks(reason)
+      })
 }
 
 // Takes both kinds of lock, since neither keeps the other out: an flock, and the kind that SQLite
 // takes on ranges of bytes, even past the file's end. They last until the file is closed.
 fn lock(database: io.File, shared: Bool) {
-  database.lock(wait: 0s, shared) catch io.Error { reason: :busy, .. } { fail InUse {} }
+  flock(database, shared)
+  lock_ranges(database, shared)
+}
 
+// Takes shared locks, of whichever kinds the disk has.
+fn bar_writers(edition: io.File) {
+  flock(edition, shared: true) catch io.Error(e) {
+    if not means_no_locks(e.reason) { fail e }
+  }
+
+  lock_ranges(edition, shared: true) catch io.Error(e) {
+    if not means_no_locks(e.reason) { fail e }
+  }
+}
+
+// POSIX has "invalid" for a file that can't be locked.
+fn means_no_locks(reason: system.FsError) -> Bool { reason is :unsupported | :invalid }
+
+fn flock(database: io.File, shared: Bool) {
+  database.lock(wait: 0s, shared) catch io.Error { reason: :busy, .. } { fail InUse {} }
+}
+
+fn lock_ranges(database: io.File, shared: Bool) {
   mode: system.Lock = if shared { :shared } else { :exclusive }
   for at in 0..lockable_size by longest_range {
     match Disk.lock(database.handle, at, longest_range, mode) {
@@ -600,7 +645,7 @@ fn main() -> u8 {
       Unworkable(problem) => refuse(explain_unworkable(problem))
       BadInventory(problem) => refuse(explain_bad_inventory(problem))
       Refusal(refusal) => refuse(explain_refusal(refusal))
-      InUse(_) => refuse("the database is in use")
+      InUse(file) => refuse("{file.name} is in use")
       Refused(refused) => refuse(about(refused.name, refused.reason))
       Interrupted(stop) => report_interruption(stop)
       Pending(pending) => refuse(explain_pending(pending))

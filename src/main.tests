@@ -772,6 +772,25 @@ test "whenever a writer gets its lock, make doesn't ship what it writes, and rea
   })
 }
 
+test "on a disk without flock, make works, and still heeds a lock on a range" with scenarios {
+  with_files(old_text, new_text, () => {
+    main_host().edit_disk((edit disk) => disk.has_flock = false)
+    _ = make_patch(room: 2)
+    _holder = OtherLock.range(0, 1).try_to_take(shared: false, on: "new")
+    expect_refusal("make old new patch", "new is in use")
+  })
+}
+
+test "make does without locks on ranges if the disk has none, but not if one fails"
+    with Fs, Disk, FileInfo, FileControl = FakeDisk.new() {
+  Fs.files["old"] = old_text.bytes
+  reason: system.FsError = each(:unsupported, :invalid, :other)
+  Disk.lock.answer_next(:failed(reason))
+  options = MakeOptions { page_size: none, inventory: none }
+  make("old", "old", "patch", options) catch io.Error(e) { expect e.reason == reason }
+  expect Fs.files.has("patch") == (reason != :other)
+}
+
 fn hard_link(file: Path, at: Path) {
   main_host().run_function(() => file_details.make_hard_link(file, at))
 }
