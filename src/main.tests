@@ -1787,3 +1787,26 @@ test "any list of patches does what they would do one by one, or else changes no
     expect_patched(file)
   })
 }
+
+test "make refuses a half-patched NEW, and keeps a half-patched OLD's record" with scenarios {
+  with_files("alpha\n", "bravo\n", () => {
+    write_file("mixed", "braha\n")
+    write_file("mixed.progress", "garbled\n")
+    write_file("old.progress.new", "draft\n")
+    expect_refusal("make old mixed p", "mixed")
+    expect_usage("make mixed new mixed.progress", "progress record")
+    expect_refusal("show mixed.progress", "refused")
+    expect_usage("make old new old.progress.new", "progress record")
+
+    expected = """
+      from     6 bytes, SHA-256 3b7f2c9d1cbbb143b90176f29c2106193b09074df562c944139472c53f55504d
+      to       6 bytes, SHA-256 5da8f23decf397b13f4f55b6fb8a61936238bfe08ed9d901132974f1beccc45c
+      pages    1 of 1 change, at 4,096 bytes each
+      bytes    0 copied, 0 zeros, 6 sent
+      scratch  8,736 bytes, with up to 0 pages waiting
+      patch    121 bytes
+
+      """
+    expect run_command("make mixed new q") == CommandResult { stdout: expected }
+  })
+}
