@@ -1810,3 +1810,51 @@ test "make refuses a half-patched NEW, and keeps a half-patched OLD's record" wi
     expect run_command("make mixed new q") == CommandResult { stdout: expected }
   })
 }
+
+test "wherever a patch stops, make ships its file just if status calls it finished" with scenarios {
+  with_files(old_text, new_text, () => {
+    _ = make_patch(room: 2)
+    option = inventory_option(each(false, true))
+    _ = fail_at(each(0..max_file_operations), "apply db patch")
+    name = name_for("db", by_link: each(false, true))
+    expect run_command("make {name} new other {option}").exit_code == 0
+
+    command = "make old {name} other {option}"
+    if run_command("status db").exit_code == 0 {
+      expect read_database() == old_text.bytes or read_database() == new_text.bytes
+      expect run_command(command).exit_code == 0
+    } else {
+      expect_refusal(command, "refused: {name} has an unfinished patch")
+      for journal in ["db-wal", "old-wal"] {
+        write_file(journal, "changes")
+        expect_refusal(command, journal)
+      }
+    }
+  })
+}
+
+test "a patch never takes the place of either file's record or draft, by any route" with scenarios {
+  with_files(old_text, new_text, () => {
+    option = inventory_option(each(false, true))
+    name = name_for("db", by_link: each(false, true))
+    editions = if each(false, true) { "{name} new" } else { "old {name}" }
+    place: Path = if each(false, true) { "db.progress" } else { "db.progress.new" }
+    main_host().run_function(() => {
+      file_details.make_symlink(".", at: "near")
+      file_details.make_symlink(place, at: "soft")
+    })
+
+    var routes: List<Text> = ["{place}", "/here/{place}", "near/{place}", "soft"]
+    if each(false, true) {
+      write_file(place.display(), "garbled")
+      hard_link(place, at: "hard")
+      routes.push("hard")
+    } else {
+      expect run_command("make {editions} {place}.patch {option}").exit_code == 0
+    }
+
+    for route in routes {
+      expect_usage("make {editions} {route} {option}", "progress record")
+    }
+  })
+}
