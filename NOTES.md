@@ -21,6 +21,8 @@ None.
     record is left. It stays locked from the first patch to the last.
 13. With several patches, rules 2, 4 and 8 hold for the whole command. Running the same one again
     finishes it, and a refusal of any patch comes before the first one changes anything.
+14. `make` never succeeds on a file that's locked for writing, or on a NEW whose patch is unfinished.
+    When it's refused, no file changes.
 
 ## Other rules
 - A database that's already the new file is a success, and not a different starting file.
@@ -66,6 +68,10 @@ None.
 - Any record, even a damaged one, makes the advice on a journal "move the journal away".
 - A journal that's a folder, a pipe or a device can't be read. A link to nothing is no journal.
 - `make` won't save its patch over either file's `-wal`, `-journal` or `-shm`, and exits with 2.
+- `make` won't take the name of either file's record or draft even if there's none yet, since the patch
+  would pass for a damaged record, or be removed.
+- Once its files are open, `make` looks in this order: locks, journals, a PATCH at a record's or a
+  draft's name, and NEW's record. Anything at `NEW.progress` counts as a record, but a draft doesn't.
 - `inventory` won't take the name of the database's `-shm` either, and a link to nothing counts as a
   FILE that exists. It looks at FILE's name before it opens the database.
 - `inventory` syncs the database, so that a power cut doesn't change the file that it describes.

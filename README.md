@@ -28,6 +28,9 @@ a symbolic link, and one is pending if it has a first byte that isn't zero. Open
 database in its own program to clear it, or move the journal away if a patch is unfinished. pagepatch
 never changes or removes a journal.
 
+`make` refuses a new file that has a progress record, even a damaged one, since it may be half patched.
+The old file may have one. It exits with 2 if the patch would be either file's record or its draft.
+
 A patch won't start on a database that has a hard link, since a backup that was made that way would
 change too. One that was stopped still resumes. A patch that's the same file as `DATABASE.progress`
 or `DATABASE.progress.new` is refused until you rename it.

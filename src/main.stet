@@ -61,6 +61,9 @@ data Usage { message: Text }
 // Another program has locked this file.
 data InUse { name: Text = "the database" }
 
+// This file has a progress record, so it may be a mix of two editions.
+data Unfinished { name: Text }
+
 // One patch was refused, and nothing has changed.
 data Refused { name: Text, reason: Text }
 
@@ -99,6 +102,9 @@ fn make(old_path: Path, new_path: Path, patch_path: Path, options: MakeOptions) 
     has_no_pending_journal(old_path) and has_no_pending_journal(new_path)
   }
 
+  // The new file has no progress record.
+  claim before io.save(_, _, _) { has_no_record(new_path) }
+
   on_board = options.inventory.map(file => load_inventory(file.path(), patch_path))
   page_size = on_board?.page_size else options.page_size else usual_page_size
   room = room_for(options.scratch, page_size)
@@ -110,8 +116,8 @@ fn make(old_path: Path, new_path: Path, patch_path: Path, options: MakeOptions) 
   new_file = file_details.open_regular_file(new_path)
   bar_writers(old_file) catch InUse(_) { fail InUse { name: old_path.display() } }
   bar_writers(new_file) catch InUse(_) { fail InUse { name: new_path.display() } }
-  for path in [old_path, new_path] {
-    database = real_name(path)
+  (real_old, real_new) = (real_name(old_path), real_name(new_path))
+  for database in [real_old, real_new] {
     journals.refuse_pending(database)
     if journals.is_journal_of(patch_path, database) {
       fail Usage {
@@ -119,6 +125,14 @@ fn make(old_path: Path, new_path: Path, patch_path: Path, options: MakeOptions) 
       }
     }
   }
+
+  if progress.is_reserved(patch_path, real_old) or progress.is_reserved(patch_path, real_new) {
+    fail Usage {
+      message: "the patch would replace the progress record of one of the files that it compares",
+    }
+  }
+
+  if progress.exists(real_new) { fail Unfinished { name: new_path.display() } }
 
   made = match on_board {
     some(listed) => making.repair(old_file, new_file, listed, room)
@@ -149,6 +163,12 @@ fn real_name(path: Path) -> Path {
 spec fn has_no_pending_journal(path: Path) -> Bool {
   any real_name(link) returned database {
     link == path and journals.refuse_pending(database) returned _
+  }
+}
+
+spec fn has_no_record(path: Path) -> Bool {
+  any real_name(link) returned database {
+    link == path and progress.exists(database) returned false
   }
 }
 
@@ -646,6 +666,8 @@ fn main() -> u8 {
       BadInventory(problem) => refuse(explain_bad_inventory(problem))
       Refusal(refusal) => refuse(explain_refusal(refusal))
       InUse(file) => refuse("{file.name} is in use")
+      Unfinished(file) =>
+        refuse("{file.name} has an unfinished patch, so finish or repair it first")
       Refused(refused) => refuse(about(refused.name, refused.reason))
       Interrupted(stop) => report_interruption(stop)
       Pending(pending) => refuse(explain_pending(pending))

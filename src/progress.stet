@@ -77,8 +77,21 @@ spec fn was_found_apart(file: Path, name: Path) -> Bool {
     or io.is_same_file(file, name) failed io.Error { reason: :invalid, .. }
 }
 
+// Whether this file is the database's record or its draft, or would be once it was saved.
+pub fn is_reserved(file: Path, database: Path) -> Bool fails io.Error {
+  names(database).any(name => reading.leads_to(name, file) or reading.would_lead_to(name, file))
+}
+
 // Whether there's a record, even a damaged one.
-pub fn exists(database: Path) -> Bool fails io.Error { io.exists(record_path(database)) }
+pub fn exists(database: Path) -> Bool fails io.Error {
+  claim if succeeds and not result {
+    io.exists(record_path(database)) returned false
+      or io.exists(record_path(database)) failed io.Error { reason: :invalid, .. }
+  }
+
+  // No file has a name that's too long.
+  io.exists(record_path(database)) catch io.Error { reason: :invalid, .. } { false }
+}
 
 // Returns none if no patch of this database is in progress.
 pub fn load(database: Path) -> Record? fails io.Error | Damaged {

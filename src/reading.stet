@@ -68,8 +68,8 @@ pub fn leads_to(name: Path, file: Path) -> Bool {
 // Whether `name` would lead to `file` once that was created.
 pub fn would_lead_to(name: Path, file: Path) -> Bool {
   {
-    target = file_details.resolve_link(name)
-    io.is_within(file, target) and io.is_within(target, file)
+    (target, place) = (file_details.resolve_link(name), file_details.resolve_link(file))
+    io.is_within(place, target) and io.is_within(target, place)
   } catch io.Error { reason: :invalid, .. } {
     false
   }
