@@ -16,6 +16,9 @@ grep -q old-wal error
 rm old-wal
 "$PROGRAM" make /proc/self/fd/0 new other < old | cmp - made
 
+"$PROGRAM" make old new /dev/stdout 2> error | cmp - /dev/null
+grep -q "standard output" error
+
 mkdir ship
 cp old ship/db
 ln ship/db backup
