@@ -70,6 +70,7 @@ None.
 - `make` won't save its patch over either file's `-wal`, `-journal` or `-shm`, and exits with 2.
 - `make` won't take the name of either file's record or draft even if there's none yet, since the patch
   would pass for a damaged record, or be removed.
+- If standard output goes to `/dev/null`, then `/dev/stdout` is a name for that, and is allowed as PATCH.
 - Once its files are open, `make` looks in this order: locks, journals, a PATCH at a record's or a
   draft's name, and NEW's record. Anything at `NEW.progress` counts as a record, but a draft doesn't.
 - `inventory` won't take the name of the database's `-shm` either, and a link to nothing counts as a

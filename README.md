@@ -38,6 +38,8 @@ or `DATABASE.progress.new` is refused until you rename it.
 `make` takes `--page-size` (4096 by default, and up to 16777216), and `--scratch` (16M), which is the
 most disk that `apply` may use beside the database. More scratch space can make the patch smaller,
 and takes fewer syncs to apply. Patches aren't compressed, so it may pay to compress them for the link.
+Save the patch to a file first, since `make` exits with 2 if PATCH is its standard output, by any name.
+To see just the summary, give it `/dev/null`.
 
 | Exit code | Meaning |
 |-|-|

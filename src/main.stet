@@ -6,6 +6,7 @@ import io
 import settings
 import sha256
 import system { Disk, Stdout }
+import unix { Terminal }
 import ./applying { Replaced, Stopped, WrongResult }
 import ./chain { Blocked, Link }
 import ./inventory { BadInventory, Inventory }
@@ -112,6 +113,10 @@ fn make(old_path: Path, new_path: Path, patch_path: Path, options: MakeOptions) 
     fail Usage { message: "the patch would replace one of the files that it compares" }
   }
 
+  if is_standard_output(patch_path) {
+    fail Usage { message: "the patch can't go to standard output, which gets the summary" }
+  }
+
   old_file = file_details.open_regular_file(old_path)
   new_file = file_details.open_regular_file(new_path)
   bar_writers(old_file) catch InUse(_) { fail InUse { name: old_path.display() } }
@@ -144,6 +149,13 @@ fn make(old_path: Path, new_path: Path, patch_path: Path, options: MakeOptions) 
   if on_board is some(listed) {
     Console.print(summary.of_unknown(made.unknown_pages, listed))
   }
+}
+
+// Nothing gets mixed up in /dev/null. /dev/tty is a file of its own, which stands for the terminal.
+fn is_standard_output(path: Path) -> Bool {
+  if io.is_same_file(path, "/dev/null") { return false }
+  io.is_same_file(path, "/dev/stdout")
+    or (io.is_same_file(path, "/dev/tty") and Terminal.is_terminal(:output))
 }
 
 fn load_inventory(path: Path, patch_path: Path) -> Inventory {
