@@ -277,10 +277,39 @@ test "a database that's moved during the patch is finished once it's moved back"
       _ => main_host().run_function(() => io.rename("db", "aside")),
     )
 
-    expect result == failure(4, "the database was moved or replaced, so the patch is unfinished")
+    expect result == failure(4, moved)
     main_host().run_function(() => io.rename("aside", "db"))
     expect run_command("status db").exit_code == 1
     expect run_command("apply db patch") == CommandResult { stdout: "patched\n" }
+    expect_patched(new_text)
+  })
+}
+
+// Like `ln -sfn`.
+fn point(link: Path, to: Path) {
+  main_host().run_function(() => {
+    io.remove(link)
+    file_details.make_symlink(to, at: link)
+  })
+}
+
+const moved = "the database was moved or replaced, so the patch is unfinished"
+
+test "a link that's pointed at a backup during the patch stops it" with scenarios {
+  with_files(old_text, new_text, () => {
+    _ = make_patch(room: 2)
+    point("current", to: "db")
+    (result, _) = sim.pause_at_file_operation(
+      70,
+      1m,
+      () => run_command("apply current patch"),
+      _ => point("current", to: "old"),
+    )
+
+    expect result == failure(4, moved)
+    expect run_command("status db").exit_code == 1
+    point("current", to: "db")
+    expect run_command("apply current patch") == CommandResult { stdout: "patched\n" }
     expect_patched(new_text)
   })
 }
