@@ -1887,3 +1887,83 @@ test "a patch never takes the place of either file's record or draft, by any rou
     }
   })
 }
+
+// The ways that a name for ship/db may stop leading to it.
+table Diversion    | given: Str {
+  link_repointed   | "current"
+  link_broken      | "current"
+  link_looped      | "current"
+  second_link      | "latest"
+  folder_repointed | "aboard/db"
+  folder_replaced  | "ship/db"
+  file_moved       | "ship/db"
+  file_replaced    | "current"
+}
+
+fn set_links() {
+  point("current", to: "ship/db")
+  point("latest", to: "current")
+  point("aboard", to: "ship")
+}
+
+fn Diversion.begin(self) {
+  match self {
+    :link_repointed | :second_link => point("current", to: "backup/db")
+    :link_broken => point("current", to: "nothing")
+    :link_looped => point("current", to: "latest")
+    :folder_repointed => point("aboard", to: "backup")
+    :folder_replaced => expect main_host().run_function(() => io.swap("ship", "backup"))
+    :file_moved => main_host().run_function(() => io.rename("ship/db", "aside"))
+    :file_replaced => expect main_host().run_function(() => io.swap("ship/db", "backup/db"))
+  }
+}
+
+fn Diversion.undo(self) {
+  match self {
+    :folder_replaced | :file_replaced => @begin()
+    :file_moved => main_host().run_function(() => io.rename("aside", "ship/db"))
+    else => set_links()
+  }
+}
+
+test "however and whenever its name is diverted, apply exits with 4, and finishes once it's back"
+    with scenarios {
+  set_time_limit(120s)
+  with_weeks(() => {
+    for name in ["ship/db", "backup/db"] { write_file(name, old_text) }
+    set_links()
+    (diversion, operation) = (each(Diversion.all), each(1..=max_weekly_operations))
+    command = "apply {diversion.given} week1 week2"
+    (result, paused) = sim.pause_at_file_operation(
+      operation,
+      1m,
+      () => run_command(command),
+      _ => {
+        is_open = main_host().run_function(() => {
+          FileControl.flock(io.open("ship/db").handle, :shared) is not :done
+        })
+
+        seen = (is_open, read_file_bytes("ship/db"), read_file_bytes("ship/db.progress"))
+        diversion.begin()
+        seen
+      },
+    )
+
+    if operation == max_weekly_operations { expect paused is none }
+    some((true, contents, record)) = paused else return
+    diversion.undo()
+
+    // A run that had only to close its files has finished in time.
+    is_finished = contents == weekly_texts[2].bytes and record is none
+    expect (result.exit_code == 0 and is_finished)
+      or (result.exit_code == 4 and result.stderr.contains(moved))
+    expect read_file_bytes("backup/db") == old_text.bytes
+    if diversion is not :folder_replaced { expect read_file_bytes("backup/db.progress") is none }
+    expect run_command("status ship/db").exit_code == 1
+      or weekly_texts.any(text => read_file_bytes("ship/db") == text.bytes)
+
+    expect run_command(command).exit_code == 0
+    expect read_file_bytes("ship/db") == weekly_texts[2].bytes
+    expect main_host().run_function(() => io.list_names("ship")) == ["db"]
+  })
+}
