@@ -23,6 +23,7 @@ None.
     finishes it, and a refusal of any patch comes before the first one changes anything.
 14. `make` never succeeds on a file that's locked for writing, or on a NEW whose patch is unfinished.
     When it's refused, no file changes.
+15. When `apply` succeeds, the name that I gave leads to the new file.
 
 ## Other rules
 - A database that's already the new file is a success, and not a different starting file.
@@ -33,8 +34,10 @@ None.
 - If the database is replaced by the old file or the new one while a patch is stopped, applying that
   patch again puts things right. Any other patch needs `--abandon` while the record is there, even
   if the stopped one is listed with it.
-- A run stops, and leaves the progress record alone, if the database's name no longer leads to the
-  file that it opened. It looks before each round, and before it says that it has finished.
+- A run exits with 4, and leaves the progress record alone, if the name that I gave, or the one that a
+  link first led to, no longer leads to the file that it opened. That comes ahead of any other failure.
+  If a patch hadn't begun or had just finished, there's no record to leave.
+- If a folder in the database's name is a symbolic link, `apply`'s messages give real, full paths.
 - A damaged record, or another patch's, is only given up with `--abandon`, and only if the database is
   this patch's starting file or its finished one. Any other file is refused as a different starting
   file. An unfinished patch can't be undone.

@@ -47,7 +47,7 @@ To see just the summary, give it `/dev/null`.
 | 1 | Refused, and nothing has changed |
 | 2 | A mistake in the command line |
 | 3 | A file couldn't be read or written. Mend that, and run it again |
-| 4 | Something else changed or moved the database during the patch. Restore it or move it back and run it again, or repair it |
+| 4 | Something else changed or moved the database, or a link to it, during the patch. Restore it or put it back and run it again, or repair it |
 
 ## Catching up on several patches
     pagepatch apply reference.db week1.patch week2.patch week3.patch
@@ -225,8 +225,9 @@ nothing else changes it meanwhile, and they know the old and new files by size a
 - `apply` reads the finished file back after its last change, and only succeeds if it has the new
   file's size and hash. It's proved that this check is right, and that no patch succeeds
   without it, or before the database is synced and the record is removed.
-- Before it saves or removes the record, `apply` checks that the database's name still leads to the
-  file that it opened. If you named a symbolic link, it checks the name that the link first led to.
+- Before and after it saves or removes the record, `apply` checks that the name that you gave still
+  leads to the file that it opened. For a symbolic link, it also checks the name that it first led to.
+  It's proved that no patch succeeds without that last check.
 - `make` decodes its patch and rehearses it before saving it, on the old file or on the known pages.
   It panics if that gives another file, or uses an unknown page.
 

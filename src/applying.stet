@@ -6,6 +6,7 @@
 // record. src/recovery.stet says how the claims here add up to surviving a stop.
 import io
 import ./building
+import ./location { Location, was_found_at }
 import ./patch { Digest, Patch }
 import ./progress { Record }
 import ./reading
@@ -16,20 +17,17 @@ import ./survey { Refusal, is_record_for }
 // Every step was taken, but the disk or another program has changed some bytes.
 pub data WrongResult {}
 
-// The database's name no longer leads to the file that was opened.
-pub data Replaced {}
-
 // The disk failed partway, and the patch has to be applied again.
 pub data Stopped { cause: io.Error }
 
 pub type Outcome = already_new | patched
 
-// Starts the patch, or resumes it. `path` is the database's, and `id` is the SHA-256 of the patch's
-// file. `abandon` lets it give up a record that's damaged or is another patch's. That record is
-// replaced by this patch's first, so there's never a moment with none.
+// Starts the patch, or resumes it. `id` is the SHA-256 of the patch's file. `abandon` lets it give
+// up a record that's damaged or is another patch's. That record is replaced by this patch's first,
+// so there's never a moment with none.
 pub fn apply(
   database: io.File,
-  path: Path,
+  place: Location,
   schedule: Schedule,
   id: Digest,
   abandon: Bool = false,
@@ -51,9 +49,9 @@ pub fn apply(
     }
   }
 
-  claim before progress.load(beside) { beside == path }
-  claim before progress.save(beside, saved) { beside == path and saved.patch == id }
-  claim before progress.remove(beside) { beside == path }
+  claim before progress.load(beside) { beside == place.path }
+  claim before progress.save(beside, saved) { beside == place.path and saved.patch == id }
+  claim before progress.remove(beside) { beside == place.path }
 
   // A record is only given up on request, and once the database is durable.
   claim before survey.survey(_, _, _, _, may_abandon) { may_abandon == abandon }
@@ -68,6 +66,11 @@ pub fn apply(
 
   // Success is durable, even if the database was already the new file.
   claim if succeeds { finish returned _ }
+
+  // It only succeeds if the name that was given led to the database after all of that.
+  claim if succeeds {
+    after progress.remove(_) returned _ { was_found_at(database, place.given) }
+  }
 
   // It leaves no record.
   claim if succeeds {
@@ -93,7 +96,7 @@ pub fn apply(
     last reading.fingerprint returned found and found == schedule.patch.new_file
   }
 
-  record = match take survey.survey(database, path, schedule, id, abandon) {
+  record = match take survey.survey(database, place.path, schedule, id, abandon) {
     :from_old_file => {
       // If a power cut undid the other patch's last writes, only its record could mend them.
       if abandon { database.sync() }
@@ -101,12 +104,12 @@ pub fn apply(
     }
     :from_record(saved) => saved
     :already_new => {
-      finish(database, path)
+      finish(database, place)
       return :already_new
     }
   }
 
-  carry_on(database, path, schedule, record) catch io.Error(cause) { fail Stopped { cause } }
+  carry_on(database, place, schedule, record) catch io.Error(cause) { fail Stopped { cause } }
   :patched
 }
 
@@ -127,7 +130,7 @@ spec fn may_fill(patch: Patch, record: Record, at: Int, contents: [u8]) -> Bool 
     and every byte in contents { byte == 0 }
 }
 
-fn carry_on(database: io.File, path: Path, schedule: Schedule, take record: Record) {
+fn carry_on(database: io.File, place: Location, schedule: Schedule, take record: Record) {
   proved require is_record_for(schedule, record)
 
   claim never panics
@@ -211,7 +214,7 @@ fn carry_on(database: io.File, path: Path, schedule: Schedule, take record: Reco
 
   // The last run may have stopped anywhere in its round, even before its record was durable, so the
   // whole round is done again.
-  commit(database, path, schedule, record)
+  commit(database, place, schedule, record)
   if record.built == 0 { grow(database, patch) }
 
   while record.built < patch.steps.size {
@@ -221,12 +224,12 @@ fn carry_on(database: io.File, path: Path, schedule: Schedule, take record: Reco
     invariant every progress.save(_, saved) returned _ { record.built >= saved.built }
 
     advance(edit record, database, schedule)
-    commit(database, path, schedule, record)
+    commit(database, place, schedule, record)
   }
 
   database.resize(patch.new_file.size)
   verify(database, patch)
-  finish(database, path)
+  finish(database, place)
 }
 
 fn verify(database: io.File, patch: Patch) {
@@ -319,10 +322,10 @@ fn advance(edit record: Record, database: io.File, schedule: Schedule) {
 }
 
 // Saves the record, and then writes those of its pages that needn't wait.
-fn commit(database: io.File, path: Path, schedule: Schedule, record: Record) {
+fn commit(database: io.File, place: Location, schedule: Schedule, record: Record) {
   proved require is_record_for(schedule, record)
 
-  claim before progress.save(_, _) { check_name(_, path) returned _ }
+  claim before progress.save(_, _) { Location.check(place, _) returned _ }
   claim if succeeds { last progress.save(_, saved) returned _ and saved == record }
 
   // It leaves out no such page, and they're all durable when it returns.
@@ -339,8 +342,11 @@ fn commit(database: io.File, path: Path, schedule: Schedule, record: Record) {
     after io.File.write_at(_, _, _) returned _ { io.File.sync returned _ }
   }
 
-  check_name(database, path)
-  progress.save(path, record)
+  place.check(database)
+  progress.save(place.path, record)
+
+  // If the database's folder was replaced meanwhile, the next run wouldn't find that record.
+  place.check(database)
   for page in record.pages {
     if not schedule.is_needed(page.number, record.built) {
       proof recovery.page_is_spare(schedule, record, page)
@@ -351,31 +357,17 @@ fn commit(database: io.File, path: Path, schedule: Schedule, record: Record) {
   database.sync()
 }
 
-fn finish(database: io.File, path: Path) {
+fn finish(database: io.File, place: Location) {
   // The record is only removed once the database is durable.
   claim never uses files except [files.read, io.File.sync, progress.remove]
-  claim before progress.remove(_) { io.File.sync returned _ and check_name(_, path) returned _ }
+  claim before progress.remove(_) {
+    io.File.sync returned _ and Location.check(place, _) returned _
+  }
+
   claim if succeeds { progress.remove returned _ }
 
   database.sync()
-  check_name(database, path)
-  progress.remove(path)
-}
-
-// The lock is on the open file, but the record goes with the name. If another file has taken that
-// name, the record may belong to another run, and finishing this file wouldn't patch that one.
-fn check_name(database: io.File, path: Path) {
-  claim if succeeds {
-    any io.stat(from) returned named {
-      any io.File.stat(file) returned opened {
-        from == path
-          and file.name == database.name
-          and named is some(found)
-          and found.is_same_file(opened)
-      }
-    }
-  }
-
-  named = io.stat(path) else fail Replaced {}
-  if not named.is_same_file(database.stat()) { fail Replaced {} }
+  place.check(database)
+  progress.remove(place.path)
+  place.check(database)  // The removal waits for the disk.
 }

@@ -5,6 +5,7 @@ import sha256
 import system { FakeDisk }
 import ./chain { Blocked, Link }
 import ./inventory { Inventory }
+import ./location { Replaced }
 import ./making
 import ./patch { Fingerprint, Piece, Source, Step }
 import ./survey { Refusal }
@@ -50,7 +51,13 @@ fn set_up(resizing: Resizing, room: Size) -> Update {
 }
 
 fn run(update: Update) -> Outcome {
-  apply(io.open_to_write("db", create: false), "db", update.schedule, update.id, update.abandon)
+  apply(
+    io.open_to_write("db", create: false),
+    Location("db"),
+    update.schedule,
+    update.id,
+    update.abandon,
+  )
 }
 
 // Returns false if the disk failed. A refusal fails the test.
@@ -373,7 +380,7 @@ test "a change by another program after the survey isn't reported as success" {
   database = io.open_to_write("db")
   database.write_at(6 * page_size, "meddling")
   record = Record { patch: update.id, step_count: update.schedule.patch.steps.size }
-  expect carry_on(database, "db", update.schedule, record) fails WrongResult {}
+  expect carry_on(database, Location("db"), update.schedule, record) fails WrongResult {}
   expect Fs.files.has("db.progress")
 }
 
@@ -388,7 +395,7 @@ fn open_and_restore(update: Update) -> io.File {
 test "a run whose database was moved aside doesn't report success" {
   update = set_up(:shrinks, room: 2)
   database = open_and_restore(update)
-  expect apply(database, "db", update.schedule, update.id) fails Replaced {}
+  expect apply(database, Location("db"), update.schedule, update.id) fails Replaced {}
   expect Fs.files["db"] == update.old_bytes
 }
 
@@ -400,7 +407,7 @@ test "nor does it touch the record of a later run, on the file that took its pla
   expect not try_run(update)
 
   record = copy Fs.files["db.progress"]
-  expect apply(database, "db", update.schedule, update.id) fails Replaced {}
+  expect apply(database, Location("db"), update.schedule, update.id) fails Replaced {}
   expect Fs.files.get("db.progress") == record
 
   _ = run(update)

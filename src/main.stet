@@ -7,10 +7,11 @@ import settings
 import sha256
 import system { Disk, Stdout }
 import unix { Terminal }
-import ./applying { Replaced, Stopped, WrongResult }
+import ./applying { Stopped, WrongResult }
 import ./chain { Blocked, Link }
 import ./inventory { BadInventory, Inventory }
 import ./journals { Pending }
+import ./location { Location, Replaced, locate, real_name }
 import ./making
 import ./patch { Digest, PageSize }
 import ./patch_format { Unreadable }
@@ -166,12 +167,6 @@ fn load_inventory(path: Path, patch_path: Path) -> Inventory {
   inventory.decode(read_tagged(path, inventory.tag) else fail BadInventory.not_an_inventory)
 }
 
-// Unlike `locate`, it follows links that mayn't be written through, such as /dev/stdin. An open
-// file that has been removed has no other name.
-fn real_name(path: Path) -> Path {
-  system.any_path(io.real_path(path)) catch io.Error { reason: :missing, .. } { path }
-}
-
 spec fn has_no_pending_journal(path: Path) -> Bool {
   any real_name(link) returned database {
     link == path and journals.refuse_pending(database) returned _
@@ -220,7 +215,7 @@ fn check(database_path: Path, patch_path: Path, abandon: Bool = false) {
   })
 }
 
-fn apply(database_path: Path, patches: [PatchFile], abandon: Bool = false) {
+fn apply(place: Location, patches: [PatchFile], abandon: Bool = false) {
   require patches.size > 0
 
   // Nothing changes unless every patch can be read, and the database has been locked.
@@ -241,24 +236,24 @@ fn apply(database_path: Path, patches: [PatchFile], abandon: Bool = false) {
   claim before Disk.lock(_, _, _, mode) { mode is :exclusive }
 
   // Nothing changes while a journal is pending, or if the record would take a patch's place.
-  claim before applying.apply(_, path, _, _, _) {
-    journals.refuse_pending(path) returned _
-      and every patch in patches { progress.refuse_clash(path, patch.path) returned _ }
+  claim before applying.apply(_, to, _, _, _) {
+    journals.refuse_pending(to.path) returned _
+      and every patch in patches { progress.refuse_clash(to.path, patch.path) returned _ }
   }
 
   // It applies those patches to that database, once they've all been looked over.
-  claim before io.open_to_write(path, _, _) { path == database_path }
-  claim before apply_from(first, _, path, _, links, may_abandon) {
-    path == database_path
+  claim before io.open_to_write(path, _, _) { path == place.path }
+  claim before apply_from(first, _, to, _, links, may_abandon) {
+    identical(to, place)
       and may_abandon == abandon
       and (last load_links(patches) returned loaded and identical(loaded, links))
-      and any chain.plan(_, _, planned, _) returned place {
-        identical(planned, links) and place == first
+      and any chain.plan(_, _, planned, _) returned start {
+        identical(planned, links) and start == first
       }
   }
 
-  claim before applying.apply(_, path, _, _, may_abandon) {
-    path == database_path and may_abandon == abandon
+  claim before applying.apply(_, to, _, _, may_abandon) {
+    identical(to, place) and may_abandon == abandon
   }
 
   // It only says so once it has succeeded.
@@ -271,20 +266,26 @@ fn apply(database_path: Path, patches: [PatchFile], abandon: Bool = false) {
   }
 
   links = load_links(patches)
-  database = io.open_to_write(database_path, create: false)
-  admit(database, database_path, patches, shared: false)
-  first = chain.plan(database, database_path, links, abandon) catch Blocked(blocked) {
-    fail explain_blocked(blocked, patches, links)
-  }
+  database = io.open_to_write(place.path, create: false)
+  {
+    admit(database, place.path, patches, shared: false)
+    first = chain.plan(database, place.path, links, abandon) catch Blocked(blocked) {
+      fail explain_blocked(blocked, patches, links)
+    }
 
-  apply_from(first, database, database_path, patches, links, abandon)
+    apply_from(first, database, place, patches, links, abandon)
+  } catch e {
+    // If the database has been moved or replaced, that may be what went wrong.
+    place.check(database) catch io.Error(_) {}
+    fail e
+  }
 }
 
 // Applies the patch at `first` and those after it, and prints a line for every patch.
 fn apply_from(
   first: Size,
   database: io.File,
-  path: Path,
+  place: Location,
   patches: [PatchFile],
   links: [Link],
   abandon: Bool,
@@ -320,7 +321,7 @@ fn apply_from(
   for at in first..links.size {
     (name, link) = (patches[at].name, links[at])
     outcome = applying.apply(
-      database, path, link.schedule, link.id, abandon,
+      database, place, link.schedule, link.id, abandon,
     ) catch Refusal(refusal) {
       if at > first { fail Interrupted { name, refusal } }
       fail Refused { name, reason: explain_refusal(refusal) }
@@ -393,9 +394,6 @@ fn take_inventory(database_path: Path, inventory_path: Path, page_size: PageSize
 
   Console.print(summary.of_inventory(taken))
 }
-
-// Follows a symbolic link, so that the progress record and the journals are found by either name.
-fn locate(database: cli.File) -> Path { file_details.resolve_link(database.path()) }
 
 // Locks the database, and makes the refusals that don't depend on its bytes.
 fn admit(database: io.File, database_path: Path, patches: [PatchFile], shared: Bool) {
@@ -663,12 +661,13 @@ fn main() -> u8 {
         make(old_file.path(), new_file.path(), patch.path(), options)
       }
       :show(patch) => show(patch.path())
-      :check(database, patch, options) => check(locate(database), patch.path(), options.abandon)
+      :check(database, patch, options) =>
+        check(locate(database.path()), patch.path(), options.abandon)
       :apply(database, patches, options) =>
-        apply(locate(database), patch_files(patches), options.abandon)
-      :status(database) => return status(locate(database))
+        apply(Location(database.path()), patch_files(patches), options.abandon)
+      :status(database) => return status(locate(database.path()))
       :inventory(database, file, options) => {
-        take_inventory(locate(database), file.path(), options.page_size)
+        take_inventory(locate(database.path()), file.path(), options.page_size)
       }
     }
   } catch e {

@@ -463,7 +463,7 @@ test "a database that's given as the patch is refused without being read"
     with Fs, Disk, FileInfo, FileControl = FakeDisk.new() {
   Fs.files["patch"] = "pagepatch 1\n".bytes
   Fs.files["db"] = List.filled(1 << 20, u8(7))
-  expect apply("patch", [PatchFile { path: "db" }]) fails Refused {
+  expect apply(Location("patch"), [PatchFile { path: "db" }]) fails Refused {
     name: "",
     reason: main.not_a_patch,
   }
@@ -478,7 +478,7 @@ test "no command reads far into a file that doesn't begin as a patch does"
   match each(0..3) {
     0 => expect show("other") fails Unreadable.not_a_patch
     1 => expect check("db", "other") fails Unreadable.not_a_patch
-    else => expect apply("db", [PatchFile { path: "other" }]) fails Refused {
+    else => expect apply(Location("db"), [PatchFile { path: "other" }]) fails Refused {
       name: "",
       reason: main.not_a_patch,
     }
@@ -1489,7 +1489,7 @@ test "a missing patch stops the command before any starts" with scenarios {
 }
 
 // More than `apply` makes for the three weeks.
-const max_weekly_operations = 400
+const max_weekly_operations = 470
 
 test "no other program gets a lock between two patches" with scenarios {
   with_weeks(() => {

@@ -1,0 +1,62 @@
+// Finds the database by the name that it was given, and notices if that name stops leading to it.
+import file_details
+import io
+import system
+
+pub data Location {
+  given: Path,
+  path: Path,  // The progress record and the journals are beside this.
+}
+
+// The database's name no longer leads to the file that was opened.
+pub data Replaced {}
+
+// A link to one of its folders is followed now too. Otherwise the record would go to another folder
+// if that link was changed during a patch.
+pub fn Location.new(given: Path) -> Location {
+  path = locate(given)
+  Location { given, path: if has_linked_folder(path) { real_name(path) } else { path } }
+}
+
+fn has_linked_folder(path: Path) -> Bool {
+  folder = path.parent() else return false
+  io.stat_no_follow(folder)?.kind == :link or has_linked_folder(folder)
+}
+
+// Follows a symbolic link, so that the progress record and the journals are found by either name.
+pub fn locate(database: Path) -> Path { file_details.resolve_link(database) }
+
+// Unlike `locate`, it follows links that mayn't be written through, such as /dev/stdin. An open
+// file that has been removed has no other name.
+pub fn real_name(path: Path) -> Path {
+  system.any_path(io.real_path(path)) catch io.Error { reason: :missing, .. } { path }
+}
+
+// The lock is on the open file, but the record goes with the name. If another file has taken that
+// name, the record may belong to another run, and finishing this file wouldn't patch that one.
+pub fn Location.check(self, database: io.File) {
+  claim if succeeds {
+    was_found_at(database, @given) and was_found_at(database, @path)
+  }
+
+  check_name(database, @path)
+  check_name(database, @given)
+}
+
+// Whether this name was looked up, and led to the open file.
+pub spec fn was_found_at(database: io.File, name: Path) -> Bool {
+  any io.stat(from) returned named {
+    any io.File.stat(file) returned opened {
+      from == name
+        and file.name == database.name
+        and named is some(found)
+        and found.is_same_file(opened)
+    }
+  }
+}
+
+fn check_name(database: io.File, name: Path) {
+  // A loop of links is invalid, and leads to no file.
+  named = io.stat(name) catch io.Error { reason: :invalid, .. } { none }
+  if named is not some(found) or not found.is_same_file(database.stat()) { fail Replaced {} }
+}
