@@ -387,6 +387,13 @@ test "check and status say how far the patch has got" with scenarios {
   })
 }
 
+test "status doesn't take a folder for a database" with scenarios {
+  with_files(old_text, new_text, () => {
+    write_file("charts/north", "depths\n")
+    expect run_command("status charts") == failure(3, "\"./charts\": it's a folder")
+  })
+}
+
 test "check, status and show leave every file alone, even what apply would remove" with scenarios {
   with_files(old_text, new_text, () => {
     _ = make_patch(room: 2)
