@@ -394,6 +394,32 @@ test "status doesn't take a folder for a database" with scenarios {
   })
 }
 
+test "status says what check does of anything but a regular file" with scenarios {
+  with_files(old_text, new_text, () => {
+    _ = make_patch(room: 2)
+    kind = each(0..4)
+    main_host().run_function(() => match kind {
+      0 => io.make_folders("odd")
+      1 => file_details.make_pipe("odd", 0o600)
+      2 => file_details.make_symlink("/dev/null", at: "odd")
+      else => file_details.make_symlink("odd", at: "odd")
+    })
+
+    if each(false, true) { write_file("odd.progress", "garbled") }
+    name = name_for("odd", by_link: each(false, true))
+    checked = run_command("check {name} patch")
+    expect run_command("status {name}") == CommandResult { exit_code: 3, stderr: checked.stderr }
+  })
+}
+
+test "status needs neither a lock nor the right to read the database" with scenarios {
+  with_files(old_text, new_text, () => {
+    _holder = each(OtherLock.flock, :range(0, 1)).try_to_take(shared: false)
+    main_host().run_function(() => file_details.chmod("db", 0))
+    expect run_command("status db") == CommandResult { stdout: "no patch is in progress\n" }
+  })
+}
+
 test "check, status and show leave every file alone, even what apply would remove" with scenarios {
   with_files(old_text, new_text, () => {
     _ = make_patch(room: 2)
