@@ -87,4 +87,5 @@ None.
   holds two records. Whatever else has that name is removed. Pages that wait may fill half of each
   record.
 - `status` is given no patch, so it takes one that's at `DATABASE.progress` for a damaged record.
+- `status` exits with 3 for anything but a regular file, as `check` does. It takes no lock.
 - A size such as `16M` counts in powers of 1,024.

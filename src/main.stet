@@ -351,6 +351,10 @@ fn status(database_path: Path) -> u8 {
   claim never uses files except [files.read]
 
   if not io.exists(database_path) { fail io.error(database_path, :missing) }
+
+  // Anything else fails to open, as it does for `check`. A regular file needn't be readable.
+  if io.stat(database_path)?.kind != :file { _ = file_details.open_regular_file(database_path) }
+
   saved = progress.load(database_path) catch progress.Damaged(_) { fail Refusal.damaged_record }
   record = saved else {
     Console.print("no patch is in progress")
