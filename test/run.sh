@@ -42,3 +42,8 @@ cp patch "$name"
 cp old ship/db
 cat patch | "$PROGRAM" apply ship/db "$name" /dev/stdin > lines
 printf '%s: patched\n/dev/stdin: already up to date\n' "$name" | cmp - lines
+
+cp old ship/db
+"$PROGRAM" apply ship/db patch > /dev/full 2> error || [ $? = 3 ]
+grep -q "standard output" error
+cmp ship/db new
