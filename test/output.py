@@ -80,3 +80,38 @@ assert run("make old new /dev/null", subprocess.DEVNULL).returncode == 0
 assert run("make old new patch").returncode == 0
 result = run("make old new /dev/stderr")
 assert (result.returncode, result.stderr) == (0, pathlib.Path("patch").read_bytes()), result
+
+# With an output that can't be written, each command does the same work, and exits with 3 for 0.
+pathlib.Path("newest").write_text("delta\n")
+assert run("make new newest next").returncode == 0
+for number, command in enumerate([
+    "make db ../new made",
+    "make db ../new made --inventory ../inv",
+    "show ../patch",
+    "check db ../patch",
+    "apply db ../patch",
+    "apply db ../patch ../next",
+    "apply db ../next",
+    "status db",
+    "inventory db listed",
+    "inventory db db",
+    "--help",
+    "apply --help",
+]):
+    outcomes = []
+    for name, mode in [("null", "w"), ("full", "w"), ("zero", "r")]:
+        folder = pathlib.Path(f"{name}{number}")
+        folder.mkdir()
+        (folder / "db").write_text("alpha\n")
+        with open(f"/dev/{name}", mode) as output:
+            result = run(command, output, cwd=folder)
+        outcomes.append((result, {file.name: file.read_bytes() for file in folder.iterdir()}))
+
+    usual, usual_files = outcomes[0]
+    for result, files in outcomes[1:]:
+        assert files == usual_files, result
+        if usual.returncode == 0:
+            assert result.returncode == 3 and result.stderr.count(b"\n") == 1, result
+            assert result.stderr.startswith(b"pagepatch: ") and b"standard output" in result.stderr
+        else:
+            assert (result.returncode, result.stderr) == (usual.returncode, usual.stderr), result
