@@ -46,7 +46,7 @@ To see just the summary, give it `/dev/null`.
 | 0 | Done, or already up to date |
 | 1 | Refused, and nothing has changed |
 | 2 | A mistake in the command line |
-| 3 | A file couldn't be read or written. Mend that, and run it again |
+| 3 | A file couldn't be read or written. Mend that, and run it again. If only standard output failed, the work is done |
 | 4 | Something else changed or moved the database, or a link to it, during the patch. Restore it or put it back and run it again, or repair it |
 
 ## Catching up on several patches

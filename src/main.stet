@@ -658,7 +658,18 @@ fn main() -> u8 {
   claim if applying.apply failed WrongResult(_) { result == 4 }
   claim if applying.apply failed Replaced(_) { result == 4 }
 
-  command = cli.read<Command>("pagepatch") catch e { return cli.report(e) }
+  exit_code = run()
+  if exit_code == 0 and Stdout.flush() is :failed(_) {
+    return report(3, "the command finished, but couldn't write its standard output")
+  }
+
+  exit_code
+}
+
+// Runs the command that was given, and returns its exit code.
+fn run() -> u8 {
+  // `--help` has to come back to main too, in case it couldn't be written.
+  command = cli.read<Command>("pagepatch", prints_help: false) catch e { return cli.report(e) }
   {
     match command {
       :make(old_file, new_file, patch, options) => {
