@@ -2,7 +2,7 @@
 // nothing, and finds how far along them the database is. It only reads.
 import io
 import ./patch { Digest, Fingerprint }
-import ./preview { Layer }
+import ./preview { Preview }
 import ./progress
 import ./reading
 import ./schedule { Schedule }
@@ -36,7 +36,7 @@ pub fn plan(database: io.File, path: Path, links: [Link], abandon: Bool) -> Size
   claim if succeeds {
     every at in result + 1..links.size {
       goal = links[at].schedule.patch.new_file
-      goal == links[at - 1].schedule.patch.new_file or preview.fingerprint returned goal
+      goal == links[at - 1].schedule.patch.new_file or Preview.fingerprint returned goal
     }
   }
 
@@ -66,11 +66,11 @@ fn check_from(first: Size, database: io.File, path: Path, links: [Link], abandon
   link = links[first]
   start = survey_of(first, database, path, links, abandon)
 
-  var layers = List<Layer>(), earlier = List<read Schedule>()
+  var outcome = Preview(), earlier = List<read Schedule>()
   match start {
     :already_new => {}
-    :from_old_file => layers.push(Layer(link.schedule))
-    :from_record(record) => layers.push(Layer(link.schedule, record.built, record.pages))
+    :from_old_file => outcome.add(link.schedule)
+    :from_record(record) => outcome.add(link.schedule, record.built, record.pages)
   }
 
   if start is not :already_new { earlier.push(link.schedule) }
@@ -78,9 +78,9 @@ fn check_from(first: Size, database: io.File, path: Path, links: [Link], abandon
     later = links[at]
     if later.new_file() == links[at - 1].new_file() { continue }
 
-    layers.push(Layer(later.schedule))
+    outcome.add(later.schedule)
     {
-      if preview.fingerprint(database, layers) != later.new_file() { fail Refusal.false_patch }
+      if outcome.fingerprint(database) != later.new_file() { fail Refusal.false_patch }
       survey.refuse_hard_link(database)
       survey.check_space(database, path, database.size(), later.schedule, earlier)
     } catch Refusal(refusal) {

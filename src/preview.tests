@@ -61,10 +61,10 @@ test "each later edition is previewed, from any point in the first patch" (seed:
   }
 
   Fs.files["db"] = disk
-  var layers = List<Layer>()
+  var outcome = Preview()
   for at, schedule in schedules {
-    layers.push(if at == 0 { Layer(schedule, built, held) } else { Layer(schedule) })
-    expect fingerprint(io.open("db"), layers) == fingerprint_of(editions[at + 1])
+    if at == 0 { outcome.add(schedule, built, held) } else { outcome.add(schedule) }
+    expect outcome.fingerprint(io.open("db")) == fingerprint_of(editions[at + 1])
   }
 }
 
@@ -72,5 +72,48 @@ test "a preview follows the steps, and not the file that they name" {
   one = schedule_between("Anemone.Bivalve.Copepod.", "Bivalve.Anemone.Copepod.", 8, room: 2)
   two = schedule_between("Bivalve.Anemone.Copepod.", "Copepod.Anemone.", 8, room: 2)
   Fs.files["db"] = "AnemoneABivalveBCopepodC".bytes
-  expect fingerprint(io.open("db"), [Layer(one), Layer(two)]) == fingerprint_of("CopepodCAnemoneA")
+  var outcome = Preview()
+  outcome.add(one)
+  outcome.add(two)
+  expect outcome.fingerprint(io.open("db")) == fingerprint_of("CopepodCAnemoneA")
+}
+
+// Expects each edition to be previewed from the first. Returns how many runs each layer ends with.
+fn expect_previews(editions: [List<u8>], page_size: Int) -> List<Int> {
+  schedules = List.filled_by(editions.size - 1, at => {
+    schedule_between(editions[at], editions[at + 1], page_size, room: 1000)
+  })
+
+  Fs.files["db"] = editions[0]
+  var outcome = Preview()
+  for at, schedule in schedules {
+    outcome.add(schedule)
+    expect outcome.fingerprint(io.open("db")) == fingerprint_of(editions[at + 1])
+  }
+
+  outcome.layers.map(layer => layer.runs.size)
+}
+
+test "a file of several chunks is previewed in one layer, from parts that are near and far" {
+  var rng = random.new(1), editions = List<List<u8>>()
+  editions.push(rng.bytes(reading.chunk_size(1) * 3 / 2))
+  for at in 0..4 {
+    var parts =
+      editions[at].chunks(1000 + rng.below(9000)).map(part => concat([part, rng.bytes(3)]))
+    if at > 0 { rng.shuffle(edit parts) }
+    editions.push(parts.flatten())
+  }
+
+  expect expect_previews(editions, page_size: 4096).size == 1
+}
+
+test "patches that copy the same bytes many times don't multiply the runs" {
+  var rng = random.new(1)
+  page = rng.bytes(4096)
+  var speckled = copy page
+  for at in 0..page.size by 64 { speckled[at] ^= 1 }
+  repeated = speckled.repeat(100)
+  editions: List<List<u8>> = [page, speckled, repeated, concat(["fresh", repeated])]
+  runs = expect_previews(editions, page_size: 4096)
+  expect runs.size == 2 and runs.sum() < 300
 }
