@@ -375,6 +375,28 @@ test "a later patch needs space for the holes that earlier ones fill or cut off,
   )
 }
 
+test "however many patches there are, no block is read twice in looking for holes" {
+  blocks = List.filled(20, Block.hole)
+  update = set_up_sparse(blocks, disk_block_size, index => index == 0)
+  var bytes = copy update.new_bytes, links = List<Link>()
+  links.push(Link { schedule: update.schedule, id: update.id })
+  for block in 1..blocks.size {
+    io.save("old", bytes)
+    bytes[block * disk_block_size] = 1
+    io.save("new", bytes)
+    made = making.make(io.open("old"), io.open("new"), disk_block_size, room: 2)
+    links.push(Link { schedule: made.schedule, id: update.id })
+  }
+
+  report_holes(blocks, patches: links.size)
+  before = Disk.read_at.calls.size
+  expect chain.plan(io.open("db"), "db", links, abandon: false) == 0
+
+  // The first patch's own survey reads its block once more.
+  expect Disk.read_at.calls[before..].count(call => call.result == :ok(disk_block_size))
+    <= blocks.size + 1
+}
+
 test "a change by another program after the survey isn't reported as success" {
   update = set_up(:shrinks, room: 2)
   database = io.open_to_write("db")
