@@ -308,8 +308,9 @@ fn report_holes(blocks: [Block], patches: Int = 1) {
   var metadata = file_details.metadata_of(io.open("db"))
   metadata.blocks = blocks.count(block => block is not :hole) * disk_block_size / 512
 
-  // For each patch, a run asks once to count the file's names, and once to count its blocks.
-  for _ in 0..2 * patches { FileInfo.stat_of.answer_next(:ok(metadata)) }
+  // For each patch, a run asks once to count the file's names, and once to count its blocks. With
+  // several, it counts the blocks for the first one again.
+  for _ in 0..2 * patches + Int(patches > 1) { FileInfo.stat_of.answer_next(:ok(metadata)) }
 }
 
 test "a sparse database is refused if the disk hasn't room to fill its holes" {
@@ -380,7 +381,9 @@ test "however many patches there are, no block is read twice in looking for hole
   update = set_up_sparse(blocks, disk_block_size, index => index == 0)
   var bytes = copy update.new_bytes, links = List<Link>()
   links.push(Link { schedule: update.schedule, id: update.id })
-  for block in 1..blocks.size {
+
+  // Two blocks stay as they are, so a rehearsal never reads just one.
+  for block in 1..blocks.size - 2 {
     io.save("old", bytes)
     bytes[block * disk_block_size] = 1
     io.save("new", bytes)
@@ -394,7 +397,7 @@ test "however many patches there are, no block is read twice in looking for hole
 
   // The first patch's own survey reads its block once more.
   expect Disk.read_at.calls[before..].count(call => call.result == :ok(disk_block_size))
-    <= blocks.size + 1
+    == links.size + 1
 }
 
 test "a change by another program after the survey isn't reported as success" {

@@ -6,7 +6,7 @@ import ./preview { Preview }
 import ./progress
 import ./reading
 import ./schedule { Schedule }
-import ./survey { Refusal, Start }
+import ./survey { Holes, Refusal, Start }
 
 // One of the patches. `id` is the SHA-256 of its file.
 pub data Link { schedule: Schedule, id: Digest }
@@ -66,14 +66,14 @@ fn check_from(first: Size, database: io.File, path: Path, links: [Link], abandon
   link = links[first]
   start = survey_of(first, database, path, links, abandon)
 
-  var outcome = Preview(), earlier = List<read Schedule>()
+  var outcome = Preview(), holes = Holes()
   match start {
     :already_new => {}
     :from_old_file => outcome.add(link.schedule)
     :from_record(record) => outcome.add(link.schedule, record.built, record.pages)
   }
 
-  if start is not :already_new { earlier.push(link.schedule) }
+  if start is not :already_new { _ = holes.count(database, database.size(), link.schedule) }
   for at in first + 1..links.size {
     later = links[at]
     if later.new_file() == links[at - 1].new_file() { continue }
@@ -82,12 +82,10 @@ fn check_from(first: Size, database: io.File, path: Path, links: [Link], abandon
     {
       if outcome.fingerprint(database) != later.new_file() { fail Refusal.false_patch }
       survey.refuse_hard_link(database)
-      survey.check_space(database, path, database.size(), later.schedule, earlier)
+      survey.check_space(database, path, database.size(), later.schedule, edit holes)
     } catch Refusal(refusal) {
       fail Blocked.refused(at, refusal)
     }
-
-    earlier.push(later.schedule)
   }
 }
 
