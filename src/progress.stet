@@ -79,7 +79,12 @@ spec fn was_found_apart(file: Path, name: Path) -> Bool {
 
 // Whether this file is the database's record or its draft, or would be once it was saved.
 pub fn is_reserved(file: Path, database: Path) -> Bool fails io.Error {
-  names(database).any(name => reading.leads_to(name, file) or reading.would_lead_to(name, file))
+  names(database).any(name => {
+    if reading.leads_to(name, file) { return true }
+
+    // Nothing can be saved by a name that mayn't be followed, as in /dev/fd.
+    reading.would_lead_to(name, file) catch io.Error { reason: :denied, .. } { false }
+  })
 }
 
 // Whether there's a record, even a damaged one.

@@ -15,6 +15,8 @@ echo changes > old-wal
 grep -q old-wal error
 rm old-wal
 "$PROGRAM" make /proc/self/fd/0 new other < old | cmp - made
+cp new removed
+{ rm removed; "$PROGRAM" make old /dev/fd/0 other; } < removed | cmp - made
 
 "$PROGRAM" make old new /dev/stdout 2> error | cmp - /dev/null
 grep -q "standard output" error
