@@ -117,9 +117,10 @@ another at a different page size.
 - If `inventory` is killed, it may leave a hidden, unfinished file beside its own. It compares names
   as they're spelled, so on a disk that ignores case, don't call its file `REFERENCE.DB-WAL`.
 - Patches and inventories have a checksum, and aren't signed.
-- The record goes with the database's name, so `status` doesn't find it by a hard link or after a
-  rename. If the file is replaced in the instant after a run has checked its name, that run may still
-  save or remove the record once, even if the record is by then another run's.
+- The record goes with the database's name, so `status` and `make` don't find it by a hard link or
+  after a rename. If the file or its folder is replaced in the instant after a run has checked its name,
+  that run may still save or remove the record once before it exits with 4, even if the record is by then
+  another run's.
 - A program that holds no lock isn't noticed, and an idle SQLite connection holds none unless it's in
   WAL mode. Nor is a lock that starts at byte 3 × 2^61 or later, far past any of SQLite's.
 - Each run looks for journals once, before its first change. SQLite can't start a journal after that,
@@ -141,13 +142,14 @@ the known pages stand in for the old file (src/known_file.stet).
 (src/survey.stet). Then, in rounds, it builds pages, saves them in the progress record, writes those
 that needn't wait, and syncs (src/applying.stet). A run that resumes repeats the last round.
 With several patches, it first finds where to begin and checks the rest (src/chain.stet). It rehearses
-each later one by reading the database through the patches before it (src/preview.stet).
+each later one from a map of where each byte comes from, which it updates a patch at a time
+(src/preview.stet).
 
 Neither end holds the database in memory, but both hold the patch, which takes about twice its size,
 plus some tens of bytes for each piece and some hundreds for each changed page. `apply` also needs
 about twice the scratch size, and `make` an index of up to 512 MiB (or 1/128 of a file of over 64 GiB,
 at the default page size). `inventory` and `make` hold about three times an inventory's size.
-With several patches, `apply` holds them all at once. Three took a third longer than one by one.
+With several patches, `apply` holds them all at once.
 
 | On four cores | Patch | make | apply |
 |-|-:|-:|-:|
@@ -155,6 +157,16 @@ With several patches, `apply` holds them all at once. Three took a third longer 
 | The same, and then vacuumed | 29 MB, or 8.6 MB with `--scratch 2G` | 4 s | 6 s |
 | 1 GiB, with a byte inserted at the start | 1.3 MB | 8 s | 11 s |
 | 1 GiB, with its pages shuffled | 2.3 MB | 8 s | 20 s |
+
+slow/year.py times catching up on a SQLite table of a million rows, with an index on a random column.
+It starts at about 260 MB, and each week inserts or replaces 15,000 random rows, for a patch of 5 MB.
+
+| Patches | One by one | One command | Its memory |
+|-|-:|-:|-:|
+| 13 | 14 s | 18 s | 0.4 GB |
+| 26 | 28 s | 38 s | 0.7 GB |
+| 52 | 59 s | 87 s | 1.3 GB |
+| 52, run again after a kill in the first | | 86 s | 1.3 GB |
 
 ## What's proved
 These hold for every patch and every page size. What they say about a file's bytes assumes that
@@ -177,9 +189,11 @@ nothing else changes it meanwhile, and they know the old and new files by size a
   steps, space and hard links in advance. Each patch still gets the proved checks when its turn comes.
 - **A database that's in use, or has a pending journal, isn't changed.** `apply` first gets an
   exclusive `flock` and an exclusive lock on the file's bytes. Then it finds that each journal is
-  missing, empty or begins with a zero. `check` and `inventory` do the same with shared locks, and
-  `make` looks at both files' journals. The journals' names, and that the locks last for the run, are
-  only tested.
+  missing, empty or begins with a zero. `check` and `inventory` do the same with shared locks. So does
+  `make` for both its files, but for a kind of lock that the disk says it lacks. The journals' names, and
+  that the locks last for the run, are only tested.
+- **`make` saves no patch unless it found no progress record for the new file.** Following a symbolic
+  link to that file is only tested, and so are the names that it won't give the patch.
 - **A patch doesn't start on a hard link, or remove itself.** It only starts on a file that it found to
   have one name. Nothing changes unless each patch was found to be neither the record nor the record's
   draft, `DATABASE.progress.new`.
@@ -247,6 +261,9 @@ nothing else changes it meanwhile, and they know the old and new files by size a
 - Damage changes the checksum, and two runs at once on one file don't interfere.
 - Each refusal's message and advice, their order, and that journals are left as they were.
   test/sqlite.py tries a real SQLite that has crashed, is open or is writing, and real locks.
+- If a link, a folder or the file is swapped at any moment of a run, the same command finishes once it's
+  put back.
+- test/output.py tries standard output as PATCH, and each command with an output that can't be written.
 - The records fit in `--scratch`, and patching fits in the space that it asks for, even in a sparse
   file. That leaves out the disk's rounding to blocks, and a disk that compresses or keeps snapshots.
 - Ordering only adds bytes to the patch if they lie on a cycle. How few it adds is a heuristic.
