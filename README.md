@@ -241,7 +241,7 @@ nothing else changes it meanwhile, and they know the old and new files by size a
   without it, or before the database is synced and the record is removed.
 - Before and after it saves or removes the record, `apply` checks that the name that you gave still
   leads to the file that it opened. For a symbolic link, it also checks the name that it first led to.
-  It's proved that no patch succeeds without that last check.
+  It's proved that no patch succeeds unless your name passed that check after the record was removed.
 - `make` decodes its patch and rehearses it before saving it, on the old file or on the known pages.
   It panics if that gives another file, or uses an unknown page.
 

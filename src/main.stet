@@ -447,11 +447,11 @@ spec fn has_locked_ranges(database: io.File, shared: Bool) -> Bool {
 // Whether it has taken a shared lock of each kind, but for any that the disk said it lacks.
 spec fn has_barred_writers(edition: io.File) -> Bool {
   (has_flock(edition, shared: true) or any io.File.lock(file, _, _) failed problem {
-    file.name == edition.name and means_no_locks(problem.reason)
+    file.name == edition.name and problem.reason is :unsupported | :invalid
   })
     and (has_locked_ranges(edition, shared: true)
       or any Disk.lock(handle, _, _, _) returned :failed(reason) {
-        identical(handle, edition.handle) and means_no_locks(reason)
+        identical(handle, edition.handle) and reason is :unsupported | :invalid
       })
 }
 
