@@ -4,26 +4,23 @@
 None.
 
 ## Rules that must always hold
-1. When patching says that it has finished, my file is the new one, byte for byte, and stays so.
-2. However often patching is killed, running it again finishes the job. A power cut counts as a kill.
+1. When `apply` succeeds, the name that I gave leads to the last patch's new file, byte for byte. It
+   stays so, and no progress record is left.
+2. However often `apply` is killed, running the same command again finishes the job, whether that's one
+   patch, several or a repair. A power cut counts as a kill.
 3. No page is overwritten while a later step still needs its old bytes.
-4. A patch that's for another file, or was damaged on the way, is refused before anything changes.
-5. Patching takes no more disk than the larger of the two files, plus the scratch space that I chose.
-6. Ordering the overwrites adds no bytes to the patch, except to break a circular dependency.
-7. A patch never changes a database that another program has locked, or that has a pending journal.
-8. A refusal leaves the database, its journals, the progress record and the patch as they were.
-9. Whatever bytes the vessel has, the patch from its inventory gives the new file, byte for byte. If
-   the database has changed since, or two fingerprints collide, it's refused before anything changes.
-10. However often a repair is killed, running the same command again finishes it. From the old record
-    until the database is the repair's new file, `status` never says that no patch is in progress.
+4. A patch that's for another file, or was damaged on the way, is refused. So is a repair if the database
+   has changed since its inventory, or if two fingerprints collide.
+5. A refusal changes no file. With several patches, any refusal comes before the first one changes anything.
+6. Patching takes no more disk than the larger of the two files, plus the scratch space that I chose.
+7. Ordering the overwrites adds no bytes to the patch, except to break a circular dependency.
+8. A patch never changes a database that another program has locked, or that has a pending journal. The
+   database stays locked from the first patch to the last.
+9. Whatever bytes the vessel has, the patch from its inventory gives the new file, unless rule 4 refuses it.
+10. From the record that a repair gives up until the database is the repair's new file, `status` never
+    says that no patch is in progress.
 11. Taking an inventory changes no existing file.
-12. When `apply` succeeds, my database is the last patch's new file, byte for byte, and no progress
-    record is left. It stays locked from the first patch to the last.
-13. With several patches, rules 2, 4 and 8 hold for the whole command. Running the same one again
-    finishes it, and a refusal of any patch comes before the first one changes anything.
-14. `make` never succeeds on a file that's locked for writing, or on a NEW whose patch is unfinished.
-    When it's refused, no file changes.
-15. When `apply` succeeds, the name that I gave leads to the new file.
+12. `make` never succeeds on a file that's locked for writing, or on a NEW whose patch is unfinished.
 
 ## Other rules
 - A database that's already the new file is a success, and not a different starting file.
