@@ -2000,3 +2000,105 @@ test "however and whenever its name is diverted, apply exits with 4, and finishe
     expect main_host().run_function(() => io.list_names("ship")) == ["db"]
   })
 }
+
+test "a swap is made with a page waiting or a page sent, and either patch finishes it"
+    with scenarios {
+  (before, after) = ("Anemone.Bivalve.Copepod.", "Bivalve.Anemone.Copepod.\0\0\0\0\0\0\0\0")
+  with_files(before, after, () => {
+    head = """
+      from     24 bytes, SHA-256 8a693aa8942fb64231d2f830e21456b39a9c98b6a7b90edb437e0b39ba694a8e
+      to       32 bytes, SHA-256 adb61a3fe6d2778e73da37c149c724a135328779e74f3ebdf7a5c4e32603e5bc
+      pages    3 of 4 change, at 8 bytes each
+
+      """
+    waiting = """
+      bytes    16 copied, 8 zeros, 0 sent
+      scratch  656 bytes, with up to 1 page waiting
+      patch    120 bytes
+
+      """
+    sent = """
+      bytes    8 copied, 8 zeros, 8 sent
+      scratch  560 bytes, with up to 0 pages waiting
+      patch    127 bytes
+
+      """
+    expect run_command("make old new p --page-size 8") == CommandResult { stdout: head + waiting }
+    expect run_command("make old new q --page-size 8 --scratch 560")
+      == CommandResult { stdout: head + sent }
+    expect_usage("make old new r --page-size 8 --scratch 559", "560")
+
+    expect run_command("check db q") == CommandResult { stdout: "ready to patch\n" }
+    expect run_command("apply db q p")
+      == CommandResult { stdout: "q: patched\np: already up to date\n" }
+    expect_patched(after)
+    expect run_command("status db") == CommandResult { stdout: "no patch is in progress\n" }
+
+    write_file("stuck", before)
+    write_file("stuck.progress", "garbled\n")
+    expect_refusal("status stuck", "damaged")
+    expect run_command("apply old p gone") == failure(3, "\"gone\": no such file or folder")
+  })
+}
+
+test "of several things that are wrong, make reports the first that it looks for" with scenarios {
+  with_files(old_text, new_text, () => {
+    _ = inventory_option(is_repair: true)
+    for name in ["old-shm", "new-shm", "new.progress"] { write_file(name, "") }
+    write_file("new-wal", "changes")
+
+    expect_usage("make old new old --inventory old", "would replace the inventory")
+    expect_refusal("make old new old --inventory db --scratch 1", "this isn't an inventory")
+    expect_usage("make old new old --inventory inv --scratch 1", "--scratch")
+    expect_usage("make old gone old", "would replace one of the files")
+    expect_usage("make old new old-shm", "would replace a journal")
+    for patch in ["new-shm", "old.progress"] { expect_refusal("make old new {patch}", "new-wal") }
+
+    write_file("new-wal", "")
+    expect_usage("make old new old.progress", "would replace the progress record")
+    _holder = OtherLock.flock.try_to_take(shared: false, on: "new")
+    expect_refusal("make old new old-shm", "new is in use")
+  })
+}
+
+// A release saved these for `old_text` and `new_text`, with pages of 8 bytes. Vessels may have such
+// files on board, so don't write them again with a later build.
+const saved_patch =
+  "70616765706174636820310a08022814bb8580cbb8192a968cebfa2de38487eeb7be49fe3a97c587fca81ef3"
+    + "1b70d62ed8dd056200bc1330bb427ffda7a82f19106a01a9f248fc06ff9755d088ce64710003100203000203"
+    + "2f021a002121040046756c6d6172110150f850948461743e8529de8b01be27e1b4d65062ad2857c4d2fe3a44"
+    + "975e"
+
+const saved_record =
+  "7061676570617463682070726f67726573730a842f3ee86a01b8b9f3a202766bed820048426976616c76652e"
+    + "0248416e656d6f6e652e030558209b14c2d36c2d967be66470d6c8e96e63a6184b8fcd01001915b3c227c2d5"
+    + "73db1502983e658923ce6ee8efb3158a8f1d1f46c46c41e1027046255190dc393769"
+
+const saved_inventory =
+  "70616765706174636820696e76656e746f72790a83522b65e9a9fd582824e5b3bbe3fe35ce93a03234edda81"
+    + "4b4842106409196292a869a1c4e0df9a91b417861183fa2d9a08822ea9fcfa582014bb8580cbb8192a968ceb"
+    + "fa2de38487eeb7be49fe3a97c587fca81ef31b70d6182830f4ef0ac2f973559ce0eb7074018670ab56d9f85a"
+    + "602952f5b0deb3a891d154"
+
+fn write_hex(name: Str, hex: Str) {
+  write_file(name, codec.from_hex(hex) else panic("the constant is hex"))
+}
+
+test "a patch that an earlier release made and stopped is finished" with scenarios {
+  with_files(old_text, new_text, () => {
+    write_hex("patch", saved_patch)
+    write_hex("db.progress", saved_record)
+    write_file("db", "Biva????Copepod.Anemone.Dugong..Eelgrass\0\0\0\0\0\0")
+    expect run_command("check db patch")
+      == CommandResult { stdout: "ready to resume, with 3 of 5 pages built\n" }
+    expect run_command("apply db patch") == CommandResult { stdout: "patched\n" }
+    expect_patched(new_text)
+  })
+}
+
+test "an inventory is still the one that an earlier release took" with scenarios {
+  with_files(old_text, new_text, () => {
+    _ = make_repair()
+    expect read_file_bytes("inv") == codec.from_hex(saved_inventory)
+  })
+}
