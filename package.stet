@@ -4,4 +4,5 @@ stet 55 sha384:26ddffcae810c9e652173bd82c143449b901fbec22662ef3d37be99e9c436ea6b
 limits src/main.stet
   // DATABASE.progress is beside an argument, which `args` doesn't cover. A patch names no files.
   may edit anything
-  only src/main, src/applying, src/progress may use files except files.read
+  only src/main, src/applying, src/progress may use files except files.read, Disk.lock, FileControl.flock
+  only src/locking may use Disk.lock, FileControl.flock

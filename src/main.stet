@@ -20,6 +20,7 @@ import ./reading
 import ./schedule { Schedule, Unworkable }
 import ./summary
 import ./survey { Refusal }
+import ./locking { InUse, has_barred_writers, has_locked }
 
 // Patches a database in place, without room for a second copy.
 type Command =
@@ -59,9 +60,6 @@ MakeOptions is cli.Cli {
 }
 
 data Usage { message: Text }
-
-// Another program has locked this file.
-data InUse { name: Text = "the database" }
 
 // This file has a progress record, so it may be a mix of two editions.
 data Unfinished { name: Text }
@@ -120,8 +118,8 @@ fn make(old_path: Path, new_path: Path, patch_path: Path, options: MakeOptions) 
 
   old_file = file_details.open_regular_file(old_path)
   new_file = file_details.open_regular_file(new_path)
-  bar_writers(old_file) catch InUse(_) { fail InUse { name: old_path.display() } }
-  bar_writers(new_file) catch InUse(_) { fail InUse { name: new_path.display() } }
+  locking.bar_writers(old_file, name: old_path.display())
+  locking.bar_writers(new_file, name: new_path.display())
   (real_old, real_new) = (real_name(old_path), real_name(new_path))
   for database in [real_old, real_new] {
     journals.refuse_pending(database)
@@ -385,7 +383,7 @@ fn take_inventory(database_path: Path, inventory_path: Path, page_size: PageSize
   }
 
   database = file_details.open_regular_file(database_path)
-  lock(database, shared: true)
+  locking.lock(database, shared: true)
   journals.refuse_pending(database_path)
 
   // A power cut could still undo what a killed patch last wrote, and the repair would be refused.
@@ -402,9 +400,9 @@ fn take_inventory(database_path: Path, inventory_path: Path, page_size: PageSize
 // Locks the database, and makes the refusals that don't depend on its bytes.
 fn admit(database: io.File, database_path: Path, patches: [PatchFile], shared: Bool) {
   // Once the lock is held, SQLite can't start a journal.
-  claim before journals.refuse_pending(_) { lock returned _ }
+  claim before journals.refuse_pending(_) { locking.lock returned _ }
 
-  lock(database, shared)
+  locking.lock(database, shared)
 
   // A journal's advice depends on whether there's a record, and a patch mustn't pass for one.
   for patch in patches {
@@ -417,78 +415,6 @@ fn admit(database: io.File, database_path: Path, patches: [PatchFile], shared: B
   }
 
   journals.refuse_pending(database_path)
-}
-
-// `Disk.lock` takes up to this many bytes at a time, and can't reach past three such ranges.
-const longest_range = 1 << 61
-const lockable_size = 3 * longest_range
-
-spec fn has_locked(database: io.File, shared: Bool) -> Bool {
-  has_flock(database, shared) and has_locked_ranges(database, shared)
-}
-
-spec fn has_flock(database: io.File, shared: Bool) -> Bool {
-  any io.File.lock(file, _, is_shared) returned _ {
-    file.name == database.name and is_shared == shared
-  }
-}
-
-spec fn has_locked_ranges(database: io.File, shared: Bool) -> Bool {
-  every byte in 0..lockable_size {
-    any Disk.lock(handle, at, count, mode) returned answer {
-      answer is :done
-        and identical(handle, database.handle)
-        and at <= byte < at + count
-        and mode == if shared { :shared } else { :exclusive }
-    }
-  }
-}
-
-// Whether it has taken a shared lock of each kind, but for any that the disk said it lacks.
-spec fn has_barred_writers(edition: io.File) -> Bool {
-  (has_flock(edition, shared: true) or any io.File.lock(file, _, _) failed problem {
-    file.name == edition.name and problem.reason is :unsupported | :invalid
-  })
-    and (has_locked_ranges(edition, shared: true)
-      or any Disk.lock(handle, _, _, _) returned :failed(reason) {
-        identical(handle, edition.handle) and reason is :unsupported | :invalid
-      })
-}
-
-// Takes both kinds of lock, since neither keeps the other out: an flock, and the kind that SQLite
-// takes on ranges of bytes, even past the file's end. They last until the file is closed.
-fn lock(database: io.File, shared: Bool) {
-  flock(database, shared)
-  lock_ranges(database, shared)
-}
-
-// Takes shared locks, of whichever kinds the disk has.
-fn bar_writers(edition: io.File) {
-  flock(edition, shared: true) catch io.Error(e) {
-    if not means_no_locks(e.reason) { fail e }
-  }
-
-  lock_ranges(edition, shared: true) catch io.Error(e) {
-    if not means_no_locks(e.reason) { fail e }
-  }
-}
-
-// POSIX has "invalid" for a file that can't be locked.
-fn means_no_locks(reason: system.FsError) -> Bool { reason is :unsupported | :invalid }
-
-fn flock(database: io.File, shared: Bool) {
-  database.lock(wait: 0s, shared) catch io.Error { reason: :busy, .. } { fail InUse {} }
-}
-
-fn lock_ranges(database: io.File, shared: Bool) {
-  mode: system.Lock = if shared { :shared } else { :exclusive }
-  for at in 0..lockable_size by longest_range {
-    match Disk.lock(database.handle, at, longest_range, mode) {
-      :done => {}
-      :failed(:busy) => fail InUse {}
-      :failed(reason) => fail database.error(reason)
-    }
-  }
 }
 
 fn load_links(patches: [PatchFile]) -> List<Link> {
