@@ -3,11 +3,12 @@ import file_details
 import random
 import sha256
 import system { FakeDisk }
-import ./chain { Blocked, Link }
+import ./chain
 import ./inventory { Inventory }
 import ./location { Replaced }
 import ./making
 import ./patch { Fingerprint, Piece, Source, Step }
+import ./patch_file { LoadedPatch, Refused }
 import ./survey { Refusal }
 
 with Fs, Disk, FileInfo, FileControl = FakeDisk.new()
@@ -367,20 +368,21 @@ test "a later patch needs space for the holes that earlier ones fill or cut off,
   // The file ends up two blocks longer, and only its third block is still a hole.
   needed = (2 + 3) * disk_block_size + schedules[1].scratch_size()
   Fs.free_bytes = needed - 1
-  links =
-    [update.schedule, schedules[0], schedules[1]].map(schedule => Link { schedule, id: [1; 32] })
-  report_holes(blocks, patches: 3)
-  expect chain.plan(io.open("db"), "db", links, abandon: false) fails Blocked.refused(
-    2,
-    :no_space(needed, free: needed - 1),
+  patches = [("first", update.schedule), ("second", schedules[0]), ("third", schedules[1])].map(
+    ((name, schedule)) => LoadedPatch { label: :named(name), schedule, id: [1; 32] }
   )
+  report_holes(blocks, patches: 3)
+  expect chain.plan(io.open("db"), "db", patches, abandon: false) fails Refused {
+    patch: :named("third"),
+    reason: :surveyed(:no_space(needed, free: needed - 1)),
+  }
 }
 
 test "however many patches there are, no block is read twice in looking for holes" {
   blocks = List.filled(20, Block.hole)
   update = set_up_sparse(blocks, disk_block_size, index => index == 0)
-  var bytes = copy update.new_bytes, links = List<Link>()
-  links.push(Link { schedule: update.schedule, id: update.id })
+  var bytes = copy update.new_bytes, patches = List<LoadedPatch>()
+  patches.push(LoadedPatch { schedule: update.schedule, id: update.id })
 
   // Two blocks stay as they are, so a rehearsal never reads just one.
   for block in 1..blocks.size - 2 {
@@ -388,16 +390,16 @@ test "however many patches there are, no block is read twice in looking for hole
     bytes[block * disk_block_size] = 1
     io.save("new", bytes)
     made = making.make(io.open("old"), io.open("new"), disk_block_size, room: 2)
-    links.push(Link { schedule: made.schedule, id: update.id })
+    patches.push(LoadedPatch { schedule: made.schedule, id: update.id })
   }
 
-  report_holes(blocks, patches: links.size)
+  report_holes(blocks, patches: patches.size)
   before = Disk.read_at.calls.size
-  expect chain.plan(io.open("db"), "db", links, abandon: false) == 0
+  expect chain.plan(io.open("db"), "db", patches, abandon: false) == 0
 
   // The first patch's own survey reads its block once more.
   expect Disk.read_at.calls[before..].count(call => call.result == :ok(disk_block_size))
-    == links.size + 1
+    == patches.size + 1
 }
 
 test "a change by another program after the survey isn't reported as success" {

@@ -22,7 +22,7 @@ fn Edit.make(self, edit rng: random.Rng, edit bytes: List<u8>) {
 
 test "looking over many patches takes no more reads than checking them one by one" {
   (kind, is_rerun) = (each(Edit.all), each(false, true))
-  var rng = random.new(each(1..=3)), links = List<Link>(), one_by_one = 0
+  var rng = random.new(each(1..=3)), patches = List<LoadedPatch>(), one_by_one = 0
   var bytes = rng.bytes(16_000)
   Fs.files["db"] = bytes
   for week in 0..26 {
@@ -30,19 +30,19 @@ test "looking over many patches takes no more reads than checking them one by on
     for _ in 0..8 { kind.make(edit rng, edit bytes) }
     Fs.files["new"] = bytes
     made = making.make(io.open("old"), io.open("new"), page_size: 1024, room: 100)
-    links.push(Link { schedule: made.schedule, id: [u8(week); 32] })
+    patches.push(LoadedPatch { schedule: made.schedule, id: [u8(week); 32] })
 
     before = reads()
-    expect survey_of(week, io.open("old"), "old", links, abandon: false) is :from_old_file
+    expect patches[week].survey(io.open("old"), "old", abandon: false) is :from_old_file
     one_by_one += reads() - before
   }
 
   if is_rerun {
-    step_count = links[0].schedule.patch.steps.size
-    progress.save("db", Record { patch: links[0].id, step_count })
+    step_count = patches[0].schedule.patch.steps.size
+    progress.save("db", Record { patch: patches[0].id, step_count })
   }
 
   before = reads()
-  expect plan(io.open("db"), "db", links, abandon: false) == 0
+  expect plan(io.open("db"), "db", patches, abandon: false) == 0
   expect reads() - before <= one_by_one
 }

@@ -8,16 +8,17 @@ import sha256
 import system { Disk, Stdout }
 import unix { Terminal }
 import ./applying { Stopped, WrongResult }
-import ./chain { Blocked, Link }
+import ./chain
 import ./inventory { BadInventory, Inventory }
 import ./journals { Pending }
 import ./location { Location, Replaced, locate, real_name }
 import ./making
-import ./patch { Digest, PageSize }
+import ./patch { PageSize }
+import ./patch_file { Label, LoadedPatch, PatchFile, Reason, Refused }
 import ./patch_format { Unreadable }
 import ./progress { NameTaken }
 import ./reading
-import ./schedule { Schedule, Unworkable }
+import ./schedule { Unworkable }
 import ./summary
 import ./survey { Refusal }
 import ./locking { InUse, has_barred_writers, has_locked }
@@ -64,24 +65,21 @@ data Usage { message: Text }
 // This file has a progress record, so it may be a mix of two editions.
 data Unfinished { name: Text }
 
-// One patch was refused, and nothing has changed.
-data Refused { name: Text, reason: Text }
-
 // A patch couldn't start, but it's too late to refuse it, since an earlier one has been applied.
-data Interrupted { name: Text, refusal: Refusal }
-
-// A patch that's the only one goes unnamed.
-data PatchFile { path: Path, name: Text = "" }
+data Interrupted { patch: Label, refusal: Refusal }
 
 fn patch_files(patches: Patches) -> List<PatchFile> {
   patches.map(file => PatchFile {
     path: file.path(),
-    name: if patches.size > 1 { file.text() } else { "" },
+    label: if patches.size > 1 { :named(file.text()) } else { :alone },
   })
 }
 
-fn about(name: Str, message: Str) -> Text {
-  if name.is_empty() { message } else { "{name}: {message}" }
+fn about(patch: Label, message: Str) -> Text {
+  match patch {
+    :alone => message
+    :named(name) => "{name}: {message}"
+  }
 }
 
 fn make(old_path: Path, new_path: Path, patch_path: Path, options: MakeOptions) {
@@ -162,7 +160,7 @@ fn load_inventory(path: Path, patch_path: Path) -> Inventory {
     fail Usage { message: "the patch would replace the inventory" }
   }
 
-  inventory.decode(read_tagged(path, inventory.tag) else fail BadInventory.not_an_inventory)
+  inventory.decode(reading.tagged(path, inventory.tag) else fail BadInventory.not_an_inventory)
 }
 
 spec fn has_no_pending_journal(path: Path) -> Bool {
@@ -188,33 +186,33 @@ fn room_for(scratch_option: Str, page_size: PageSize) -> Size {
   }
 }
 
-fn show(patch_path: Path) {
+fn show(file: PatchFile) {
   claim never uses files except [files.read]
 
-  bytes = read_patch_file(patch_path)
-  Console.print(summary.of_patch(Schedule(patch_format.decode(bytes)), bytes.size))
+  bytes = file.read()
+  Console.print(summary.of_patch(file.decode(bytes), bytes.size))
 }
 
-fn check(database_path: Path, patch_path: Path, abandon: Bool = false) {
+fn check(database_path: Path, file: PatchFile, abandon: Bool = false) {
   // It changes nothing, and doesn't look at a database that's being patched.
   claim never uses files except [files.read, io.File.lock, Disk.lock]
-  claim before survey.survey(file, _, _, _, _) { has_locked(file, shared: true) }
+  claim before survey.survey(opened, _, _, _, _) { has_locked(opened, shared: true) }
   claim before survey.survey(_, path, _, _, _) {
-    journals.refuse_pending(path) returned _ and progress.refuse_clash(path, patch_path) returned _
+    journals.refuse_pending(path) returned _ and progress.refuse_clash(path, file.path) returned _
   }
 
-  (schedule, id) = load_patch(patch_path)
+  patch = file.load()
   database = file_details.open_regular_file(database_path)
-  admit(database, database_path, [PatchFile { path: patch_path }], shared: true)
-  Console.print(match survey.survey(database, database_path, schedule, id, abandon) {
+  admit(database, database_path, [file], shared: true)
+  Console.print(match patch.survey(database, database_path, abandon) {
     :already_new => "already up to date"
     :from_old_file => "ready to patch"
     :from_record(record) => "ready to resume, with {summary.of_progress(record)}"
   })
 }
 
-fn apply(place: Location, patches: [PatchFile], abandon: Bool = false) {
-  require patches.size > 0
+fn apply(place: Location, given: [PatchFile], abandon: Bool = false) {
+  require given.size > 0
 
   // Nothing changes unless every patch can be read, and the database has been locked.
   claim never uses files except [
@@ -226,8 +224,10 @@ fn apply(place: Location, patches: [PatchFile], abandon: Bool = false) {
   ]
 
   claim before io.open_to_write(_, create, _) { not create }
-  claim before applying.apply(file, _, _, _, _) {
-    has_locked(file, shared: false) and every patch in patches { load_patch(patch.path) returned _ }
+  claim before applying.apply(opened, _, _, _, _) {
+    has_locked(opened, shared: false) and every file in given {
+      any PatchFile.load(from) returned _ { from.path == file.path }
+    }
   }
 
   // It never loosens or lets go of a range.
@@ -236,17 +236,17 @@ fn apply(place: Location, patches: [PatchFile], abandon: Bool = false) {
   // Nothing changes while a journal is pending, or if the record would take a patch's place.
   claim before applying.apply(_, to, _, _, _) {
     journals.refuse_pending(to.path) returned _
-      and every patch in patches { progress.refuse_clash(to.path, patch.path) returned _ }
+      and every file in given { progress.refuse_clash(to.path, file.path) returned _ }
   }
 
   // It applies those patches to that database, once they've all been looked over.
   claim before io.open_to_write(path, _, _) { path == place.path }
-  claim before apply_from(first, _, to, _, links, may_abandon) {
+  claim before apply_from(first, _, to, patches, may_abandon) {
     identical(to, place)
       and may_abandon == abandon
-      and (last load_links(patches) returned loaded and identical(loaded, links))
+      and (last patch_file.load_all(given) returned loaded and identical(loaded, patches))
       and any chain.plan(_, _, planned, _) returned start {
-        identical(planned, links) and start == first
+        identical(planned, patches) and start == first
       }
   }
 
@@ -263,15 +263,12 @@ fn apply(place: Location, patches: [PatchFile], abandon: Bool = false) {
     applying.carry_on never called and applying.finish never called
   }
 
-  links = load_links(patches)
+  patches = patch_file.load_all(given)
   database = io.open_to_write(place.path, create: false)
   {
-    admit(database, place.path, patches, shared: false)
-    first = chain.plan(database, place.path, links, abandon) catch Blocked(blocked) {
-      fail explain_blocked(blocked, patches, links)
-    }
-
-    apply_from(first, database, place, patches, links, abandon)
+    admit(database, place.path, given, shared: false)
+    first = chain.plan(database, place.path, patches, abandon)
+    apply_from(first, database, place, patches, abandon)
   } catch e {
     // If the database has been moved or replaced, that may be what went wrong.
     place.check(database) catch io.Error(_) {}
@@ -284,27 +281,26 @@ fn apply_from(
   first: Size,
   database: io.File,
   place: Location,
-  patches: [PatchFile],
-  links: [Link],
+  patches: [LoadedPatch],
   abandon: Bool,
 ) {
-  proved require first < links.size and links.size == patches.size
+  proved require first < patches.size
 
   // They're applied in order, and none is left out.
   claim before applying.apply(_, _, schedule, id, _) {
-    links.get(first + applying.apply.calls.size) is some(link)
-      and identical(link, Link { schedule, id })
+    patches.get(first + applying.apply.calls.size) is some(patch)
+      and identical((patch.schedule, patch.id), (schedule, id))
   }
 
   claim if succeeds {
-    applying.apply returned _ and applying.apply.calls.size == links.size - first
+    applying.apply returned _ and applying.apply.calls.size == patches.size - first
   }
 
   // It only succeeds if the database, as it last read it, was the last patch's new file, and no
   // record is left.
   claim if succeeds {
     last reading.fingerprint returned found
-      and found == links[links.size - 1].schedule.patch.new_file
+      and found == patches[patches.size - 1].schedule.patch.new_file
   }
 
   claim if succeeds {
@@ -316,26 +312,26 @@ fn apply_from(
     applying.carry_on never called and applying.finish never called
   }
 
-  for at in first..links.size {
-    (name, link) = (patches[at].name, links[at])
+  for at in first..patches.size {
+    patch = patches[at]
     outcome = applying.apply(
-      database, place, link.schedule, link.id, abandon,
+      database, place, patch.schedule, patch.id, abandon,
     ) catch Refusal(refusal) {
-      if at > first { fail Interrupted { name, refusal } }
-      fail Refused { name, reason: explain_refusal(refusal) }
+      if at > first { fail Interrupted { patch: patch.label, refusal } }
+      fail patch.refused(refusal)
     }
 
     // A refusal prints nothing, so these lines have waited until now.
     if at == first {
-      for done in patches[..first] { print_outcome(done.name, :already_new) }
+      for done in patches[..first] { print_outcome(done.label, :already_new) }
     }
 
-    print_outcome(name, outcome)
+    print_outcome(patch.label, outcome)
   }
 }
 
-fn print_outcome(name: Str, outcome: applying.Outcome) {
-  line = about(name, match outcome {
+fn print_outcome(patch: Label, outcome: applying.Outcome) {
+  line = about(patch, match outcome {
     :already_new => "already up to date\n"
     :patched => "patched\n"
   })
@@ -353,8 +349,7 @@ fn status(database_path: Path) -> u8 {
   // Anything else fails to open, as it does for `check`. A regular file needn't be readable.
   if io.stat(database_path)?.kind != :file { _ = file_details.open_regular_file(database_path) }
 
-  saved = progress.load(database_path) catch progress.Damaged(_) { fail Refusal.damaged_record }
-  record = saved else {
+  record = progress.load(database_path) else {
     Console.print("no patch is in progress")
     return 0
   }
@@ -398,85 +393,24 @@ fn take_inventory(database_path: Path, inventory_path: Path, page_size: PageSize
 }
 
 // Locks the database, and makes the refusals that don't depend on its bytes.
-fn admit(database: io.File, database_path: Path, patches: [PatchFile], shared: Bool) {
+fn admit(database: io.File, database_path: Path, given: [PatchFile], shared: Bool) {
   // Once the lock is held, SQLite can't start a journal.
   claim before journals.refuse_pending(_) { locking.lock returned _ }
 
   locking.lock(database, shared)
 
   // A journal's advice depends on whether there's a record, and a patch mustn't pass for one.
-  for patch in patches {
-    progress.refuse_clash(database_path, patch.path) catch NameTaken(taken) {
-      fail Refused {
-        name: patch.name,
-        reason: "the patch is at {taken.name}, which the progress record needs, so rename it",
-      }
+  for done, file in given {
+    invariant every earlier in given[..done] {
+      progress.refuse_clash(database_path, earlier.path) returned _
+    }
+
+    progress.refuse_clash(database_path, file.path) catch NameTaken(taken) {
+      fail Refused { patch: file.label, reason: :name_taken(taken.name) }
     }
   }
 
   journals.refuse_pending(database_path)
-}
-
-fn load_links(patches: [PatchFile]) -> List<Link> {
-  claim if succeeds {
-    result.size == patches.size and every at, link in result { was_loaded(patches[at].path, link) }
-  }
-
-  var links = List<Link>()
-  for done, patch in patches {
-    invariant links.size == done and every at, link in links { was_loaded(patches[at].path, link) }
-
-    (schedule, id) = load_patch(patch.path) catch e {
-      reason: Text = match e {
-        Unreadable(problem) => explain_unreadable(problem)
-        Unworkable(problem) => explain_unworkable(problem)
-        io.Error(problem) => fail problem
-      }
-
-      fail Refused { name: patch.name, reason }
-    }
-
-    links.push(Link { schedule, id })
-  }
-
-  links
-}
-
-spec fn was_loaded(path: Path, link: Link) -> Bool {
-  any load_patch(from) returned loaded {
-    from == path and identical(loaded, (link.schedule, link.id))
-  }
-}
-
-fn load_patch(path: Path) -> (Schedule, Digest) {
-  // The steps and the patch's identity come from the same bytes.
-  claim if succeeds {
-    any read_patch_file(from) returned bytes {
-      from == path
-        and result.1 == sha256.sha256_of(bytes)
-        and any patch_format.decode(decoded) returned patch {
-          decoded == bytes and result.0.patch == patch
-        }
-    }
-  }
-
-  bytes = read_patch_file(path)
-  (Schedule(patch_format.decode(bytes)), sha256.sha256(bytes))
-}
-
-fn read_patch_file(path: Path) -> List<u8> {
-  claim before io.reader(from) { from == path }
-  claim if succeeds { io.Reader.read_all returned result }
-
-  read_tagged(path, patch_format.tag) else fail Unreadable.not_a_patch
-}
-
-// It looks at the tag first, since a database that's named by mistake may not fit in memory.
-fn read_tagged(path: Path, tag: Str) -> List<u8>? {
-  var input = io.reader(path)
-  _ = input.fill(tag.size)
-  if not input.buffered().starts_with(tag) { return none }
-  input.read_all()
 }
 
 // A vessel may have no copy to restore. There's a record in the way whenever this is advised.
@@ -501,19 +435,25 @@ fn explain_refusal(refusal: Refusal) -> Text {
   }
 }
 
-fn explain_blocked(blocked: Blocked, patches: [PatchFile], links: [Link]) -> Refused {
-  match blocked {
-    :refused(at, refusal) => Refused { name: patches[at].name, reason: explain_refusal(refusal) }
-    :gap_before(at) => Refused {
-      name: patches[at].name,
-      reason: "the patch is for a file of {summary.of_file(links[at].old_file())}, "
-        + "but it comes after {patches[at - 1].name}, "
-        + "which gives {summary.of_file(links[at - 1].new_file())}",
+fn explain_reason(reason: Reason) -> Text {
+  match reason {
+    :unreadable(problem) => explain_unreadable(problem)
+    :unworkable(problem) => explain_unworkable(problem)
+    :name_taken(name) => "the patch is at {name}, which the progress record needs, so rename it"
+    :surveyed(refusal) => explain_refusal(refusal)
+    :gap(needed, previous, given) => {
+      "the patch is for a file of {summary.of_file(needed)}, "
+        + "but it comes after {name_of(previous)}, which gives {summary.of_file(given)}"
     }
-    :changed_since(at) => Refused {
-      name: patches[0].name,
-      reason: "the database has changed since {patches[at].name} stopped, so restore it, {or_repair}",
-    }
+    :changed_since(stopped) =>
+      "the database has changed since {name_of(stopped)} stopped, so restore it, {or_repair}"
+  }
+}
+
+fn name_of(patch: Label) -> Text {
+  match patch {
+    :alone => "the patch"
+    :named(name) => name
   }
 }
 
@@ -554,13 +494,13 @@ fn report_interruption(stop: Interrupted) -> u8 {
   if stop.refusal is :hard_linked | :no_space(_, _) {
     return report(
       3,
-      about(stop.name, "{explain_refusal(stop.refusal)}; mend that, and run it again"),
+      about(stop.patch, "{explain_refusal(stop.refusal)}; mend that, and run it again"),
     )
   }
 
   report(
     4,
-    about(stop.name, "the database changed between two patches, so restore it, {or_repair}"),
+    about(stop.patch, "the database changed between two patches, so restore it, {or_repair}"),
   )
 }
 
@@ -601,9 +541,9 @@ fn run() -> u8 {
       :make(old_file, new_file, patch, options) => {
         make(old_file.path(), new_file.path(), patch.path(), options)
       }
-      :show(patch) => show(patch.path())
+      :show(patch) => show(PatchFile { path: patch.path() })
       :check(database, patch, options) =>
-        check(locate(database.path()), patch.path(), options.abandon)
+        check(locate(database.path()), PatchFile { path: patch.path() }, options.abandon)
       :apply(database, patches, options) =>
         apply(Location(database.path()), patch_files(patches), options.abandon)
       :status(database) => return status(locate(database.path()))
@@ -613,14 +553,12 @@ fn run() -> u8 {
     }
   } catch e {
     return match e {
-      Unreadable(problem) => refuse(explain_unreadable(problem))
-      Unworkable(problem) => refuse(explain_unworkable(problem))
       BadInventory(problem) => refuse(explain_bad_inventory(problem))
-      Refusal(refusal) => refuse(explain_refusal(refusal))
+      progress.Damaged(_) => refuse(explain_refusal(:damaged_record))
       InUse(file) => refuse("{file.name} is in use")
       Unfinished(file) =>
         refuse("{file.name} has an unfinished patch, so finish or repair it first")
-      Refused(refused) => refuse(about(refused.name, refused.reason))
+      Refused(refused) => refuse(about(refused.patch, explain_reason(refused.reason)))
       Interrupted(stop) => report_interruption(stop)
       Pending(pending) => refuse(explain_pending(pending))
       Usage(usage) => report(2, usage.message)

@@ -490,17 +490,13 @@ fn bytes_read() -> Int {
     + Disk.read_at_yielding.calls.sum(call => if call.result is :ok(count) { count } else { 0 })
 }
 
-const not_a_patch = "this isn't a patch, or it's from another version of pagepatch"
+const not_a_patch = Refused { patch: :alone, reason: :unreadable(:not_a_patch) }
 
 test "a database that's given as the patch is refused without being read"
     with Fs, Disk, FileInfo, FileControl = FakeDisk.new() {
   Fs.files["patch"] = "pagepatch 1\n".bytes
   Fs.files["db"] = List.filled(1 << 20, u8(7))
-  expect apply(Location("patch"), [PatchFile { path: "db" }]) fails Refused {
-    name: "",
-    reason: main.not_a_patch,
-  }
-
+  expect apply(Location("patch"), [PatchFile { path: "db" }]) fails main.not_a_patch
   expect bytes_read() <= 1 << 16
 }
 
@@ -508,13 +504,11 @@ test "no command reads far into a file that doesn't begin as a patch does"
     with Fs, Disk, FileInfo, FileControl = FakeDisk.new() {
   Fs.files["db"] = old_text.bytes
   Fs.files["other"] = concat(["pagepatch 1\n"[..each(0..12)], List.filled(1 << 20, u8(7))])
+  other = PatchFile { path: "other" }
   match each(0..3) {
-    0 => expect show("other") fails Unreadable.not_a_patch
-    1 => expect check("db", "other") fails Unreadable.not_a_patch
-    else => expect apply(Location("db"), [PatchFile { path: "other" }]) fails Refused {
-      name: "",
-      reason: main.not_a_patch,
-    }
+    0 => expect show(other) fails main.not_a_patch
+    1 => expect check("db", other) fails main.not_a_patch
+    else => expect apply(Location("db"), [other]) fails main.not_a_patch
   }
 
   expect bytes_read() <= 1 << 16

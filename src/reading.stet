@@ -35,6 +35,15 @@ pub fn source(file: io.File, page_size: PageSize, source: Source) -> List<u8> {
   exactly(file, source.page * page_size + source.offset, source.size)
 }
 
+// Reads a whole file, or returns none if it doesn't begin with this tag. It looks at the tag first,
+// since a database that's named by mistake may not fit in memory.
+pub fn tagged(path: Path, tag: Str) -> List<u8>? {
+  var input = io.reader(path)
+  _ = input.fill(tag.size)
+  if not input.buffered().starts_with(tag) { return none }
+  input.read_all()
+}
+
 // Identifies the file's first `size` bytes.
 pub fn fingerprint(file: io.File, size: Size) -> Fingerprint {
   claim never uses files except [files.read]
