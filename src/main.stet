@@ -1,10 +1,9 @@
-// The command line: reads the arguments, runs a command, and words its outcome.
+// The command line: reads the arguments, runs a command, and gives its exit code.
 import cli
 import codec
 import file_details
 import io
 import settings
-import sha256
 import system { Disk, Stdout }
 import unix { Terminal }
 import ./applying { Stopped, WrongResult }
@@ -12,16 +11,15 @@ import ./chain
 import ./inventory { BadInventory, Inventory }
 import ./journals { Pending }
 import ./location { Location, Replaced, locate, real_name }
+import ./locking { InUse, has_barred_writers, has_locked }
 import ./making
 import ./patch { PageSize }
-import ./patch_file { Label, LoadedPatch, PatchFile, Reason, Refused }
-import ./patch_format { Unreadable }
+import ./patch_file { Label, LoadedPatch, PatchFile, Refused }
 import ./progress { NameTaken }
 import ./reading
-import ./schedule { Unworkable }
 import ./summary
 import ./survey { Refusal }
-import ./locking { InUse, has_barred_writers, has_locked }
+import ./wording
 
 // Patches a database in place, without room for a second copy.
 type Command =
@@ -73,13 +71,6 @@ fn patch_files(patches: Patches) -> List<PatchFile> {
     path: file.path(),
     label: if patches.size > 1 { :named(file.text()) } else { :alone },
   })
-}
-
-fn about(patch: Label, message: Str) -> Text {
-  match patch {
-    :alone => message
-    :named(name) => "{name}: {message}"
-  }
 }
 
 fn make(old_path: Path, new_path: Path, patch_path: Path, options: MakeOptions) {
@@ -331,7 +322,7 @@ fn apply_from(
 }
 
 fn print_outcome(patch: Label, outcome: applying.Outcome) {
-  line = about(patch, match outcome {
+  line = wording.about(patch, match outcome {
     :already_new => "already up to date\n"
     :patched => "patched\n"
   })
@@ -413,97 +404,6 @@ fn admit(database: io.File, database_path: Path, given: [PatchFile], shared: Boo
   journals.refuse_pending(database_path)
 }
 
-// A vessel may have no copy to restore. There's a record in the way whenever this is advised.
-const or_repair = "or send an inventory ashore and apply the repair with --abandon"
-
-fn explain_refusal(refusal: Refusal) -> Text {
-  match refusal {
-    :different_file(found, expected) => {
-      "the patch is for a file of {summary.of_file(expected)}, "
-        + "but the database has {summary.of_file(found)}"
-    }
-    :false_patch => "the patch's steps don't give the file that it names"
-    :other_patch(id) => "another patch is unfinished, whose SHA-256 is {codec.hex(id)}"
-    :damaged_record =>
-      "the progress record is damaged, so restore the database and remove it, {or_repair}"
-    :changed_since_record =>
-      "the database has changed since the patch stopped, so restore it, {or_repair}"
-    :hard_linked => "the database has a hard link, which would change too, so make that a copy"
-    :no_space(needed, free) => {
-      "the patch needs {needed.with_commas()} bytes of disk, but only {free.with_commas()} are free"
-    }
-  }
-}
-
-fn explain_reason(reason: Reason) -> Text {
-  match reason {
-    :unreadable(problem) => explain_unreadable(problem)
-    :unworkable(problem) => explain_unworkable(problem)
-    :name_taken(name) => "the patch is at {name}, which the progress record needs, so rename it"
-    :surveyed(refusal) => explain_refusal(refusal)
-    :gap(needed, previous, given) => {
-      "the patch is for a file of {summary.of_file(needed)}, "
-        + "but it comes after {name_of(previous)}, which gives {summary.of_file(given)}"
-    }
-    :changed_since(stopped) =>
-      "the database has changed since {name_of(stopped)} stopped, so restore it, {or_repair}"
-  }
-}
-
-fn name_of(patch: Label) -> Text {
-  match patch {
-    :alone => "the patch"
-    :named(name) => name
-  }
-}
-
-// Opening a half-patched database would replay the journal onto it.
-fn explain_pending(pending: Pending) -> Text {
-  if pending.is_patch_unfinished {
-    "{pending.journal} holds changes, but a patch is unfinished, so move the journal away"
-  } else {
-    "{pending.journal} holds changes, so open and close the database in its own program"
-  }
-}
-
-table explain_unreadable(problem: Unreadable) -> Str {
-  :not_a_patch => "this isn't a patch, or it's from another version of pagepatch"
-  :damaged     => "the patch is damaged or incomplete, so send it again"
-  :malformed   => "the patch is malformed"
-}
-
-table explain_bad_inventory(problem: BadInventory) -> Str {
-  :not_an_inventory => "this isn't an inventory"
-  :damaged          => "the inventory is damaged or incomplete, so send it again"
-}
-
-table explain_unworkable(problem: Unworkable) -> Str {
-  :page_built_twice  => "the patch builds a page twice"
-  :page_never_built  => "the patch leaves out a page that the old file doesn't have"
-  :scratch_too_small => "the patch's steps don't fit in its scratch space"
-}
-
-fn report(exit_code: u8, message: Str) -> u8 {
-  io.report(exit_code, "pagepatch: {system.unquoted_line(message)}")
-}
-
-fn refuse(reason: Str) -> u8 { report(1, "refused: {reason}") }
-
-// Every refusal was looked for before the first patch, so something has happened since.
-fn report_interruption(stop: Interrupted) -> u8 {
-  if stop.refusal is :hard_linked | :no_space(_, _) {
-    return report(
-      3,
-      about(stop.patch, "{explain_refusal(stop.refusal)}; mend that, and run it again"),
-    )
-  }
-
-  report(
-    4,
-    about(stop.patch, "the database changed between two patches, so restore it, {or_repair}"),
-  )
-}
-
 fn main() -> u8 {
   // No other command changes a file, even on the way to its own function.
   claim never uses files except [files.read, io.File.lock, Disk.lock, make, apply, take_inventory]
@@ -553,22 +453,35 @@ fn run() -> u8 {
     }
   } catch e {
     return match e {
-      BadInventory(problem) => refuse(explain_bad_inventory(problem))
-      progress.Damaged(_) => refuse(explain_refusal(:damaged_record))
-      InUse(file) => refuse("{file.name} is in use")
-      Unfinished(file) =>
-        refuse("{file.name} has an unfinished patch, so finish or repair it first")
-      Refused(refused) => refuse(about(refused.patch, explain_reason(refused.reason)))
-      Interrupted(stop) => report_interruption(stop)
-      Pending(pending) => refuse(explain_pending(pending))
+      Refused(refused) => refuse(wording.of_refused(refused))
+      InUse(file) => refuse(wording.of_in_use(file))
+      Pending(pending) => refuse(wording.of_pending(pending))
+      Unfinished(file) => refuse(wording.of_unfinished(file.name))
+      BadInventory(problem) => refuse(wording.of_bad_inventory(problem))
+      progress.Damaged(_) => refuse(wording.damaged_record)
       Usage(usage) => report(2, usage.message)
       io.Error(problem) => io.report(3, "pagepatch: {problem}")
       Stopped(stop) => io.report(3, "pagepatch: {stop.cause}; apply the patch again to finish it")
-      WrongResult(_) =>
-        report(4, "the database was changed during the patch, so restore it, {or_repair}")
-      Replaced(_) => report(4, "the database was moved or replaced, so the patch is unfinished")
+      Interrupted(stop) => report_interruption(stop)
+      WrongResult(_) => report(4, wording.wrong_result)
+      Replaced(_) => report(4, wording.replaced)
     }
   }
 
   0
+}
+
+fn report(exit_code: u8, message: Str) -> u8 {
+  io.report(exit_code, "pagepatch: {system.unquoted_line(message)}")
+}
+
+fn refuse(reason: Str) -> u8 { report(1, "refused: {reason}") }
+
+// Every refusal was looked for before the first patch, so something has happened since.
+fn report_interruption(stop: Interrupted) -> u8 {
+  if stop.refusal is :hard_linked | :no_space(_, _) {
+    report(3, wording.of_obstacle(stop.patch, stop.refusal))
+  } else {
+    report(4, wording.of_change_before(stop.patch))
+  }
 }

@@ -1,5 +1,6 @@
 // These tests run the real main on a simulated machine.
 import random
+import sha256
 import sim
 import system { Disk, FakeDisk }
 import unix { FileControl }
@@ -7,6 +8,7 @@ import server/scenarios {
   CommandResult, check_all_or_nothing, check_concurrent, main_host, power_loss, read_file_bytes,
   run_command, write_file,
 }
+import ./patch_format
 
 // With pages of 8 bytes: the first three rotate, the fourth is edited, the fifth stays, and the
 // file grows.
