@@ -7,6 +7,7 @@ import settings
 import system { Disk, Stdout }
 import unix { Terminal }
 import ./applying { Stopped, WrongResult }
+import ./catching_up { Interrupted }
 import ./chain
 import ./inventory { BadInventory, Inventory }
 import ./journals { Pending }
@@ -14,11 +15,11 @@ import ./location { Location, Replaced, locate, real_name }
 import ./locking { InUse, has_barred_writers, has_locked }
 import ./making
 import ./patch { PageSize }
-import ./patch_file { Label, LoadedPatch, PatchFile, Refused }
+import ./patch_file { PatchFile, Refused }
 import ./progress { NameTaken }
 import ./reading
 import ./summary
-import ./survey { Refusal }
+import ./survey
 import ./wording
 
 // Patches a database in place, without room for a second copy.
@@ -62,9 +63,6 @@ data Usage { message: Text }
 
 // This file has a progress record, so it may be a mix of two editions.
 data Unfinished { name: Text }
-
-// A patch couldn't start, but it's too late to refuse it, since an earlier one has been applied.
-data Interrupted { patch: Label, refusal: Refusal }
 
 fn patch_files(patches: Patches) -> List<PatchFile> {
   patches.map(file => PatchFile {
@@ -232,7 +230,7 @@ fn apply(place: Location, given: [PatchFile], abandon: Bool = false) {
 
   // It applies those patches to that database, once they've all been looked over.
   claim before io.open_to_write(path, _, _) { path == place.path }
-  claim before apply_from(first, _, to, patches, may_abandon) {
+  claim before catching_up.apply_from(first, _, to, patches, may_abandon) {
     identical(to, place)
       and may_abandon == abandon
       and (last patch_file.load_all(given) returned loaded and identical(loaded, patches))
@@ -247,7 +245,9 @@ fn apply(place: Location, given: [PatchFile], abandon: Bool = false) {
 
   // It only says so once it has succeeded.
   claim before Stdout.write(_) { applying.apply returned _ }
-  claim if succeeds { apply_from returned _ and applying.apply returned _ }
+  claim if succeeds {
+    catching_up.apply_from returned _ and applying.apply returned _
+  }
 
   // A refusal of any patch comes before the first change.
   claim if fails Refused(_) {
@@ -259,76 +259,12 @@ fn apply(place: Location, given: [PatchFile], abandon: Bool = false) {
   {
     admit(database, place.path, given, shared: false)
     first = chain.plan(database, place.path, patches, abandon)
-    apply_from(first, database, place, patches, abandon)
+    catching_up.apply_from(first, database, place, patches, abandon)
   } catch e {
     // If the database has been moved or replaced, that may be what went wrong.
     place.check(database) catch io.Error(_) {}
     fail e
   }
-}
-
-// Applies the patch at `first` and those after it, and prints a line for every patch.
-fn apply_from(
-  first: Size,
-  database: io.File,
-  place: Location,
-  patches: [LoadedPatch],
-  abandon: Bool,
-) {
-  proved require first < patches.size
-
-  // They're applied in order, and none is left out.
-  claim before applying.apply(_, _, schedule, id, _) {
-    patches.get(first + applying.apply.calls.size) is some(patch)
-      and identical((patch.schedule, patch.id), (schedule, id))
-  }
-
-  claim if succeeds {
-    applying.apply returned _ and applying.apply.calls.size == patches.size - first
-  }
-
-  // It only succeeds if the database, as it last read it, was the last patch's new file, and no
-  // record is left.
-  claim if succeeds {
-    last reading.fingerprint returned found
-      and found == patches[patches.size - 1].schedule.patch.new_file
-  }
-
-  claim if succeeds {
-    progress.remove returned _
-      and after progress.save(_, _) returned _ { progress.remove returned _ }
-  }
-
-  claim if fails Refused(_) {
-    applying.carry_on never called and applying.finish never called
-  }
-
-  for at in first..patches.size {
-    patch = patches[at]
-    outcome = applying.apply(
-      database, place, patch.schedule, patch.id, abandon,
-    ) catch Refusal(refusal) {
-      if at > first { fail Interrupted { patch: patch.label, refusal } }
-      fail patch.refused(refusal)
-    }
-
-    // A refusal prints nothing, so these lines have waited until now.
-    if at == first {
-      for done in patches[..first] { print_outcome(done.label, :already_new) }
-    }
-
-    print_outcome(patch.label, outcome)
-  }
-}
-
-fn print_outcome(patch: Label, outcome: applying.Outcome) {
-  line = wording.about(patch, match outcome {
-    :already_new => "already up to date\n"
-    :patched => "patched\n"
-  })
-
-  Stdout.write(system.raw_name_bytes(line))  // The name needn't be UTF-8.
-  _ = Stdout.flush()                         // The next patch may take minutes.
 }
 
 // It takes no lock, so that it can watch a patch that's running. Returns the exit code.
