@@ -3,8 +3,8 @@
 // link followed, as SQLite's has.
 import file_details
 import io
+import ./names
 import ./progress
-import ./reading
 
 // This journal holds changes that aren't in the database.
 pub data Pending { journal: Text, is_patch_unfinished: Bool }
@@ -37,9 +37,7 @@ pub fn refuse_pending(database: Path) fails io.Error | Pending {
 }
 
 fn is_pending(journal: Path) -> Bool {
-  // No file has a name that's too long. A loop of links, which is also invalid, does exist.
-  exists = io.exists(journal) catch io.Error { reason: :invalid, .. } { false }
-  if not exists { return false }
+  if not names.exists(journal) { return false }
 
   file = file_details.open_regular_file(journal) catch io.Error { reason: :missing, .. } {
     return false
@@ -49,11 +47,11 @@ fn is_pending(journal: Path) -> Bool {
 }
 
 // The names of the database's journals, and of their index.
-pub fn names(database: Path) -> List<Path> {
+pub fn paths(database: Path) -> List<Path> {
   [wal, journal] = journals_of(database)
   [wal, journal, "{database}-shm"]
 }
 
 pub fn is_journal_of(file: Path, database: Path) -> Bool {
-  names(database).any(name => reading.leads_to(name, file))
+  paths(database).any(name => names.leads_to(name, file))
 }

@@ -2,6 +2,7 @@
 import file_details
 import io
 import system
+import ./names
 
 pub data Location {
   given: Path,
@@ -39,8 +40,9 @@ pub fn Location.check(self, database: io.File) {
     was_found_at(database, @given) and was_found_at(database, @path)
   }
 
-  check_name(database, @path)
-  check_name(database, @given)
+  if not names.leads_to_open(@path, database) or not names.leads_to_open(@given, database) {
+    fail Replaced {}
+  }
 }
 
 // Whether this name was looked up, and led to the open file.
@@ -53,10 +55,4 @@ pub spec fn was_found_at(database: io.File, name: Path) -> Bool {
         and found.is_same_file(opened)
     }
   }
-}
-
-fn check_name(database: io.File, name: Path) {
-  // A loop of links is invalid, and leads to no file.
-  named = io.stat(name) catch io.Error { reason: :invalid, .. } { none }
-  if named is not some(found) or not found.is_same_file(database.stat()) { fail Replaced {} }
 }

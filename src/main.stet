@@ -14,6 +14,7 @@ import ./journals { Pending }
 import ./location { Location, Replaced, locate, real_name }
 import ./locking { InUse, has_barred_writers, has_locked }
 import ./making
+import ./names
 import ./patch { PageSize }
 import ./patch_file { PatchFile, Refused }
 import ./progress { NameTaken }
@@ -298,8 +299,8 @@ fn take_inventory(database_path: Path, inventory_path: Path, page_size: PageSize
 
   name_taken = Usage { message: "the inventory's file already exists" }
   if io.exists(inventory_path) { fail name_taken }
-  for name in journals.names(database_path) + progress.names(database_path) {
-    if reading.would_lead_to(name, inventory_path) {
+  for name in journals.paths(database_path) + progress.paths(database_path) {
+    if names.would_lead_to(name, inventory_path) {
       fail Usage { message: "the inventory would be at {name.display()}, which the database needs" }
     }
   }

@@ -6,8 +6,8 @@
 import bytes { Bytes }
 import file_details
 import io
+import ./names
 import ./patch { Digest, PageSize }
-import ./reading
 import ./seal
 
 const tag = "pagepatch progress\n"
@@ -48,7 +48,7 @@ fn record_path(database: Path) -> Path { "{database}.progress" }
 // The next record is written here. The name is fixed, so that what a crash leaves can be found.
 fn draft_path(database: Path) -> Path { "{database}.progress.new" }
 
-pub fn names(database: Path) -> List<Path> { [record_path(database), draft_path(database)] }
+pub fn paths(database: Path) -> List<Path> { [record_path(database), draft_path(database)] }
 
 // Whether these are the bytes of this record's file. `save` writes such bytes, and `load` reads
 // them.
@@ -67,8 +67,8 @@ pub fn refuse_clash(database: Path, file: Path) fails io.Error | NameTaken {
     was_found_apart(file, record_path(database)) and was_found_apart(file, draft_path(database))
   }
 
-  for name in names(database) {
-    if reading.leads_to(name, file) { fail NameTaken { name: name.display() } }
+  for name in paths(database) {
+    if names.leads_to(name, file) { fail NameTaken { name: name.display() } }
   }
 }
 
@@ -79,11 +79,11 @@ spec fn was_found_apart(file: Path, name: Path) -> Bool {
 
 // Whether this file is the database's record or its draft, or would be once it was saved.
 pub fn is_reserved(file: Path, database: Path) -> Bool fails io.Error {
-  names(database).any(name => {
-    if reading.leads_to(name, file) { return true }
+  paths(database).any(name => {
+    if names.leads_to(name, file) { return true }
 
     // Nothing can be saved by a name that mayn't be followed, as in /dev/fd.
-    reading.would_lead_to(name, file) catch io.Error { reason: :denied, .. } { false }
+    names.would_lead_to(name, file) catch io.Error { reason: :denied, .. } { false }
   })
 }
 
@@ -94,8 +94,7 @@ pub fn exists(database: Path) -> Bool fails io.Error {
       or io.exists(record_path(database)) failed io.Error { reason: :invalid, .. }
   }
 
-  // No file has a name that's too long.
-  io.exists(record_path(database)) catch io.Error { reason: :invalid, .. } { false }
+  names.exists(record_path(database))
 }
 
 // Returns none if no patch of this database is in progress.
@@ -160,7 +159,7 @@ pub fn remove(database: Path) fails io.Error {
 }
 
 // How much of the scratch space is already taken by what an earlier run left.
-pub fn space_held(database: Path) -> Int fails io.Error { names(database).sum(space_taken) }
+pub fn space_held(database: Path) -> Int fails io.Error { paths(database).sum(space_taken) }
 
 // The free space that a patch's first record needs, which has no pages. An earlier record may be
 // far larger, but it only frees its space once this one has replaced it.

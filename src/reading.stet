@@ -1,5 +1,4 @@
 // Identifies files, and reads parts of one whose size is known. They may be far larger than memory.
-import file_details
 import io
 import sha256
 import ./patch { Fingerprint, PageSize, Source }
@@ -67,19 +66,4 @@ pub fn fingerprint(file: io.File, size: Size) -> Fingerprint {
   // Hashing in chunks gives the SHA-256 of the whole.
   proof hash.digest_matches_spec(hashed)
   Fingerprint { size, sha256: hash.digest() }
-}
-
-// A name that's too long, or a loop of links, is invalid and leads to no file.
-pub fn leads_to(name: Path, file: Path) -> Bool {
-  io.is_same_file(file, name) catch io.Error { reason: :invalid, .. } { false }
-}
-
-// Whether `name` would lead to `file` once that was created.
-pub fn would_lead_to(name: Path, file: Path) -> Bool {
-  {
-    (target, place) = (file_details.resolve_link(name), file_details.resolve_link(file))
-    io.is_within(place, target) and io.is_within(target, place)
-  } catch io.Error { reason: :invalid, .. } {
-    false
-  }
 }
