@@ -1,7 +1,8 @@
 # Notes
 
 ## Open questions about the spec
-None.
+- Should `make old new new-wal` be refused when that journal doesn't exist yet? Today it's only refused if
+  the journal exists, though a record's name is refused either way. The patch then passes for a pending journal.
 
 ## Rules that must always hold
 1. When `apply` succeeds, the name that I gave leads to the last patch's new file, byte for byte. It

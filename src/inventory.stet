@@ -6,7 +6,7 @@ import ./patch { Fingerprint, PageSize, extent_of }
 import ./reading
 import ./seal
 
-pub const tag = "pagepatch inventory\n"
+const tag = "pagepatch inventory\n"
 
 // A page's fingerprint is the start of its SHA-256. Two pages may share one, so it only guides
 // `make`. The vessel goes by the hash of the whole file.
@@ -68,6 +68,10 @@ pub fn encode(inventory: Inventory) -> List<u8> {
   var sealed = concat([tag, bytes.encode(inventory)])
   seal.close(edit sealed)
   sealed
+}
+
+pub fn load(path: Path) -> Inventory {
+  decode(reading.tagged(path, tag) else fail BadInventory.not_an_inventory)
 }
 
 pub fn decode(sealed: [u8]) -> Inventory fails BadInventory {

@@ -51,7 +51,3 @@ pub fn paths(database: Path) -> List<Path> {
   [wal, journal] = journals_of(database)
   [wal, journal, "{database}-shm"]
 }
-
-pub fn is_journal_of(file: Path, database: Path) -> Bool {
-  paths(database).any(name => names.leads_to(name, file))
-}

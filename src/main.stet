@@ -5,20 +5,18 @@ import file_details
 import io
 import settings
 import system { Disk, Stdout }
-import unix { Terminal }
 import ./applying { Stopped, WrongResult }
 import ./catching_up { Interrupted }
 import ./chain
+import ./clashes { InventoryClash, WouldReplace }
 import ./inventory { BadInventory, Inventory }
 import ./journals { Pending }
 import ./location { Location, Replaced, locate, real_name }
 import ./locking { InUse, has_barred_writers, has_locked }
 import ./making
-import ./names
 import ./patch { PageSize }
 import ./patch_file { PatchFile, Refused }
-import ./progress { NameTaken }
-import ./reading
+import ./progress
 import ./summary
 import ./survey
 import ./wording
@@ -93,37 +91,33 @@ fn make(old_path: Path, new_path: Path, patch_path: Path, options: MakeOptions) 
   // The new file has no progress record.
   claim before io.save(_, _, _) { has_no_record(new_path) }
 
-  on_board = options.inventory.map(file => load_inventory(file.path(), patch_path))
-  page_size = on_board?.page_size else options.page_size else usual_page_size
-  room = room_for(options.scratch, page_size)
-  if io.is_same_file(patch_path, old_path) or io.is_same_file(patch_path, new_path) {
-    fail Usage { message: "the patch would replace one of the files that it compares" }
+  // The first fault is the one that's reported, so the patch's path is checked against each thing
+  // as that comes into use.
+  if options.inventory is some(file) {
+    clashes.check_patch_to_make(patch_path, against: [:inventory(file.path())])
   }
 
-  if is_standard_output(patch_path) {
-    fail Usage { message: "the patch can't go to standard output, which gets the summary" }
-  }
+  on_board = options.inventory.map(file => inventory.load(file.path()))
+  page_size = on_board?.page_size else options.page_size else usual_page_size
+  room = room_for(options.scratch, page_size)
+  clashes.check_patch_to_make(patch_path, against: [
+    :edition(old_path),
+    :edition(new_path),
+    :standard_output,
+  ])
 
   old_file = file_details.open_regular_file(old_path)
   new_file = file_details.open_regular_file(new_path)
   locking.bar_writers(old_file, name: old_path.display())
   locking.bar_writers(new_file, name: new_path.display())
+
   (real_old, real_new) = (real_name(old_path), real_name(new_path))
-  for database in [real_old, real_new] {
-    journals.refuse_pending(database)
-    if journals.is_journal_of(patch_path, database) {
-      fail Usage {
-        message: "the patch would replace a journal of one of the files that it compares",
-      }
-    }
+  for edition in [real_old, real_new] {
+    journals.refuse_pending(edition)
+    clashes.check_patch_to_make(patch_path, against: [:journals_of(edition)])
   }
 
-  if progress.is_reserved(patch_path, real_old) or progress.is_reserved(patch_path, real_new) {
-    fail Usage {
-      message: "the patch would replace the progress record of one of the files that it compares",
-    }
-  }
-
+  clashes.check_patch_to_make(patch_path, against: [:record_of(real_old), :record_of(real_new)])
   if progress.exists(real_new) { fail Unfinished { name: new_path.display() } }
 
   made = match on_board {
@@ -136,21 +130,6 @@ fn make(old_path: Path, new_path: Path, patch_path: Path, options: MakeOptions) 
   if on_board is some(listed) {
     Console.print(summary.of_unknown(made.unknown_pages, listed))
   }
-}
-
-// Nothing gets mixed up in /dev/null. /dev/tty is a file of its own, which stands for the terminal.
-fn is_standard_output(path: Path) -> Bool {
-  if io.is_same_file(path, "/dev/null") { return false }
-  io.is_same_file(path, "/dev/stdout")
-    or (io.is_same_file(path, "/dev/tty") and Terminal.is_terminal(:output))
-}
-
-fn load_inventory(path: Path, patch_path: Path) -> Inventory {
-  if io.is_same_file(patch_path, path) {
-    fail Usage { message: "the patch would replace the inventory" }
-  }
-
-  inventory.decode(reading.tagged(path, inventory.tag) else fail BadInventory.not_an_inventory)
 }
 
 spec fn has_no_pending_journal(path: Path) -> Bool {
@@ -188,7 +167,7 @@ fn check(database_path: Path, file: PatchFile, abandon: Bool = false) {
   claim never uses files except [files.read, io.File.lock, Disk.lock]
   claim before survey.survey(opened, _, _, _, _) { has_locked(opened, shared: true) }
   claim before survey.survey(_, path, _, _, _) {
-    journals.refuse_pending(path) returned _ and progress.refuse_clash(path, file.path) returned _
+    journals.refuse_pending(path) returned _ and clashes.check_patch_to_apply(file, path) returned _
   }
 
   patch = file.load()
@@ -226,7 +205,7 @@ fn apply(place: Location, given: [PatchFile], abandon: Bool = false) {
   // Nothing changes while a journal is pending, or if the record would take a patch's place.
   claim before applying.apply(_, to, _, _, _) {
     journals.refuse_pending(to.path) returned _
-      and every file in given { progress.refuse_clash(to.path, file.path) returned _ }
+      and every file in given { clashes.check_patch_to_apply(file, to.path) returned _ }
   }
 
   // It applies those patches to that database, once they've all been looked over.
@@ -297,14 +276,7 @@ fn take_inventory(database_path: Path, inventory_path: Path, page_size: PageSize
     has_locked(file, shared: true) and journals.refuse_pending(database_path) returned _
   }
 
-  name_taken = Usage { message: "the inventory's file already exists" }
-  if io.exists(inventory_path) { fail name_taken }
-  for name in journals.paths(database_path) + progress.paths(database_path) {
-    if names.would_lead_to(name, inventory_path) {
-      fail Usage { message: "the inventory would be at {name.display()}, which the database needs" }
-    }
-  }
-
+  clashes.check_inventory(inventory_path, database_path)
   database = file_details.open_regular_file(database_path)
   locking.lock(database, shared: true)
   journals.refuse_pending(database_path)
@@ -314,7 +286,7 @@ fn take_inventory(database_path: Path, inventory_path: Path, page_size: PageSize
 
   taken = database.fail_if_changed(() => Inventory.of_file(database, page_size))
   io.save_new(inventory_path, inventory.encode(taken)) catch io.Error { reason: :exists, .. } {
-    fail name_taken
+    fail InventoryClash.exists
   }
 
   Console.print(summary.of_inventory(taken))
@@ -328,16 +300,7 @@ fn admit(database: io.File, database_path: Path, given: [PatchFile], shared: Boo
   locking.lock(database, shared)
 
   // A journal's advice depends on whether there's a record, and a patch mustn't pass for one.
-  for done, file in given {
-    invariant every earlier in given[..done] {
-      progress.refuse_clash(database_path, earlier.path) returned _
-    }
-
-    progress.refuse_clash(database_path, file.path) catch NameTaken(taken) {
-      fail Refused { patch: file.label, reason: :name_taken(taken.name) }
-    }
-  }
-
+  for file in given { clashes.check_patch_to_apply(file, database_path) }
   journals.refuse_pending(database_path)
 }
 
@@ -397,6 +360,8 @@ fn run() -> u8 {
       BadInventory(problem) => refuse(wording.of_bad_inventory(problem))
       progress.Damaged(_) => refuse(wording.damaged_record)
       Usage(usage) => report(2, usage.message)
+      WouldReplace(clash) => report(2, wording.of_replacing(clash.protected))
+      InventoryClash(clash) => report(2, wording.of_inventory_clash(clash))
       io.Error(problem) => io.report(3, "pagepatch: {problem}")
       Stopped(stop) => io.report(3, "pagepatch: {stop.cause}; apply the patch again to finish it")
       Interrupted(stop) => report_interruption(stop)

@@ -1215,7 +1215,7 @@ test "make refuses a bad inventory or bad arguments, and writes no repair" with 
 test "a database that's given as the inventory is refused without being read"
     with Fs, Disk, FileInfo, FileControl = FakeDisk.new() {
   Fs.files["db"] = List.filled(1 << 20, u8(7))
-  expect load_inventory("db", "patch") fails BadInventory.not_an_inventory
+  expect inventory.load("db") fails BadInventory.not_an_inventory
   expect bytes_read() <= 1 << 16
 }
 

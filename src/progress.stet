@@ -43,10 +43,10 @@ pub fn room_in(scratch: Size, page_size: PageSize) -> Size? {
   if room >= 1 { room } else { none }
 }
 
-fn record_path(database: Path) -> Path { "{database}.progress" }
+pub fn record_path(database: Path) -> Path { "{database}.progress" }
 
 // The next record is written here. The name is fixed, so that what a crash leaves can be found.
-fn draft_path(database: Path) -> Path { "{database}.progress.new" }
+pub fn draft_path(database: Path) -> Path { "{database}.progress.new" }
 
 pub fn paths(database: Path) -> List<Path> { [record_path(database), draft_path(database)] }
 
@@ -56,35 +56,6 @@ spec fn is_file_of(file: [u8], record: Record) -> Bool {
   any contents: List<u8> {
     bytes.spells(contents, record) and file == seal.sealed(tag, contents)
   }
-}
-
-// Saving or removing a record would destroy this file, since it has this name.
-pub data NameTaken { name: Text }
-
-pub fn refuse_clash(database: Path, file: Path) fails io.Error | NameTaken {
-  claim never uses files except [files.read]
-  claim if succeeds {
-    was_found_apart(file, record_path(database)) and was_found_apart(file, draft_path(database))
-  }
-
-  for name in paths(database) {
-    if names.leads_to(name, file) { fail NameTaken { name: name.display() } }
-  }
-}
-
-spec fn was_found_apart(file: Path, name: Path) -> Bool {
-  io.is_same_file(file, name) returned false
-    or io.is_same_file(file, name) failed io.Error { reason: :invalid, .. }
-}
-
-// Whether this file is the database's record or its draft, or would be once it was saved.
-pub fn is_reserved(file: Path, database: Path) -> Bool fails io.Error {
-  paths(database).any(name => {
-    if names.leads_to(name, file) { return true }
-
-    // Nothing can be saved by a name that mayn't be followed, as in /dev/fd.
-    names.would_lead_to(name, file) catch io.Error { reason: :denied, .. } { false }
-  })
 }
 
 // Whether there's a record, even a damaged one.

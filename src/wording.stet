@@ -1,5 +1,6 @@
 // Words each refusal and failure for the user, with advice on what to do about it.
 import codec
+import ./clashes { InventoryClash, Protected }
 import ./inventory { BadInventory }
 import ./journals { Pending }
 import ./locking { InUse }
@@ -107,4 +108,19 @@ pub fn of_pending(pending: Pending) -> Text {
 pub table of_bad_inventory(problem: BadInventory) -> Str {
   :not_an_inventory => "this isn't an inventory"
   :damaged          => "the inventory is damaged or incomplete, so send it again"
+}
+
+pub table of_replacing(protected: Protected) -> Str {
+  :inventory(_)    => "the patch would replace the inventory"
+  :edition(_)      => "the patch would replace one of the files that it compares"
+  :standard_output => "the patch can't go to standard output, which gets the summary"
+  :journals_of(_)  => "the patch would replace a journal of one of the files that it compares"
+  :record_of(_)    => "the patch would replace the progress record of one of the files that it compares"
+}
+
+pub fn of_inventory_clash(clash: InventoryClash) -> Text {
+  match clash {
+    :exists => "the inventory's file already exists"
+    :needed_name(name) => "the inventory would be at {name}, which the database needs"
+  }
 }
