@@ -1,4 +1,14 @@
 // Finds the database by the name that it was given, and notices if that name stops leading to it.
+//
+// The progress record and the journals are beside the database itself, and not beside a link to it.
+// So every command follows links, as far as it needs to:
+// - `check`, `status` and `inventory` only look once, so they use `follow_link`. That leaves the
+//   rest of the name as it was given, for their messages.
+// - `apply` goes on saving records, so it uses `Location.new`, which follows linked folders too.
+// - `make` changes neither of its files, so it uses `follow_every_link`.
+//
+// One difference is a known gap, and not a choice. Only `make` finds the journals and the record of
+// a file that's named as /dev/stdin (README.md).
 import file_details
 import io
 import system
@@ -15,8 +25,8 @@ pub data Replaced {}
 // A link to one of its folders is followed now too. Otherwise the record would go to another folder
 // if that link was changed during a patch.
 pub fn Location.new(given: Path) -> Location {
-  path = locate(given)
-  Location { given, path: if has_linked_folder(path) { real_name(path) } else { path } }
+  path = follow_link(given)
+  Location { given, path: if has_linked_folder(path) { follow_every_link(path) } else { path } }
 }
 
 fn has_linked_folder(path: Path) -> Bool {
@@ -24,12 +34,12 @@ fn has_linked_folder(path: Path) -> Bool {
   io.stat_no_follow(folder)?.kind == :link or has_linked_folder(folder)
 }
 
-// Follows a symbolic link, so that the progress record and the journals are found by either name.
-pub fn locate(database: Path) -> Path { file_details.resolve_link(database) }
+// Follows the name if it's a link that a save would follow. It leaves names in /dev alone.
+pub fn follow_link(database: Path) -> Path { file_details.resolve_link(database) }
 
-// Unlike `locate`, it follows links that mayn't be written through, such as /dev/stdin. An open
-// file that has been removed has no other name.
-pub fn real_name(path: Path) -> Path {
+// Returns the full path, even through a link that mayn't be written through, such as /dev/stdin. An
+// open file that has been removed has no other name.
+pub fn follow_every_link(path: Path) -> Path {
   system.any_path(io.real_path(path)) catch io.Error { reason: :missing, .. } { path }
 }
 

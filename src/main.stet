@@ -11,7 +11,7 @@ import ./chain
 import ./clashes { InventoryClash, WouldReplace }
 import ./inventory { BadInventory, Inventory }
 import ./journals { Pending }
-import ./location { Location, Replaced, locate, real_name }
+import ./location { Location, Replaced, follow_link, follow_every_link }
 import ./locking { InUse, has_barred_writers, has_locked }
 import ./making
 import ./patch { PageSize }
@@ -111,7 +111,7 @@ fn make(old_path: Path, new_path: Path, patch_path: Path, options: MakeOptions) 
   locking.bar_writers(old_file, name: old_path.display())
   locking.bar_writers(new_file, name: new_path.display())
 
-  (real_old, real_new) = (real_name(old_path), real_name(new_path))
+  (real_old, real_new) = (follow_every_link(old_path), follow_every_link(new_path))
   for edition in [real_old, real_new] {
     journals.refuse_pending(edition)
     clashes.check_patch_to_make(patch_path, against: [:journals_of(edition)])
@@ -133,13 +133,13 @@ fn make(old_path: Path, new_path: Path, patch_path: Path, options: MakeOptions) 
 }
 
 spec fn has_no_pending_journal(path: Path) -> Bool {
-  any real_name(link) returned database {
+  any follow_every_link(link) returned database {
     link == path and journals.refuse_pending(database) returned _
   }
 }
 
 spec fn has_no_record(path: Path) -> Bool {
-  any real_name(link) returned database {
+  any follow_every_link(link) returned database {
     link == path and progress.exists(database) returned false
   }
 }
@@ -343,12 +343,12 @@ fn run() -> u8 {
       }
       :show(patch) => show(PatchFile { path: patch.path() })
       :check(database, patch, options) =>
-        check(locate(database.path()), PatchFile { path: patch.path() }, options.abandon)
+        check(follow_link(database.path()), PatchFile { path: patch.path() }, options.abandon)
       :apply(database, patches, options) =>
         apply(Location(database.path()), patch_files(patches), options.abandon)
-      :status(database) => return status(locate(database.path()))
+      :status(database) => return status(follow_link(database.path()))
       :inventory(database, file, options) => {
-        take_inventory(locate(database.path()), file.path(), options.page_size)
+        take_inventory(follow_link(database.path()), file.path(), options.page_size)
       }
     }
   } catch e {
