@@ -10,9 +10,10 @@ import ./location { Location, was_found_at }
 import ./patch { Digest, Patch }
 import ./progress { Record }
 import ./reading
+import ./record_shape { is_record_for }
 import ./recovery { is_spare, is_written, outcome_of }
 import ./schedule { Schedule, reads }
-import ./survey { Refusal, is_record_for }
+import ./survey { Refusal }
 
 // Every step was taken, but the disk or another program has changed some bytes.
 pub data WrongResult {}

@@ -9,8 +9,9 @@ import ./building { final_byte, joined, outcome }
 import ./patch { Patch, Piece, is_in_its_page }
 import ./progress { NewPage, Record }
 import ./reading { bytes_at }
+import ./record_shape { are_built_pages, is_possible_size, is_record_for }
 import ./schedule { Schedule, waiting }
-import ./survey { are_built_pages, can_resume, is_possible_size, is_record_for }
+import ./survey { can_resume }
 
 // Whether finishing the patch from this record depends on the database's byte at `at`. It does if a
 // later step copies that byte, or if it's part of the new file and won't be written again.

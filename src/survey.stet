@@ -4,9 +4,10 @@ import file_details
 import io
 import system { Disk }
 import ./building { outcome }
-import ./patch { Digest, Fingerprint, Patch, extent_of, is_whole_page }
-import ./progress { NewPage, Record }
+import ./patch { Digest, Fingerprint }
+import ./progress { Record }
 import ./reading
+import ./record_shape { is_possible_size, is_record_for }
 import ./schedule { Schedule }
 
 pub type Start = already_new | from_old_file | from_record(Record)
@@ -152,7 +153,7 @@ pub fn survey(
 // Whether going on from this record would give the new file.
 pub fn resumes(database: io.File, schedule: Schedule, record: Record) -> Bool {
   patch = schedule.patch
-  fits(record, schedule)
+  record_shape.fits(record, schedule)
     and is_possible_size(database.size(), patch, record.built)
     and building.forecast(database, schedule, record.built, record.pages) == patch.new_file
 }
@@ -161,7 +162,7 @@ fn load_own_record(path: Path, schedule: Schedule, id: Digest) -> Record? {
   saved = progress.load(path) catch progress.Damaged(_) { fail Refusal.damaged_record }
   if saved is some(record) {
     if record.patch != id { fail Refusal.other_patch(record.patch) }
-    if not fits(record, schedule) { fail Refusal.damaged_record }
+    if not record_shape.fits(record, schedule) { fail Refusal.damaged_record }
   }
 
   saved
@@ -242,55 +243,4 @@ fn writes_between(schedule: Schedule, start: Size, end: Size) -> Bool {
   }
 
   false
-}
-
-// Whether the record holds only whole pages of steps that it has built, in their order.
-pub spec fn is_record_for(schedule: Schedule, record: Record) -> Bool {
-  record.built <= schedule.patch.steps.size
-    and record.pages.size <= schedule.patch.room
-    and are_built_pages(schedule, record.pages, record.built)
-}
-
-pub spec fn are_built_pages(schedule: Schedule, pages: [NewPage], built: Int) -> Bool {
-  (every page in pages {
-    0 <= step_of(schedule, page) < built
-      and is_whole_page(schedule.patch, page.number, page.contents.size)
-  })
-    and every later in 0..pages.size {
-      every earlier in 0..later {
-        step_of(schedule, pages[earlier]) < step_of(schedule, pages[later])
-      }
-    }
-}
-
-pub spec fn step_of(schedule: Schedule, page: NewPage) -> Int {
-  schedule.step_that_builds(page.number) else -1
-}
-
-fn fits(record: Record, schedule: Schedule) -> Bool {
-  claim result == is_record_for(schedule, record)
-
-  patch = schedule.patch
-  if record.built > patch.steps.size or record.pages.size > patch.room { return false }
-
-  var previous = -1
-  for done, page in record.pages {
-    invariant are_built_pages(schedule, record.pages[..done], record.built)
-    invariant previous == if done == 0 { -1 } else { step_of(schedule, record.pages[done - 1]) }
-
-    step = schedule.step_that_builds(page.number) else return false
-    extent = extent_of(page.number, patch.page_size, patch.new_file.size) else return false
-    if not previous < step < record.built or page.contents.size != extent.size { return false }
-    previous = step
-  }
-
-  true
-}
-
-// The database grows before the first step, and shrinks after the last.
-pub fn is_possible_size(size: Size, patch: Patch, built: Size) -> Bool {
-  largest = max(patch.old_file.size, patch.new_file.size)
-  size == largest
-    or (built == 0 and patch.old_file.size <= size <= largest)
-    or (built == patch.steps.size and size == patch.new_file.size)
 }
