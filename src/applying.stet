@@ -13,6 +13,7 @@ import ./reading
 import ./record_shape { is_record_for }
 import ./recovery { is_spare, is_written, outcome_of }
 import ./schedule { Schedule, reads }
+import ./space
 import ./survey { Refusal }
 
 // Every step was taken, but the disk or another program has changed some bytes.
@@ -82,7 +83,7 @@ pub fn apply(
   // A panic would leave the database half patched at every retry. The exceptions only add up disk
   // space before a patch starts, and would need exabytes to overflow.
   claim never panics except [
-    survey.check_space,
+    space.needed,
     progress.scratch_for,
     progress.space_to_begin,
     progress.space_taken,

@@ -6,7 +6,8 @@ import ./patch_file { LoadedPatch, Refused }
 import ./preview { Preview }
 import ./progress
 import ./reading
-import ./survey { Holes, Refusal }
+import ./space { Holes }
+import ./survey { Refusal }
 
 // Returns the index of the first patch to apply. The earlier ones have nothing left to do.
 pub fn plan(database: io.File, path: Path, patches: [LoadedPatch], abandon: Bool) -> Size {
@@ -64,7 +65,10 @@ fn check_from(first: Size, database: io.File, path: Path, patches: [LoadedPatch]
     :from_record(record) => outcome.add(schedule, record.built, record.pages)
   }
 
-  if start is not :already_new { _ = holes.count(database, database.size(), schedule) }
+  // The first patch's survey has checked its own space, but the holes that it fills will have taken
+  // disk by the time a later one starts.
+  if start is not :already_new { holes.add(database, database.size(), schedule) }
+
   for at in first + 1..patches.size {
     later = patches[at]
     if later.new_file() == patches[at - 1].new_file() { continue }
@@ -73,7 +77,9 @@ fn check_from(first: Size, database: io.File, path: Path, patches: [LoadedPatch]
     {
       if outcome.fingerprint(database) != later.new_file() { fail Refusal.false_patch }
       survey.refuse_hard_link(database)
-      survey.check_space(database, path, database.size(), later.schedule, edit holes)
+      size = database.size()
+      holes.add(database, size, later.schedule)
+      survey.refuse_want_of_space(database, space.needed(path, size, later.schedule, holes))
     } catch Refusal(refusal) {
       fail later.refused(refusal)
     }

@@ -1,5 +1,4 @@
 // Decides whether a patch may go ahead, and from where. It only reads.
-import bitset { BitSet }
 import file_details
 import io
 import system { Disk }
@@ -9,6 +8,7 @@ import ./progress { Record }
 import ./reading
 import ./record_shape { is_possible_size, is_record_for }
 import ./schedule { Schedule }
+import ./space { Holes }
 
 pub type Start = already_new | from_old_file | from_record(Record)
 
@@ -145,8 +145,10 @@ pub fn survey(
 
   if building.forecast(database, schedule) != patch.new_file { fail Refusal.false_patch }
   refuse_hard_link(database)
+
   var holes = Holes()
-  check_space(database, path, patch.old_file.size, schedule, edit holes)
+  holes.add(database, patch.old_file.size, schedule)
+  refuse_want_of_space(database, space.needed(path, patch.old_file.size, schedule, holes))
   :from_old_file
 }
 
@@ -173,74 +175,12 @@ pub fn refuse_hard_link(database: io.File) {
 }
 
 // A disk that fills up does no lasting harm, but leaves the database unusable until there's room.
-// `size` is the database's now, and `holes` has counted any patches that come before this one.
-pub fn check_space(
-  database: io.File,
-  path: Path,
-  size: Size,
-  schedule: Schedule,
-  edit holes: Holes,
-) {
-  claim if fails Refusal(refusal) { refusal is :no_space(needed, free) and free < needed }
+pub fn refuse_want_of_space(database: io.File, needed: Int) {
+  claim if fails Refusal(refusal) { refusal is :no_space(wanted, free) and free < wanted }
 
-  patch = schedule.patch
-  growth = max(patch.old_file.size, patch.new_file.size) - size
-  filled = holes.count(database, size, schedule)
-  at_most = growth + filled + schedule.scratch_size() - progress.space_held(path)
-  needed = max(at_most, progress.space_to_begin(path))
   match Disk.free_space(database.handle) {
     :ok(free) => if free < needed { fail Refusal.no_space(needed, free) }
     :failed(:unsupported) => {}
     :failed(reason) => fail database.error(reason)
   }
-}
-
-// The usual unit in which a disk gives out space.
-const disk_block_size = 4096
-
-// A sparse file has holes, which take no disk until they're written. We can't ask where they are,
-// but each reads as a block of zeros.
-pub type Holes {
-  lost: BitSet,             // the blocks that the patches so far write or cut off
-  zeroed: BitSet,           // those of them that are all zeros
-  end: Size? = none,        // the size of the first patch's old file
-  last_size: Size? = none,  // the size of the latest patch's new file
-}
-
-pub fn Holes.new() -> Holes { Holes { lost: BitSet(), zeroed: BitSet() } }
-
-// Returns the most that this patch and those before it could fill. A hole that an earlier patch
-// cuts off counts too, since that frees nothing.
-pub fn Holes.count(edit self, database: io.File, size: Size, schedule: Schedule) -> Int {
-  // The zeros that a stopped patch has added to the file aren't holes.
-  end = @end else min(size, schedule.patch.old_file.size)
-  (cut_at, new_size) = (@last_size else end, schedule.patch.new_file.size)
-  (@end, @last_size) = (end, new_size)
-
-  all_holes = size - i128(file_details.metadata_of(database).blocks) * 512
-  if all_holes <= 0 { return 0 }
-
-  var zeros = 0
-  for start in 0..end by disk_block_size {
-    (block, count) = (start / disk_block_size, min(disk_block_size, end - start))
-    is_lost =
-      start >= cut_at or (start < new_size and writes_between(schedule, start, start + count))
-    if is_lost and not @lost.has(block) {
-      @lost.add(block)
-      if reading.exactly(database, start, count).all(byte => byte == 0) { @zeroed.add(block) }
-    }
-
-    if @zeroed.has(block) { zeros += count }
-  }
-
-  Int(min(zeros, all_holes))
-}
-
-fn writes_between(schedule: Schedule, start: Size, end: Size) -> Bool {
-  page_size = schedule.patch.page_size
-  for page in start / page_size..end.ceil_div(page_size) {
-    if schedule.step_that_builds(page) is not none { return true }
-  }
-
-  false
 }
