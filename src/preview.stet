@@ -69,11 +69,17 @@ fn Preview.add_fresh(edit self, bytes: [u8]) -> Int {
   first_fresh + (@fresh.size - 1) * fresh_spacing
 }
 
+// If no byte is copied twice, a merged layer has no more runs than were added to it. Ordinary
+// patches do copy a few bytes twice, so a quarter more is allowed. The figure is a judgment: more
+// would cost memory, and less would make more layers to read through.
+fn max_merged_runs(runs_added: Int) -> Int { runs_added * 5 / 4 }
+
 // Merges the layer into the top one, so that a read needn't go through every patch. But a patch
 // that copies the same bytes many times could multiply the runs, so it gets a layer of its own.
 fn Preview.add_layer(edit self, take layer: Layer) {
   @runs_added += layer.runs.size
-  if @layers.last() is some(top) and take top.merged(layer, @runs_added * 5 / 4) is some(merged) {
+  max_runs = max_merged_runs(@runs_added)
+  if @layers.last() is some(top) and take top.merged(layer, max_runs) is some(merged) {
     @layers[@layers.size - 1] = merged
   } else {
     @layers.push(layer)
