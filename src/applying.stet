@@ -29,7 +29,7 @@ pub type Outcome = already_new | patched
 // so there's never a moment with none.
 pub fn apply(
   database: io.File,
-  place: Location,
+  location: Location,
   schedule: Schedule,
   id: Digest,
   abandon: Bool = false,
@@ -51,9 +51,9 @@ pub fn apply(
     }
   }
 
-  claim before progress.load(beside) { beside == place.path }
-  claim before progress.save(beside, saved) { beside == place.path and saved.patch == id }
-  claim before progress.remove(beside) { beside == place.path }
+  claim before progress.load(beside) { beside == location.path }
+  claim before progress.save(beside, saved) { beside == location.path and saved.patch == id }
+  claim before progress.remove(beside) { beside == location.path }
 
   // A record is only given up on request, and once the database is durable.
   claim before survey.survey(_, _, _, _, may_abandon) { may_abandon == abandon }
@@ -71,7 +71,7 @@ pub fn apply(
 
   // It only succeeds if the name that was given led to the database after all of that.
   claim if succeeds {
-    after progress.remove(_) returned _ { was_found_at(database, place.given) }
+    after progress.remove(_) returned _ { was_found_at(database, location.given) }
   }
 
   // It leaves no record.
@@ -98,7 +98,7 @@ pub fn apply(
     last reading.fingerprint returned found and found == schedule.patch.new_file
   }
 
-  record = match take survey.survey(database, place.path, schedule, id, abandon) {
+  record = match take survey.survey(database, location.path, schedule, id, abandon) {
     :from_old_file => {
       // If a power cut undid the other patch's last writes, only its record could mend them.
       if abandon { database.sync() }
@@ -106,12 +106,12 @@ pub fn apply(
     }
     :from_record(saved) => saved
     :already_new => {
-      finish(database, place)
+      finish(database, location)
       return :already_new
     }
   }
 
-  carry_on(database, place, schedule, record) catch io.Error(cause) { fail Stopped { cause } }
+  carry_on(database, location, schedule, record) catch io.Error(cause) { fail Stopped { cause } }
   :patched
 }
 
@@ -132,7 +132,7 @@ spec fn may_fill(patch: Patch, record: Record, at: Int, contents: [u8]) -> Bool 
     and every byte in contents { byte == 0 }
 }
 
-fn carry_on(database: io.File, place: Location, schedule: Schedule, take record: Record) {
+fn carry_on(database: io.File, location: Location, schedule: Schedule, take record: Record) {
   proved require is_record_for(schedule, record)
 
   claim never panics
@@ -216,7 +216,7 @@ fn carry_on(database: io.File, place: Location, schedule: Schedule, take record:
 
   // The last run may have stopped anywhere in its round, even before its record was durable, so the
   // whole round is done again.
-  commit(database, place, schedule, record)
+  commit(database, location, schedule, record)
   if record.built == 0 { grow(database, patch) }
 
   while record.built < patch.steps.size {
@@ -226,12 +226,12 @@ fn carry_on(database: io.File, place: Location, schedule: Schedule, take record:
     invariant every progress.save(_, saved) returned _ { record.built >= saved.built }
 
     advance(edit record, database, schedule)
-    commit(database, place, schedule, record)
+    commit(database, location, schedule, record)
   }
 
   database.resize(patch.new_file.size)
   verify(database, patch)
-  finish(database, place)
+  finish(database, location)
 }
 
 fn verify(database: io.File, patch: Patch) {
@@ -324,10 +324,10 @@ fn advance(edit record: Record, database: io.File, schedule: Schedule) {
 }
 
 // Saves the record, and then writes those of its pages that needn't wait.
-fn commit(database: io.File, place: Location, schedule: Schedule, record: Record) {
+fn commit(database: io.File, location: Location, schedule: Schedule, record: Record) {
   proved require is_record_for(schedule, record)
 
-  claim before progress.save(_, _) { Location.check(place, _) returned _ }
+  claim before progress.save(_, _) { Location.check(location, _) returned _ }
   claim if succeeds { last progress.save(_, saved) returned _ and saved == record }
 
   // It leaves out no such page, and they're all durable when it returns.
@@ -344,11 +344,11 @@ fn commit(database: io.File, place: Location, schedule: Schedule, record: Record
     after io.File.write_at(_, _, _) returned _ { io.File.sync returned _ }
   }
 
-  place.check(database)
-  progress.save(place.path, record)
+  location.check(database)
+  progress.save(location.path, record)
 
   // If the database's folder was replaced meanwhile, the next run wouldn't find that record.
-  place.check(database)
+  location.check(database)
   for page in record.pages {
     if not schedule.is_needed(page.number, record.built) {
       proof recovery.page_is_spare(schedule, record, page)
@@ -359,17 +359,17 @@ fn commit(database: io.File, place: Location, schedule: Schedule, record: Record
   database.sync()
 }
 
-fn finish(database: io.File, place: Location) {
+fn finish(database: io.File, location: Location) {
   // The record is only removed once the database is durable.
   claim never uses files except [files.read, io.File.sync, progress.remove]
   claim before progress.remove(_) {
-    io.File.sync returned _ and Location.check(place, _) returned _
+    io.File.sync returned _ and Location.check(location, _) returned _
   }
 
   claim if succeeds { progress.remove returned _ }
 
   database.sync()
-  place.check(database)
-  progress.remove(place.path)
-  place.check(database)  // The removal waits for the disk.
+  location.check(database)
+  progress.remove(location.path)
+  location.check(database)  // The removal waits for the disk.
 }

@@ -106,7 +106,7 @@ pub fn forecast(
   }
 
   patch = schedule.patch
-  place_in_held = Map.of_pairs(List.filled_by(held.size, place => (held[place].number, place)))
+  index_in_held = Map.of_pairs(List.filled_by(held.size, index => (held[index].number, index)))
   present = database.size()
   chunk_size = reading.chunk_size(patch.page_size)
 
@@ -151,8 +151,8 @@ pub fn forecast(
       }
 
       edit contents = chunk[at..min(at + patch.page_size, size)]
-      if place_in_held.get(page) is some(place) {
-        contents.copy_from(held[place].contents)
+      if index_in_held.get(page) is some(index) {
+        contents.copy_from(held[index].contents)
       } else if schedule.step_that_builds(page) is some(step) and step >= built {
         contents.copy_from(build(database, patch.page_size, patch.steps[step]).contents)
       }

@@ -17,7 +17,7 @@ pub data Interrupted { patch: Label, refusal: Refusal }
 pub fn apply_from(
   first: Size,
   database: io.File,
-  place: Location,
+  location: Location,
   patches: [LoadedPatch],
   abandon: Bool,
 ) {
@@ -52,7 +52,7 @@ pub fn apply_from(
   for at in first..patches.size {
     patch = patches[at]
     outcome = applying.apply(
-      database, place, patch.schedule, patch.id, abandon,
+      database, location, patch.schedule, patch.id, abandon,
     ) catch Refusal(refusal) {
       if at > first { fail Interrupted { patch: patch.label, refusal } }
       fail patch.refused(refusal)

@@ -180,7 +180,7 @@ fn check(database_path: Path, file: PatchFile, abandon: Bool = false) {
   })
 }
 
-fn apply(place: Location, given: [PatchFile], abandon: Bool = false) {
+fn apply(location: Location, given: [PatchFile], abandon: Bool = false) {
   require given.size > 0
 
   // Nothing changes unless every patch can be read, and the database has been locked.
@@ -209,9 +209,9 @@ fn apply(place: Location, given: [PatchFile], abandon: Bool = false) {
   }
 
   // It applies those patches to that database, once they've all been looked over.
-  claim before io.open_to_write(path, _, _) { path == place.path }
+  claim before io.open_to_write(path, _, _) { path == location.path }
   claim before catching_up.apply_from(first, _, to, patches, may_abandon) {
-    identical(to, place)
+    identical(to, location)
       and may_abandon == abandon
       and (last patch_file.load_all(given) returned loaded and identical(loaded, patches))
       and any chain.plan(_, _, planned, _) returned start {
@@ -220,7 +220,7 @@ fn apply(place: Location, given: [PatchFile], abandon: Bool = false) {
   }
 
   claim before applying.apply(_, to, _, _, may_abandon) {
-    identical(to, place) and may_abandon == abandon
+    identical(to, location) and may_abandon == abandon
   }
 
   // It only says so once it has succeeded.
@@ -235,14 +235,14 @@ fn apply(place: Location, given: [PatchFile], abandon: Bool = false) {
   }
 
   patches = patch_file.load_all(given)
-  database = io.open_to_write(place.path, create: false)
+  database = io.open_to_write(location.path, create: false)
   {
-    admit(database, place.path, given, shared: false)
-    first = chain.plan(database, place.path, patches, abandon)
-    catching_up.apply_from(first, database, place, patches, abandon)
+    admit(database, location.path, given, shared: false)
+    first = chain.plan(database, location.path, patches, abandon)
+    catching_up.apply_from(first, database, location, patches, abandon)
   } catch e {
     // If the database has been moved or replaced, that may be what went wrong.
-    place.check(database) catch io.Error(_) {}
+    location.check(database) catch io.Error(_) {}
     fail e
   }
 }

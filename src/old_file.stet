@@ -16,7 +16,7 @@ pub fn OldFile.new(file: KnownFile) -> OldFile {
   OldFile { file, lines: List.filled(set_count * set_size, Line {}) }
 }
 
-// Returns the place in `lines` of the line that has this offset.
+// Returns the index in `lines` of the line that has this offset.
 inline fn OldFile.load(edit self, at: Int) -> Int {
   first = at / line_size % set_count * set_size
   start = at - at % line_size

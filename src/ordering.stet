@@ -12,13 +12,13 @@ import graph
 import ./patch { Piece, Source, Step }
 
 // One step reads this many bytes from the page of another. `step` is the one at the far end.
-data Link { step: Size, bytes: Int }
+data Edge { step: Size, bytes: Int }
 
 type State = unbuilt | waiting | written
 
 type Node {
-  sources: List<Link> = [],
-  readers: List<Link> = [],
+  sources: List<Edge> = [],
+  readers: List<Edge> = [],
   demand: Int = 0,  // how many bytes unbuilt steps still read from this step's page
   supply: Int = 0,  // how many bytes this step reads from pages that haven't been written
   state: State = :unbuilt,
@@ -56,7 +56,7 @@ pub fn arrange<E>(
 ) -> List<Step> {
   sources = find_sources(steps)
   knots = graph.Graph
-    .of(sources, (edit edges, links) => for link in links { edges.add(link.step) })
+    .of(sources, (edit targets, edges) => for edge in edges { targets.add(edge.step) })
     .reversed()
     .strongly_connected_components()
 
@@ -95,7 +95,7 @@ fn add_fresh(edit pieces: List<Piece>, bytes: [u8]) {
 }
 
 // For each step, the other steps whose pages it reads.
-fn find_sources(steps: [Step]) -> List<List<Link>> {
+fn find_sources(steps: [Step]) -> List<List<Edge>> {
   var step_of = Map<Size, Size>(), bytes_from = Map<Size, Int>()
   for index, step in steps { step_of[step.page] = index }
 
@@ -109,20 +109,20 @@ fn find_sources(steps: [Step]) -> List<List<Link>> {
       }
     }
 
-    bytes_from.map((other, bytes) => Link { step: other, bytes })
+    bytes_from.map((other, bytes) => Edge { step: other, bytes })
   })
 }
 
-// Keeps only the links inside a knot, since the order of the knots satisfies the others.
-fn Planner.new(sources: [List<Link>], knots: graph.Components) -> Planner {
+// Keeps only the edges inside a knot, since the order of the knots satisfies the others.
+fn Planner.new(sources: [List<Edge>], knots: graph.Components) -> Planner {
   var nodes = List.filled(sources.size, Node {})
-  for reader, links in sources {
-    for link in links {
-      if knots.labels[link.step] != knots.labels[reader] { continue }
-      nodes[reader].sources.push(link)
-      nodes[reader].supply += link.bytes
-      nodes[link.step].readers.push(Link { step: reader, bytes: link.bytes })
-      nodes[link.step].demand += link.bytes
+  for reader, edges in sources {
+    for edge in edges {
+      if knots.labels[edge.step] != knots.labels[reader] { continue }
+      nodes[reader].sources.push(edge)
+      nodes[reader].supply += edge.bytes
+      nodes[edge.step].readers.push(Edge { step: reader, bytes: edge.bytes })
+      nodes[edge.step].demand += edge.bytes
     }
   }
 

@@ -51,7 +51,7 @@ test "a cycle of any length takes one waiting page, or else one page in the patc
   expect bytes_sent(steps, max_waiting: 0) == 16
 }
 
-test "a cycle is cut at its light link" {
+test "a cycle is cut at its light edge" {
   steps = [step(0, [(1, 90)]), step(1, [(2, 3)]), step(2, [(0, 100)])]
   expect bytes_sent(steps, max_waiting: 0) == 3
 }
