@@ -63,7 +63,7 @@ pub fn apply(
 
   // There's a record until the database is the new file.
   claim before progress.remove(_) {
-    last reading.fingerprint returned found and found == schedule.patch.new_file
+    last reading.content_id returned found and found == schedule.patch.new_file
   }
 
   // Success is durable, even if the database was already the new file.
@@ -95,7 +95,7 @@ pub fn apply(
 
   // It only succeeds if the database, as it last read it, had the new file's size and hash.
   claim if succeeds {
-    last reading.fingerprint returned found and found == schedule.patch.new_file
+    last reading.content_id returned found and found == schedule.patch.new_file
   }
 
   record = match take survey.survey(database, location.path, schedule, id, abandon) {
@@ -243,7 +243,7 @@ fn verify(database: io.File, patch: Patch) {
     }
   }
 
-  if reading.fingerprint(database, database.size()) != patch.new_file { fail WrongResult {} }
+  if reading.content_id(database, database.size()) != patch.new_file { fail WrongResult {} }
 }
 
 // Fills the new part of the file with zeros. Every page is then written to space that the file

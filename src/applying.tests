@@ -7,7 +7,7 @@ import ./chain
 import ./inventory { Inventory }
 import ./location { Replaced }
 import ./making
-import ./patch { Fingerprint, Piece, Source, Step }
+import ./patch { ContentId, Piece, Source, Step }
 import ./patch_file { LoadedPatch, Refused }
 import ./survey { Refusal }
 
@@ -132,8 +132,8 @@ test "the patch finishes however often it's stopped" (seed: u32, resizing: Resiz
   expect_finished(update)
 }
 
-fn fingerprint(contents: [u8]) -> Fingerprint {
-  Fingerprint { size: contents.size, sha256: sha256.sha256(contents) }
+fn fingerprint(contents: [u8]) -> ContentId {
+  ContentId { size: contents.size, sha256: sha256.sha256(contents) }
 }
 
 // Adds up to `most` bytes to the new file, and returns the piece that describes them.

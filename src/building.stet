@@ -1,7 +1,7 @@
 // Builds new pages from the database, and works out what the whole file will be. It only reads.
 import io
 import sha256
-import ./patch { Fingerprint, PageSize, Piece, Step, is_whole_page, size_of }
+import ./patch { ContentId, PageSize, Piece, Step, is_whole_page, size_of }
 import ./progress { NewPage }
 import ./reading { bytes_at }
 import ./schedule { Schedule }
@@ -91,7 +91,7 @@ pub fn forecast(
   schedule: Schedule,
   built: Size = 0,
   held: [NewPage] = [],
-) -> Fingerprint {
+) -> ContentId {
   proved require held.all_distinct(page => page.number)
   proved require every page in held {
     is_whole_page(schedule.patch, page.number, page.contents.size)
@@ -175,5 +175,5 @@ pub fn forecast(
   }
 
   proof hash.digest_matches_spec(hashed)
-  Fingerprint { size: patch.new_file.size, sha256: hash.digest() }
+  ContentId { size: patch.new_file.size, sha256: hash.digest() }
 }

@@ -3,8 +3,8 @@ import ./patch { Patch, Source }
 
 with Fs, Disk, FileInfo, FileControl = FakeDisk.new()
 
-fn fingerprint(contents: [u8]) -> Fingerprint {
-  Fingerprint { size: contents.size, sha256: sha256.sha256(contents) }
+fn fingerprint(contents: [u8]) -> ContentId {
+  ContentId { size: contents.size, sha256: sha256.sha256(contents) }
 }
 
 const new_contents = "efghabc!ijkl\0\0"
@@ -21,7 +21,7 @@ fn swap_and_grow() -> Schedule {
   Schedule(Patch { page_size: 4, room: 2, old_file, new_file: fingerprint(new_contents), steps })
 }
 
-fn forecast_of(contents: [u8], built: Size, held: [NewPage]) -> Fingerprint {
+fn forecast_of(contents: [u8], built: Size, held: [NewPage]) -> ContentId {
   Fs.files["db"] = contents
   forecast(io.open("db"), swap_and_grow(), built, held)
 }

@@ -36,7 +36,7 @@ pub fn apply_from(
   // It only succeeds if the database, as it last read it, was the last patch's new file, and no
   // record is left.
   claim if succeeds {
-    last reading.fingerprint returned found
+    last reading.content_id returned found
       and found == patches[patches.size - 1].schedule.patch.new_file
   }
 

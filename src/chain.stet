@@ -1,7 +1,7 @@
 // Looks over several patches before any of them is applied, so that a refusal still changes
 // nothing, and finds how far along them the database is. It only reads.
 import io
-import ./patch { Fingerprint }
+import ./patch { ContentId }
 import ./patch_file { LoadedPatch, Refused }
 import ./preview { Preview }
 import ./progress
@@ -28,7 +28,7 @@ pub fn plan(database: io.File, path: Path, patches: [LoadedPatch], abandon: Bool
   claim if succeeds {
     every at in result + 1..patches.size {
       goal = patches[at].schedule.patch.new_file
-      goal == patches[at - 1].schedule.patch.new_file or Preview.fingerprint returned goal
+      goal == patches[at - 1].schedule.patch.new_file or Preview.content_id returned goal
     }
   }
 
@@ -75,7 +75,7 @@ fn check_from(first: Size, database: io.File, path: Path, patches: [LoadedPatch]
 
     outcome.add(later.schedule)
     {
-      if outcome.fingerprint(database) != later.new_file() { fail Refusal.false_patch }
+      if outcome.content_id(database) != later.new_file() { fail Refusal.false_patch }
       survey.refuse_hard_link(database)
       size = database.size()
       holes.add(database, size, later.schedule)
@@ -87,7 +87,7 @@ fn check_from(first: Size, database: io.File, path: Path, patches: [LoadedPatch]
 }
 
 // Whether the patch starts from this file, or has nothing to do to it.
-fn fits(patch: LoadedPatch, file: Fingerprint) -> Bool {
+fn fits(patch: LoadedPatch, file: ContentId) -> Bool {
   file == patch.old_file() or file == patch.new_file()
 }
 
@@ -102,7 +102,7 @@ fn find_fitting(database: io.File, path: Path, patches: [LoadedPatch]) -> Size? 
     if survey.resumes(database, patches[at].schedule, record) { return at }
   }
 
-  found = reading.fingerprint(database, database.size())
+  found = reading.content_id(database, database.size())
   if stopped is some(at) and fits(patches[at], found) { return at }
 
   fitting = patches.find_where(patch => fits(patch, found))

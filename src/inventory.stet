@@ -2,7 +2,7 @@
 import bytes { Bytes }
 import io
 import sha256
-import ./patch { Fingerprint, PageSize, extent_of }
+import ./patch { ContentId, PageSize, extent_of }
 import ./reading
 import ./seal
 
@@ -14,7 +14,7 @@ const fingerprint_size = 8
 
 pub data Inventory {
   page_size: PageSize,
-  file: Fingerprint,
+  file: ContentId,
   fingerprints: List<u8>,  // end to end, since a list of arrays would be saved with their sizes
 } where fingerprints.size == fingerprint_size * file.size.ceil_div(page_size)
 
@@ -38,7 +38,7 @@ pub fn Inventory.of_file(file: io.File, page_size: PageSize) -> Inventory {
     }
   }
 
-  Inventory { page_size, file: reading.fingerprint(file, size), fingerprints }
+  Inventory { page_size, file: reading.content_id(file, size), fingerprints }
 }
 
 pub fn Inventory.page_count(self) -> Size { @file.size.ceil_div(@page_size) }

@@ -19,7 +19,7 @@ test "an inventory reads back, and takes at most 8 bytes a page, plus 200" (seed
   contents = rng.bytes(rng.below(3) * rng.below(2000))
   page_size = if rng.chance(0.1) { 1 << 24 } else { 1 + rng.below(50) }
   inventory = inventory_of(contents, page_size)
-  expect inventory.file == Fingerprint { size: contents.size, sha256: sha256.sha256(contents) }
+  expect inventory.file == ContentId { size: contents.size, sha256: sha256.sha256(contents) }
   expect decode(encode(inventory)) == inventory
   expect encode(inventory).size <= 8 * contents.size.ceil_div(page_size) + 200
 }
@@ -36,12 +36,12 @@ test "an inventory is refused if any byte is changed or missing" {
 }
 
 // An inventory without its rule.
-data Forged { page_size: PageSize, file: Fingerprint, fingerprints: List<u8> }
+data Forged { page_size: PageSize, file: ContentId, fingerprints: List<u8> }
 Forged is Bytes
 
 test "an inventory that has too few pages or too many is refused, though its checksum is right" {
   size = each(0, 16, 23, 24, 25, 32)
-  file = Fingerprint { size: 20, sha256: [0; 32] }
+  file = ContentId { size: 20, sha256: [0; 32] }
   forged = Forged { page_size: 8, file, fingerprints: List.filled(size, u8(0)) }
   var sealed = concat([tag, bytes.encode(forged)])
   seal.close(edit sealed)

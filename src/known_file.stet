@@ -4,7 +4,7 @@ import io
 import sha256
 import ./building { joined, outcome }
 import ./inventory { Inventory }
-import ./patch { Fingerprint, PageSize, Piece, Source, size_of }
+import ./patch { ContentId, PageSize, Piece, Source, size_of }
 import ./reading { bytes_at }
 import ./schedule { Schedule }
 
@@ -113,7 +113,7 @@ pub fn KnownFile.source(self, source: Source) -> List<u8> {
 
 // Identifies the file that the patch would leave on board. The vessel's own forecast would read
 // whatever was there, but this one panics if the patch copies or keeps any of an unknown page.
-pub fn KnownFile.forecast(self, schedule: Schedule) -> Fingerprint {
+pub fn KnownFile.forecast(self, schedule: Schedule) -> ContentId {
   require schedule.patch.page_size == @page_size
 
   // It's the vessel's forecast, whatever the unknown pages hold.
@@ -157,7 +157,7 @@ pub fn KnownFile.forecast(self, schedule: Schedule) -> Fingerprint {
   }
 
   proof hash.digest_matches_spec(hashed)
-  Fingerprint { size, sha256: hash.digest() }
+  ContentId { size, sha256: hash.digest() }
 }
 
 fn KnownFile.join(self, pieces: [Piece]) -> List<u8> {

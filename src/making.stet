@@ -8,7 +8,7 @@ import ./known_file { KnownFile }
 import ./matcher { Matcher }
 import ./old_file { OldFile }
 import ./ordering
-import ./patch { Fingerprint, PageSize, Patch, Step }
+import ./patch { ContentId, PageSize, Patch, Step }
 import ./patch_format
 import ./reading
 import ./schedule { Schedule }
@@ -25,7 +25,7 @@ pub fn make(old_file: io.File, new_file: io.File, page_size: PageSize, room: Siz
   require room >= 1
 
   rehearsed(old_file, new_file, () => {
-    from = reading.fingerprint(old_file, old_file.size())
+    from = reading.content_id(old_file, old_file.size())
     made = write(KnownFile.whole(old_file, from.size, page_size), from, new_file, room)
     forecast = building.forecast(old_file, made.schedule)
     (made, forecast)
@@ -56,24 +56,24 @@ pub fn repair(old_file: io.File, new_file: io.File, on_board: Inventory, room: S
 fn rehearsed(
   old_file: io.File,
   new_file: io.File,
-  attempt: fn() -> (Made, Fingerprint) fails io.Error,
+  attempt: fn() -> (Made, ContentId) fails io.Error,
 ) -> Made {
   (made, forecast) = old_file.fail_if_changed(() => new_file.fail_if_changed(attempt))
   if forecast != made.schedule.patch.new_file { panic("the patch doesn't give the new file") }
   made
 }
 
-fn write(known: KnownFile, from: Fingerprint, new_file: io.File, room: Size) -> Made {
+fn write(known: KnownFile, from: ContentId, new_file: io.File, room: Size) -> Made {
   bytes = patch_format.encode(plan(known, from, new_file, room))
   schedule = Schedule(patch_format.decode(bytes)) catch e { panic("the patch is unusable: {e}") }
   Made { bytes, schedule, unknown_pages: from.size.ceil_div(known.page_size) - known.known_count() }
 }
 
-fn plan(known: KnownFile, from: Fingerprint, new_file: io.File, room: Size) -> Patch {
+fn plan(known: KnownFile, from: ContentId, new_file: io.File, room: Size) -> Patch {
   claim if succeeds { result.page_size == known.page_size and result.room <= room }
 
   page_size = known.page_size
-  to = reading.fingerprint(new_file, new_file.size())
+  to = reading.content_id(new_file, new_file.size())
   changes = find_changes(known, new_file, to.size)
 
   // Half of the room is kept for pages that pass straight through. With less, each round would save

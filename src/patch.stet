@@ -13,10 +13,10 @@ pub type InPage = Int where 0 <= it <= max_page_size
 
 pub type Digest = [u8; 32]
 
-// Identifies a file's contents.
-pub data Fingerprint { size: Size, sha256: Digest }
+// Identifies a whole file's contents.
+pub data ContentId { size: Size, sha256: Digest }
 
-pub spec fn Fingerprint.is_of(self, contents: [u8]) -> Bool {
+pub spec fn ContentId.is_of(self, contents: [u8]) -> Bool {
   @size == contents.size and @sha256 == sha256.sha256_of(contents)
 }
 
@@ -32,8 +32,8 @@ pub data Step { page: Size, pieces: List<Piece> }
 pub data Patch {
   page_size: PageSize,
   room: Size,  // how many new pages the progress record may hold
-  old_file: Fingerprint,
-  new_file: Fingerprint,
+  old_file: ContentId,
+  new_file: ContentId,
   steps: List<Step>,  // in the order that they're built
 }
 

@@ -1,7 +1,7 @@
 // Loads the patches that a command was given, and says which of them a refusal is about.
 import io
 import sha256
-import ./patch { Digest, Fingerprint }
+import ./patch { Digest, ContentId }
 import ./patch_format { Unreadable }
 import ./reading
 import ./schedule { Schedule, Unworkable }
@@ -24,7 +24,7 @@ pub type Reason =
   | name_taken(Text)   // The patch is at this name, which the progress record needs.
   | surveyed(Refusal)  // It can't be applied to the database.
   // It doesn't fit the file that the patch before it gives.
-  | gap(needed: Fingerprint, previous: Label, given: Fingerprint)
+  | gap(needed: ContentId, previous: Label, given: ContentId)
   | changed_since(Label)  // That patch stopped, and now none of them fits the database.
 
 pub fn load_all(files: [PatchFile]) -> List<LoadedPatch> {
@@ -82,8 +82,8 @@ pub fn PatchFile.decode(self, bytes: [u8]) -> Schedule {
   }
 }
 
-pub fn LoadedPatch.old_file(self) -> Fingerprint { @schedule.patch.old_file }
-pub fn LoadedPatch.new_file(self) -> Fingerprint { @schedule.patch.new_file }
+pub fn LoadedPatch.old_file(self) -> ContentId { @schedule.patch.old_file }
+pub fn LoadedPatch.new_file(self) -> ContentId { @schedule.patch.new_file }
 
 pub fn LoadedPatch.refused(self, refusal: Refusal) -> Refused {
   Refused { patch: @label, reason: :surveyed(refusal) }

@@ -9,7 +9,7 @@
 import cursor
 import leb128
 import ./patch {
-  Fingerprint, InPage, PageSize, Patch, Piece, Source, Step, extent_of, is_in_its_page,
+  ContentId, InPage, PageSize, Patch, Piece, Source, Step, extent_of, is_in_its_page,
   is_well_formed, is_well_formed_step, size_of,
 }
 import ./seal
@@ -89,16 +89,16 @@ pub fn decode(bytes: [u8]) -> Patch fails Unreadable {
 fn read_patch(edit input: cursor.Cursor) -> Patch {
   page_size = PageSize.of(input.varint_size()) else fail Unreadable.malformed
   room = input.varint_size()
-  old_file = read_fingerprint(edit input)
-  new_file = read_fingerprint(edit input)
+  old_file = read_content_id(edit input)
+  new_file = read_content_id(edit input)
 
   var patch = Patch { page_size, room, old_file, new_file, steps: [] }, context = Context {}
   while not input.is_at_end() { patch.steps.push(read_step(edit input, edit context, patch)) }
   patch
 }
 
-fn read_fingerprint(edit input: cursor.Cursor) -> Fingerprint {
-  var file = Fingerprint { size: input.varint_size(), sha256: [0; 32] }
+fn read_content_id(edit input: cursor.Cursor) -> ContentId {
+  var file = ContentId { size: input.varint_size(), sha256: [0; 32] }
   file.sha256.copy_from(input.bytes(32))
   file
 }

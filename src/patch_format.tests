@@ -6,8 +6,8 @@ fn patch_with(take steps: List<Step>) -> Patch {
   Patch {
     page_size: 16,
     room: 3,
-    old_file: Fingerprint { size: 40, sha256: [0xaa; 32] },
-    new_file: Fingerprint { size: 38, sha256: [0xbb; 32] },
+    old_file: ContentId { size: 40, sha256: [0xaa; 32] },
+    new_file: ContentId { size: 38, sha256: [0xbb; 32] },
     steps,
   }
 }
@@ -56,8 +56,8 @@ test "any patch reads back" (seed: u32) {
 test "any header reads back" (
   page_size: PageSize,
   room: Size,
-  old_file: Fingerprint,
-  new_file: Fingerprint,
+  old_file: ContentId,
+  new_file: ContentId,
 ) {
   patch = Patch { page_size, room, old_file, new_file, steps: [] }
   expect decode(encode(patch)) == patch

@@ -2,7 +2,7 @@
 // keeps track of where each byte of that file comes from, a patch at a time.
 import io
 import sha256
-import ./patch { Fingerprint, max_page_size }
+import ./patch { ContentId, max_page_size }
 import ./progress { NewPage }
 import ./reading
 import ./schedule { Schedule }
@@ -143,7 +143,7 @@ fn Layer.merged(self, above: Layer, max_runs: Int) -> Layer? {
 }
 
 // Identifies the file that the last patch would leave.
-pub fn Preview.fingerprint(self, database: io.File) -> Fingerprint {
+pub fn Preview.content_id(self, database: io.File) -> ContentId {
   claim never uses files except [files.read]
 
   size = (@layers.last() else panic("no patch has been added")).size()
@@ -157,7 +157,7 @@ pub fn Preview.fingerprint(self, database: io.File) -> Fingerprint {
     hash.add(chunk)
   }
 
-  Fingerprint { size, sha256: hash.digest() }
+  ContentId { size, sha256: hash.digest() }
 }
 
 // Adds the bytes at an address, where the file below is that of the first `depth` layers. It only

@@ -1,7 +1,7 @@
 // Identifies files, and reads parts of one whose size is known. They may be far larger than memory.
 import io
 import sha256
-import ./patch { Fingerprint, PageSize, Source }
+import ./patch { ContentId, PageSize, Source }
 
 const usual_chunk_size = 1 << 20
 
@@ -44,7 +44,7 @@ pub fn tagged(path: Path, tag: Str) -> List<u8>? {
 }
 
 // Identifies the file's first `size` bytes.
-pub fn fingerprint(file: io.File, size: Size) -> Fingerprint {
+pub fn content_id(file: io.File, size: Size) -> ContentId {
   claim never uses files except [files.read]
   claim every disk: List<u8> {
     if succeeds and io.holds(file.name, disk) { result.is_of(bytes_at(disk, 0, size)) }
@@ -65,5 +65,5 @@ pub fn fingerprint(file: io.File, size: Size) -> Fingerprint {
 
   // Hashing in chunks gives the SHA-256 of the whole.
   proof hash.digest_matches_spec(hashed)
-  Fingerprint { size, sha256: hash.digest() }
+  ContentId { size, sha256: hash.digest() }
 }

@@ -2,11 +2,11 @@ import system { FakeDisk }
 
 with Fs, Disk, FileInfo, FileControl = FakeDisk.new()
 
-test "a fingerprint covers the bytes that it's asked to, and fails if they're gone" {
+test "a content id covers the bytes that it's asked to, and fails if they're gone" {
   Fs.files["file"] = "abcd".bytes
   file = io.open("file")
-  expect fingerprint(file, 3) == Fingerprint { size: 3, sha256: sha256.sha256("abc") }
-  expect fingerprint(file, 5) fails io.Error { reason: :changed, .. }
+  expect content_id(file, 3) == ContentId { size: 3, sha256: sha256.sha256("abc") }
+  expect content_id(file, 5) fails io.Error { reason: :changed, .. }
 }
 
 test chunk_size {

@@ -1,5 +1,5 @@
 import random
-import ./patch { Fingerprint, Piece, Source }
+import ./patch { ContentId, Piece, Source }
 
 // A step for a page of 8 bytes, which takes a byte from each of these old pages.
 fn step(page: Size, sources: [Size]) -> Step {
@@ -9,8 +9,8 @@ fn step(page: Size, sources: [Size]) -> Step {
 }
 
 fn schedule_of(take steps: List<Step>, room: Size, new_size: Size = 60) -> Schedule {
-  old_file = Fingerprint { size: 60, sha256: [0; 32] }
-  new_file = Fingerprint { size: new_size, sha256: [0; 32] }
+  old_file = ContentId { size: 60, sha256: [0; 32] }
+  new_file = ContentId { size: new_size, sha256: [0; 32] }
   Schedule(Patch { page_size: 8, room, old_file, new_file, steps })
 }
 

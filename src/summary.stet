@@ -1,11 +1,11 @@
 // Describes a file, a patch, its progress or an inventory for a person.
 import codec
 import ./inventory { Inventory }
-import ./patch { Fingerprint }
+import ./patch { ContentId }
 import ./progress { Record }
 import ./schedule { Schedule }
 
-pub fn of_file(file: Fingerprint) -> Text {
+pub fn of_file(file: ContentId) -> Text {
   "{file.size.with_commas()} bytes, SHA-256 {codec.hex(file.sha256)}"
 }
 

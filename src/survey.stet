@@ -3,7 +3,7 @@ import file_details
 import io
 import system { Disk }
 import ./building { outcome }
-import ./patch { Digest, Fingerprint }
+import ./patch { Digest, ContentId }
 import ./progress { Record }
 import ./reading
 import ./record_shape { is_possible_size, is_record_for }
@@ -14,7 +14,7 @@ pub type Start = already_new | from_old_file | from_record(Record)
 
 // Why a patch can't be applied. Nothing has changed.
 pub type Refusal =
-  | different_file(found: Fingerprint, expected: Fingerprint)
+  | different_file(found: ContentId, expected: ContentId)
   | false_patch          // Its steps don't give the file that it names.
   | other_patch(Digest)  // That one is unfinished.
   | damaged_record
@@ -48,7 +48,7 @@ pub fn survey(
 
   // A patch only starts on a file that has the old one's size and hash.
   claim if succeeds and result is :from_old_file {
-    any reading.fingerprint(_, size) returned found {
+    any reading.content_id(_, size) returned found {
       found == schedule.patch.old_file and io.File.size returned size
     }
   }
@@ -75,7 +75,7 @@ pub fn survey(
   }
 
   claim if succeeds and result is :already_new {
-    last reading.fingerprint returned found and found == schedule.patch.new_file
+    last reading.content_id returned found and found == schedule.patch.new_file
   }
 
   // The same, of the bytes that the database holds.
@@ -136,7 +136,7 @@ pub fn survey(
   if saved is some(record) and resumes(database, schedule, record) { return :from_record(record) }
 
   // If there's a record here, someone has replaced the database, perhaps from a backup.
-  found = reading.fingerprint(database, database.size())
+  found = reading.content_id(database, database.size())
   if found == patch.new_file { return :already_new }
   if found != patch.old_file {
     if saved is not none { fail Refusal.changed_since_record }
