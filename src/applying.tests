@@ -7,7 +7,7 @@ import ./chain
 import ./inventory { Inventory }
 import ./location { Replaced }
 import ./making
-import ./patch { ContentId, Piece, Source, Step }
+import ./patch { Piece, Source, Step, id_of }
 import ./patch_file { LoadedPatch, Refused }
 import ./survey { Refusal }
 
@@ -132,10 +132,6 @@ test "the patch finishes however often it's stopped" (seed: u32, resizing: Resiz
   expect_finished(update)
 }
 
-fn fingerprint(contents: [u8]) -> ContentId {
-  ContentId { size: contents.size, sha256: sha256.sha256(contents) }
-}
-
 // Adds up to `most` bytes to the new file, and returns the piece that describes them.
 fn add_any_piece(
   edit rng: random.Rng,
@@ -183,7 +179,7 @@ fn set_up_any_order(edit rng: random.Rng) -> Update {
   }
 
   rng.shuffle(edit steps)
-  (old_file, new_file) = (fingerprint(old_bytes), fingerprint(new_bytes))
+  (old_file, new_file) = (id_of(old_bytes), id_of(new_bytes))
   var patch = Patch { page_size, room: 99, old_file, new_file, steps }
   patch.room = Schedule(patch).most_waiting + 1
   io.save("db", old_bytes)

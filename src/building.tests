@@ -1,11 +1,7 @@
 import system { FakeDisk }
-import ./patch { Patch, Source }
+import ./patch { Patch, Source, id_of }
 
 with Fs, Disk, FileInfo, FileControl = FakeDisk.new()
-
-fn fingerprint(contents: [u8]) -> ContentId {
-  ContentId { size: contents.size, sha256: sha256.sha256(contents) }
-}
 
 const new_contents = "efghabc!ijkl\0\0"
 
@@ -17,8 +13,8 @@ fn swap_and_grow() -> Schedule {
     Step { page: 3, pieces: [:zeros(2)] },
   ]
 
-  old_file = fingerprint("abcdefghijkl")
-  Schedule(Patch { page_size: 4, room: 2, old_file, new_file: fingerprint(new_contents), steps })
+  old_file = id_of("abcdefghijkl")
+  Schedule(Patch { page_size: 4, room: 2, old_file, new_file: id_of(new_contents), steps })
 }
 
 fn forecast_of(contents: [u8], built: Size, held: [NewPage]) -> ContentId {
@@ -29,14 +25,14 @@ fn forecast_of(contents: [u8], built: Size, held: [NewPage]) -> ContentId {
 test "the forecast is the new file at every stage" {
   first = NewPage { number: 0, contents: "efgh".bytes }
   second = NewPage { number: 1, contents: "abc!".bytes }
-  expect forecast_of("abcdefghijkl", 0, []) == fingerprint(new_contents)
-  expect forecast_of("abcdefghijkl\0\0", 1, [first]) == fingerprint(new_contents)
-  expect forecast_of("ef??????ijkl\0\0", 2, [first, second]) == fingerprint(new_contents)
-  expect forecast_of(new_contents, 3, []) == fingerprint(new_contents)
+  expect forecast_of("abcdefghijkl", 0, []) == id_of(new_contents)
+  expect forecast_of("abcdefghijkl\0\0", 1, [first]) == id_of(new_contents)
+  expect forecast_of("ef??????ijkl\0\0", 2, [first, second]) == id_of(new_contents)
+  expect forecast_of(new_contents, 3, []) == id_of(new_contents)
 }
 
 test "the forecast shows a source, a kept page or a written page that's wrong" {
-  expect forecast_of("Abcdefghijkl", 0, []) == fingerprint("efghAbc!ijkl\0\0")
-  expect forecast_of("abcdefghIjkl", 0, []) == fingerprint("efghabc!Ijkl\0\0")
-  expect forecast_of("Efghabc!ijkl\0\0", 2, []) == fingerprint("Efghabc!ijkl\0\0")
+  expect forecast_of("Abcdefghijkl", 0, []) == id_of("efghAbc!ijkl\0\0")
+  expect forecast_of("abcdefghIjkl", 0, []) == id_of("efghabc!Ijkl\0\0")
+  expect forecast_of("Efghabc!ijkl\0\0", 2, []) == id_of("Efghabc!ijkl\0\0")
 }

@@ -2,12 +2,9 @@ import random
 import system { FakeDisk }
 import ./building
 import ./making
+import ./patch { id_of }
 
 with Fs, Disk, FileInfo, FileControl = FakeDisk.new()
-
-fn fingerprint_of(contents: [u8]) -> ContentId {
-  ContentId { size: contents.size, sha256: sha256.sha256(contents) }
-}
 
 // Keeps some stretches in place, and fills the rest from elsewhere, with fresh bytes or with zeros.
 fn next_edition(edit rng: random.Rng, previous: [u8]) -> List<u8> {
@@ -64,7 +61,7 @@ test "each later edition is previewed, from any point in the first patch" (seed:
   var outcome = Preview()
   for at, schedule in schedules {
     if at == 0 { outcome.add(schedule, built, held) } else { outcome.add(schedule) }
-    expect outcome.content_id(io.open("db")) == fingerprint_of(editions[at + 1])
+    expect outcome.content_id(io.open("db")) == id_of(editions[at + 1])
   }
 }
 
@@ -75,7 +72,7 @@ test "a preview follows the steps, and not the file that they name" {
   var outcome = Preview()
   outcome.add(one)
   outcome.add(two)
-  expect outcome.content_id(io.open("db")) == fingerprint_of("CopepodCAnemoneA")
+  expect outcome.content_id(io.open("db")) == id_of("CopepodCAnemoneA")
 }
 
 // Expects each edition to be previewed from the first. Returns how many runs each layer ends with.
@@ -88,7 +85,7 @@ fn expect_previews(editions: [List<u8>], page_size: Int) -> List<Int> {
   var outcome = Preview()
   for at, schedule in schedules {
     outcome.add(schedule)
-    expect outcome.content_id(io.open("db")) == fingerprint_of(editions[at + 1])
+    expect outcome.content_id(io.open("db")) == id_of(editions[at + 1])
   }
 
   outcome.layers.map(layer => layer.runs.size)
