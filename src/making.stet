@@ -6,7 +6,7 @@ import ./building
 import ./inventory { Inventory }
 import ./known_file { KnownFile }
 import ./matcher { Matcher }
-import ./old_file { OldFile }
+import ./cached_file { CachedFile }
 import ./ordering
 import ./patch { ContentId, PageSize, Patch, Step }
 import ./patch_format
@@ -97,7 +97,7 @@ fn find_changes(known: KnownFile, new_file: io.File, new_size: Size) -> List<Ste
       new_bytes = reading.exactly(new_file, start, min(chunk_size, new_size - start))
       old_bytes = known.read(start, (known.size - start).clamp(0, new_bytes.size))
 
-      var matcher = Matcher(index, OldFile(known), page_size), steps = List<Step>()
+      var matcher = Matcher(index, CachedFile(known), page_size), steps = List<Step>()
       for at in 0..new_bytes.size by page_size {
         (page, end) = ((start + at) / page_size, min(at + page_size, new_bytes.size))
         is_same = end <= old_bytes.size and old_bytes[at..end] == new_bytes[at..end]

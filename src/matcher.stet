@@ -1,9 +1,10 @@
-// Describes a new page as pieces of old pages, runs of zeros and fresh bytes.
+// Describes a new page as pieces of old pages, runs of zeros and fresh bytes. Here the old file is
+// the one that the patch starts from, which for a repair is the vessel's (src/known_file.stet).
 //
 // The index finds the long runs. The gaps between those are then searched for short runs that moved
 // as a neighbor did, or didn't move, which is what's left around a few edited fields.
 import ./block_index { BlockIndex }
-import ./old_file { OldFile }
+import ./cached_file { CachedFile }
 import ./patch { PageSize, Piece, Source }
 
 // A shorter run would take about as many bytes to describe as to send.
@@ -22,13 +23,17 @@ data Page { start: Size, bytes: [u8] }
 
 pub type Matcher {
   index: read BlockIndex,
-  old_file: OldFile,
+  starting_file: CachedFile,
   page_size: PageSize,
   recent: Origin = :shifted(0),  // that of the last long run, which may be in an earlier page
 }
 
-pub fn Matcher.new(index: BlockIndex, take old_file: OldFile, page_size: PageSize) -> Matcher {
-  Matcher { index, old_file, page_size }
+pub fn Matcher.new(
+  index: BlockIndex,
+  take starting_file: CachedFile,
+  page_size: PageSize,
+) -> Matcher {
+  Matcher { index, starting_file, page_size }
 }
 
 // Returns the pieces of the new page that begins at `start`.
@@ -128,7 +133,7 @@ inline fn Matcher.size_after(edit self, page: Page, origin: Origin, at: Int, end
   bytes = page.bytes[at..end]
   match origin {
     :zeros => bytes.find_where(byte => byte != 0) else bytes.size
-    :shifted(shift) => @old_file.match_after(page.start + at + shift, bytes)
+    :shifted(shift) => @starting_file.match_after(page.start + at + shift, bytes)
   }
 }
 
@@ -137,6 +142,6 @@ fn Matcher.size_before(edit self, page: Page, origin: Origin, at: Int) -> Int {
   bytes = page.bytes[..at]
   match origin {
     :zeros => at - 1 - (bytes.find_last_where(byte => byte != 0) else -1)
-    :shifted(shift) => @old_file.match_before(page.start + at + shift, bytes)
+    :shifted(shift) => @starting_file.match_before(page.start + at + shift, bytes)
   }
 }

@@ -20,7 +20,7 @@ fn describe(contents: [u8], bytes: [u8], unknown: [Int] = []) -> List<Piece> {
   file = io.open("old")
   known = KnownFile.listed(Inventory.of_file(io.open("db"), page_size: 100), file, file)
   index = BlockIndex(known)
-  var matcher = Matcher(index, OldFile(known), page_size: 100)
+  var matcher = Matcher(index, CachedFile(known), page_size: 100)
   pieces = matcher.describe(100, bytes)
 
   expect pieces.all(piece => piece.size() > 0)
@@ -80,7 +80,7 @@ test "a false hit isn't believed" {
   (indexed, file) = (io.open("indexed"), io.open("old"))
   index = BlockIndex(KnownFile.whole(indexed, 100, page_size: 100))
   known = KnownFile.whole(file, 100, page_size: 100)
-  var matcher = Matcher(index, OldFile(known), page_size: 100)
+  var matcher = Matcher(index, CachedFile(known), page_size: 100)
   expect matcher.describe(0, bytes) == [:fresh(bytes)]
 }
 

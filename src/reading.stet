@@ -1,4 +1,4 @@
-// Identifies files, and reads parts of one whose size is known. They may be far larger than memory.
+// Reads and hashes files' bytes. A database may be far larger than memory, so it's read in parts.
 import io
 import sha256
 import ./patch { ContentId, PageSize, Source }

@@ -1,5 +1,5 @@
-// The envelope of a patch file or a progress record: a tag that names the format, the contents, and
-// the SHA-256 of both.
+// The envelope of a patch, a progress record or an inventory: a tag that names the format, the
+// contents, and the SHA-256 of both.
 import sha256
 
 const digest_size = 32

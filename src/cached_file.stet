@@ -1,4 +1,5 @@
-// Compares new bytes with any known part of the old file, through a small cache.
+// Compares new bytes with any known part of the file that a patch starts from, through a small
+// cache. For a repair, those parts may be read from the new edition as well as the old one.
 import ./known_file { KnownFile }
 
 const line_size = 4096
@@ -10,14 +11,14 @@ const set_count = 16
 
 type Line { start: Int = -1, bytes: List<u8> = [] }
 
-pub type OldFile { file: read KnownFile, lines: List<Line> }
+pub type CachedFile { file: read KnownFile, lines: List<Line> }
 
-pub fn OldFile.new(file: KnownFile) -> OldFile {
-  OldFile { file, lines: List.filled(set_count * set_size, Line {}) }
+pub fn CachedFile.new(file: KnownFile) -> CachedFile {
+  CachedFile { file, lines: List.filled(set_count * set_size, Line {}) }
 }
 
 // Returns the index in `lines` of the line that has this offset.
-inline fn OldFile.load(edit self, at: Int) -> Int {
+inline fn CachedFile.load(edit self, at: Int) -> Int {
   first = at / line_size % set_count * set_size
   start = at - at % line_size
   for slot in first..first + set_size {
@@ -30,21 +31,21 @@ inline fn OldFile.load(edit self, at: Int) -> Int {
   first
 }
 
-// How many of the first `bytes` are also in the old file from `start` on. That may be outside it.
-pub fn OldFile.match_after(edit self, start: Int, bytes: [u8]) -> Int {
+// How many of the first `bytes` are also in the file from `start` on. That may be outside it.
+pub fn CachedFile.match_after(edit self, start: Int, bytes: [u8]) -> Int {
   count = @compare_after(start, bytes)
   @file.known_after(start, start + count)
 }
 
-// How many of the last `bytes` are also in the old file just before `end`.
-pub fn OldFile.match_before(edit self, end: Int, bytes: [u8]) -> Int {
+// How many of the last `bytes` are also in the file just before `end`.
+pub fn CachedFile.match_before(edit self, end: Int, bytes: [u8]) -> Int {
   count = @compare_before(end, bytes)
   @file.known_before(end - count, end)
 }
 
 // These two take an unknown page for zeros. Most comparisons fail at once, so it's quicker to ask
 // what's known afterward.
-inline fn OldFile.compare_after(edit self, start: Int, bytes: [u8]) -> Int {
+inline fn CachedFile.compare_after(edit self, start: Int, bytes: [u8]) -> Int {
   var count = 0
   while count < bytes.size and 0 <= start + count < @file.size {
     slot = @load(start + count)
@@ -57,7 +58,7 @@ inline fn OldFile.compare_after(edit self, start: Int, bytes: [u8]) -> Int {
   count
 }
 
-inline fn OldFile.compare_before(edit self, end: Int, bytes: [u8]) -> Int {
+inline fn CachedFile.compare_before(edit self, end: Int, bytes: [u8]) -> Int {
   var count = 0
   while count < bytes.size and 0 < end - count <= @file.size {
     slot = @load(end - count - 1)
