@@ -11,7 +11,7 @@ import ./chain
 import ./clashes { InventoryClash, WouldReplace }
 import ./inventory { BadInventory, Inventory }
 import ./journals { Pending }
-import ./location { Location, Replaced, follow_link, follow_every_link }
+import ./location { Location, Replaced, follow_every_link, follow_link }
 import ./locking { InUse, has_barred_writers, has_locked }
 import ./making
 import ./patch { PageSize }
@@ -234,6 +234,10 @@ fn apply(location: Location, given: [PatchFile], abandon: Bool = false) {
     applying.carry_on never called and applying.finish never called
   }
 
+  // A wrong result or a replaced file is never passed on as a lesser failure.
+  claim if applying.apply failed WrongResult(_) { fails WrongResult(_) or fails Replaced(_) }
+  claim if applying.apply failed Replaced(_) { fails Replaced(_) }
+
   patches = patch_file.load_all(given)
   database = io.open_to_write(location.path, create: false)
   {
@@ -300,7 +304,14 @@ fn admit(database: io.File, database_path: Path, given: [PatchFile], shared: Boo
   locking.lock(database, shared)
 
   // A journal's advice depends on whether there's a record, and a patch mustn't pass for one.
-  for file in given { clashes.check_patch_to_apply(file, database_path) }
+  for done, file in given {
+    invariant every earlier in given[..done] {
+      clashes.check_patch_to_apply(earlier, database_path) returned _
+    }
+
+    clashes.check_patch_to_apply(file, database_path)
+  }
+
   journals.refuse_pending(database_path)
 }
 
@@ -314,9 +325,13 @@ fn main() -> u8 {
 
   claim before take_inventory(_, _, _) { cli.read<Command> returned :inventory(_, _, _) }
 
-  // `apply` exits with 0 only if it finished, with 1 only if it changed nothing, and with 4 if the
-  // file came out wrong or was replaced.
-  claim if result == 0 { apply never called or applying.apply returned _ }
+  // `apply` exits with 0 only if `catching_up.apply_from` got through its whole list.
+  claim if result == 0 {
+    apply never called or (catching_up.apply_from returned _ and applying.apply returned _)
+  }
+
+  // It exits with 1 only if it changed nothing, and with 4 if a patch found that the file came out
+  // wrong or was replaced.
   claim if result == 1 {
     applying.carry_on never called and applying.finish never called
   }
