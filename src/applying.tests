@@ -194,10 +194,14 @@ test "steps in any order finish in the least room, however often they're stopped
   expect_finished(update)
 }
 
+// The patch that shrinks the file, with room for two pages, has written some but not all of them at
+// this change to the disk.
+const halfway_change = 25
+
 // Stops the patch when the database is neither the old file nor the new one.
 fn stop_halfway() -> Update {
   update = set_up(:shrinks, room: 2)
-  Disk.failing_changes = [25]
+  Disk.failing_changes = [halfway_change]
   expect not try_run(update)
   expect Fs.files["db"] != update.old_bytes and Fs.files["db"] != update.new_bytes
   update
@@ -426,7 +430,7 @@ test "nor does it touch the record of a later run, on the file that took its pla
   update = set_up(:shrinks, room: 2)
   if each(false, true) { io.save("db", update.new_bytes) }
   database = open_and_restore(update)
-  Disk.failing_changes = [25]
+  Disk.failing_changes = [halfway_change]
   expect not try_run(update)
 
   record = copy Fs.files["db.progress"]

@@ -190,6 +190,45 @@ test "a patch that's sealed but wrong is refused, with its reason" with scenario
 // More than `apply` makes on these files.
 const max_file_operations = 150
 
+// With room for two pages, `apply` has saved a record by this file operation, and has pages left to
+// write.
+const halfway_operation = 70
+
+// With that room, db is neither the old file nor the new one at this change to the disk.
+const halfway_change = 28
+
+// Pauses the command before this one of its file operations, and runs `meanwhile`. The second
+// result is none if the command ended first.
+fn pause_at<T>(
+  operation: Int,
+  command: Str,
+  meanwhile: concurrent fn() -> T,
+) -> (CommandResult, T?) {
+  sim.pause_at_file_operation(operation, 1m, () => run_command(command), _ => meanwhile())
+}
+
+// Runs the rest of the test once for each file operation at which the command can be paused.
+fn pause_anywhere<T>(
+  command: Str,
+  meanwhile: concurrent fn() -> T,
+  max_operations: Int = max_file_operations,
+) -> (CommandResult, T?) {
+  operation = each(1..=max_operations)
+  (result, seen) = pause_at(operation, command, meanwhile)
+
+  // Otherwise the command has later moments, which no run tries.
+  if operation == max_operations { expect seen is none }
+  (result, seen)
+}
+
+// Returns what the command did when this one of its changes to the disk failed.
+fn fail_at(change: Int, command: Str) -> CommandResult {
+  main_host().edit_disk((edit disk) => disk.failing_changes = [change])
+  result = run_command(command)
+  main_host().edit_disk((edit disk) => disk.failing_changes = [])
+  result
+}
+
 // Changes the page that stays, as a program that ignores the lock might. Returns what db held.
 fn meddle() -> List<u8> {
   before = read_file_bytes("db") else panic("db is never removed")
@@ -200,11 +239,7 @@ fn meddle() -> List<u8> {
 test "another program's write is noticed, unless the file was already finished" with scenarios {
   with_files(old_text, new_text, () => {
     _ = make_patch(room: 100)
-    operation = each(1..=max_file_operations)
-    (result, seen) =
-      sim.pause_at_file_operation(operation, 1m, () => run_command("apply db patch"), _ => meddle())
-    if operation == max_file_operations { expect seen is none }
-
+    (result, seen) = pause_anywhere("apply db patch", meddle)
     match result.exit_code {
       0 => expect seen is none or seen == new_text.bytes
       1 => {
@@ -249,15 +284,8 @@ test "however and whenever the old file is put back, success means that db was t
     with scenarios {
   with_files(old_text, new_text, () => {
     _ = make_patch(room: 100)
-    (restoring, operation) = (each(Restoring.all), each(1..=max_file_operations))
-    (result, seen) = sim.pause_at_file_operation(
-      operation,
-      1m,
-      () => run_command("apply db patch"),
-      _ => restore(restoring),
-    )
-
-    if operation == max_file_operations { expect seen is none }
+    restoring = each(Restoring.all)
+    (result, seen) = pause_anywhere("apply db patch", () => restore(restoring))
     if result.exit_code == 0 {
       expect seen == new_text.bytes or read_database() == new_text.bytes
     }
@@ -272,12 +300,9 @@ test "however and whenever the old file is put back, success means that db was t
 test "a database that's moved during the patch is finished once it's moved back" with scenarios {
   with_files(old_text, new_text, () => {
     _ = make_patch(room: 2)
-    (result, _) = sim.pause_at_file_operation(
-      70,
-      1m,
-      () => run_command("apply db patch"),
-      _ => main_host().run_function(() => io.rename("db", "aside")),
-    )
+    (result, _) = pause_at(halfway_operation, "apply db patch", () => {
+      main_host().run_function(() => io.rename("db", "aside"))
+    })
 
     expect result == failure(4, moved)
     main_host().run_function(() => io.rename("aside", "db"))
@@ -301,13 +326,8 @@ test "a link that's pointed at a backup during the patch stops it" with scenario
   with_files(old_text, new_text, () => {
     _ = make_patch(room: 2)
     point("current", to: "db")
-    (result, _) = sim.pause_at_file_operation(
-      70,
-      1m,
-      () => run_command("apply current patch"),
-      _ => point("current", to: "old"),
-    )
-
+    (result, _) =
+      pause_at(halfway_operation, "apply current patch", () => point("current", to: "old"))
     expect result == failure(4, moved)
     expect run_command("status db").exit_code == 1
     point("current", to: "db")
@@ -347,8 +367,7 @@ test "whatever fails, running apply again finishes the patch for good" with scen
 
 // Makes the disk fail when the database is neither the old file nor the new one.
 fn stop_halfway() -> CommandResult {
-  main_host().edit_disk((edit disk) => disk.failing_changes = [28])
-  result = run_command("apply db patch")
+  result = fail_at(halfway_change, "apply db patch")
   expect read_file_bytes("db") is some(mixed)
     and not mixed.starts_with(old_text)
     and mixed != new_text.bytes
@@ -742,15 +761,10 @@ test "whenever another program gets a lock, the database doesn't change under it
   with_files(old_text, new_text, () => {
     _ = make_patch(room: 100)
     other: OtherLock = each(:flock, :range(0, 1), :range((1 << 30) + 2, 510), :range(1 << 62, 1))
-    operation = each(1..=max_file_operations)
-    (result, paused) = sim.pause_at_file_operation(
-      operation,
-      1m,
-      () => run_command("apply db patch"),
-      _ => (other.try_to_take(shared: true), read_file_bytes("db")),
-    )
+    (result, paused) = pause_anywhere("apply db patch", () => {
+      (other.try_to_take(shared: true), read_file_bytes("db"))
+    })
 
-    if operation == max_file_operations { expect paused is none }
     if paused is some((some(_), seen)) {
       expect read_file_bytes("db") == seen
       expect seen == new_text.bytes or result == failure(1, "refused: the database is in use")
@@ -803,24 +817,17 @@ test "whenever a writer gets its lock, make doesn't ship what it writes, and rea
     usual = run_command("make old new usual {option}")
     file: Path = if each(false, true) { "old" } else { "new" }
     other: OtherLock = each(:flock, :range((1 << 30) + 2, 510))
-    operation = each(1..=max_file_operations)
-    (result, paused) = sim.pause_at_file_operation(
-      operation,
-      1m,
-      () => run_command("make old new patch {option}"),
-      _ => {
-        reader = other.try_to_take(shared: true, on: file) else panic("a reader was kept out")
-        expect main_host().run_function(() => Disk.close(reader.handle)) is :done
-        writer = other.try_to_take(shared: false, on: file)
-        if writer is some(held) {
-          main_host().run_function(() => held.write_at(0, "uncommitted"))
-        }
+    (result, paused) = pause_anywhere("make old new patch {option}", () => {
+      reader = other.try_to_take(shared: true, on: file) else panic("a reader was kept out")
+      expect main_host().run_function(() => Disk.close(reader.handle)) is :done
+      writer = other.try_to_take(shared: false, on: file)
+      if writer is some(held) {
+        main_host().run_function(() => held.write_at(0, "uncommitted"))
+      }
 
-        writer
-      },
-    )
+      writer
+    })
 
-    if operation == max_file_operations { expect paused is none }
     if result == usual {
       expect read_file_bytes("patch") == read_file_bytes("usual")
     } else {
@@ -891,11 +898,7 @@ test "wherever a patch stopped, a hard link that's made then only stops it if it
     with scenarios {
   with_files(old_text, new_text, () => {
     _ = make_patch(room: 2)
-    change = each(0..max_file_operations)
-    main_host().edit_disk((edit disk) => disk.failing_changes = [change])
-    _ = run_command("apply db patch")
-    main_host().edit_disk((edit disk) => disk.failing_changes = [])
-
+    _ = fail_at(each(0..max_file_operations), "apply db patch")
     hard_link("db", at: "backup")
     if read_file_bytes("db.progress") is none and read_database() == old_text.bytes {
       expect_refusal("apply db patch", "hard link")
@@ -1019,19 +1022,14 @@ test "an inventory replaces nothing" with scenarios {
 
 test "nor does it replace a file that appears while it's being taken" with scenarios {
   with_files(old_text, new_text, () => {
-    operation = each(1..=max_file_operations)
-    (result, was_free) = sim.pause_at_file_operation(
-      operation,
-      1m,
-      () => run_command("inventory db inv"),
-      _ => main_host().run_function(() => {
+    (result, was_free) = pause_anywhere("inventory db inv", () => {
+      main_host().run_function(() => {
         file = io.create_new("inv", replacing: none) catch _ { return false }
         file.add("mine")
         true
-      }),
-    )
+      })
+    })
 
-    if operation == max_file_operations { expect was_free is none }
     if was_free == true {
       expect result == failure(2, "the inventory's file already exists")
       expect read_file_bytes("inv") == "mine".bytes
@@ -1128,7 +1126,8 @@ test "whatever the vessel has, its repair gives the new file, from known pages a
   (room, page_size) = (1 + rng.below(6), 1 + rng.below(50))
   on_board = mixed(edit rng, old_bytes, new_bytes, page_size)
 
-  // The ticket's rules, on the bytes themselves.
+  // Which pages are unknown and which are already new, going by their bytes and not by
+  // fingerprints.
   (old_pages, new_pages) = (old_bytes.chunks(page_size).list(), new_bytes.chunks(page_size).list())
   var unknown = List<Int>(), finished = List<Int>()
   for page, bytes in on_board.chunks(page_size).list() {
@@ -1329,15 +1328,10 @@ test "status shows a patch at every moment of a repair" with scenarios {
   with_files(old_text, new_text, () => {
     reach(each(Stage.stopped, :record_damaged))
     _ = make_repair(room: 100)
-    operation = each(1..=max_file_operations)
-    (result, seen) = sim.pause_at_file_operation(
-      operation,
-      1m,
-      () => run_command("apply db repair --abandon"),
-      _ => main_host().run_function(() => progress.exists("db") or io.read("db") == new_text.bytes),
-    )
+    (result, seen) = pause_anywhere("apply db repair --abandon", () => {
+      main_host().run_function(() => progress.exists("db") or io.read("db") == new_text.bytes)
+    })
 
-    if operation == max_file_operations { expect seen is none }
     expect seen != false and result == CommandResult { stdout: "patched\n" }
   })
 }
@@ -1520,18 +1514,17 @@ test "a missing patch stops the command before any starts" with scenarios {
 // More than `apply` makes for the three weeks.
 const max_weekly_operations = 470
 
+fn pause_weeks_anywhere<T>(command: Str, meanwhile: concurrent fn() -> T) -> (CommandResult, T?) {
+  pause_anywhere(command, meanwhile, max_weekly_operations)
+}
+
 test "no other program gets a lock between two patches" with scenarios {
   with_weeks(() => {
     other: OtherLock = each(:flock, :range((1 << 30) + 2, 510))
-    operation = each(1..=max_weekly_operations)
-    (result, paused) = sim.pause_at_file_operation(
-      operation,
-      1m,
-      () => run_command("apply db {weeks}"),
-      _ => (other.try_to_take(shared: true), read_database()),
-    )
+    (result, paused) = pause_weeks_anywhere("apply db {weeks}", () => {
+      (other.try_to_take(shared: true), read_database())
+    })
 
-    if operation == max_weekly_operations { expect paused is none }
     if paused is some((some(_), seen)) and seen != weekly_texts[3].bytes {
       expect result == failure(1, "refused: the database is in use")
       expect read_database() == old_text.bytes
@@ -1588,14 +1581,6 @@ test "a patch may be listed twice, or undo the one before" with scenarios {
 
     expect_patched(weekly_texts[2])
   })
-}
-
-// Returns what the command did when this one of its changes to the disk failed.
-fn fail_at(change: Int, command: Str) -> CommandResult {
-  main_host().edit_disk((edit disk) => disk.failing_changes = [change])
-  result = run_command(command)
-  main_host().edit_disk((edit disk) => disk.failing_changes = [])
-  result
 }
 
 // More than `apply` makes for the three weeks.
@@ -1783,22 +1768,17 @@ type Interference = writes | links | fills_the_disk
 test "whenever something interferes, 0 means that the weeks are done, and 1 that none began"
     with scenarios {
   with_weeks(() => {
-    (interference, operation) = (each(Interference.all), each(1..=max_weekly_operations))
-    (result, seen) = sim.pause_at_file_operation(
-      operation,
-      1m,
-      () => run_command("apply db {weeks}"),
-      _ => {
-        before = read_database()
-        match interference {
-          :writes => main_host().run_function(() => io.open_to_write("db").write_at(8, "?"))
-          :links => hard_link("db", at: "backup")
-          :fills_the_disk => main_host().edit_disk((edit disk) => disk.free_bytes = 0)
-        }
+    interference = each(Interference.all)
+    (result, seen) = pause_weeks_anywhere("apply db {weeks}", () => {
+      before = read_database()
+      match interference {
+        :writes => main_host().run_function(() => io.open_to_write("db").write_at(8, "?"))
+        :links => hard_link("db", at: "backup")
+        :fills_the_disk => main_host().edit_disk((edit disk) => disk.free_bytes = 0)
+      }
 
-        before
-      },
-    )
+      before
+    })
 
     expect lines_after(0).starts_with(result.stdout)
     match result.exit_code {
@@ -1961,24 +1941,18 @@ test "however and whenever its name is diverted, apply exits with 4, and finishe
   with_weeks(() => {
     for name in ["ship/db", "backup/db"] { write_file(name, old_text) }
     set_links()
-    (diversion, operation) = (each(Diversion.all), each(1..=max_weekly_operations))
+    diversion = each(Diversion.all)
     command = "apply {diversion.given} week1 week2"
-    (result, paused) = sim.pause_at_file_operation(
-      operation,
-      1m,
-      () => run_command(command),
-      _ => {
-        is_open = main_host().run_function(() => {
-          FileControl.flock(io.open("ship/db").handle, :shared) is not :done
-        })
+    (result, paused) = pause_weeks_anywhere(command, () => {
+      is_open = main_host().run_function(() => {
+        FileControl.flock(io.open("ship/db").handle, :shared) is not :done
+      })
 
-        seen = (is_open, read_file_bytes("ship/db"), read_file_bytes("ship/db.progress"))
-        diversion.begin()
-        seen
-      },
-    )
+      seen = (is_open, read_file_bytes("ship/db"), read_file_bytes("ship/db.progress"))
+      diversion.begin()
+      seen
+    })
 
-    if operation == max_weekly_operations { expect paused is none }
     some((true, contents, record)) = paused else return
     diversion.undo()
 
