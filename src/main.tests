@@ -1,7 +1,6 @@
 // These tests run the real main on a simulated machine.
 import random
 import sha256
-import sim
 import system { Disk, FakeDisk }
 import unix { FileControl }
 import server/scenarios {
@@ -9,27 +8,12 @@ import server/scenarios {
   run_command, write_file,
 }
 import ./patch_format
-
-// With pages of 8 bytes: the first three rotate, the fourth is edited, the fifth stays, and the
-// file grows.
-const old_text = "Anemone.Bivalve.Copepod.Dugong..Eelgrass"
-const new_text = "Bivalve.Copepod.Anemone.Dugong!!EelgrassFulmar"
-
-// Runs a test's commands on a machine that has the files old and new, and db, a copy of old.
-fn with_files(old_bytes: [u8], new_bytes: [u8], scene: fn()) {
-  files: List<(Str, [u8])> = [("old", old_bytes), ("new", new_bytes), ("db", old_bytes)]
-  scenarios.run(main, autostart: false, files: files, scene)
-}
-
-fn make_patch(room: Size, page_size: PageSize = 8) -> Text {
-  scratch = progress.scratch_for(room, page_size)
-  made = run_command("make old new patch --page-size {page_size} --scratch {scratch}")
-  expect made.exit_code == 0 and made.stderr == ""
-  made.stdout
-}
-
-fn failure(exit_code: Int, message: Str) -> CommandResult {
-  CommandResult { exit_code, stderr: "pagepatch: {message}\n" }
+import ./commands/helpers {
+  Blocking, Neighbors, OtherLock, Stage, every_file, expect_patched, expect_refusal, expect_usage,
+  expect_usual_outcome, fail_at, failure, files_beside, halfway_operation, hard_link, lines_after,
+  make_patch, make_repair, max_file_operations, meddle, name_for, new_text, old_text,
+  pause_anywhere, pause_at, pause_weeks_anywhere, reach, read_database, rearranged, stop_halfway,
+  weekly_texts, weeks, with_files, with_weeks,
 }
 
 test "make and show describe the patch" with scenarios {
@@ -78,11 +62,6 @@ test "show refuses what isn't a whole patch" with scenarios {
   })
 }
 
-fn expect_patched(new_bytes: [u8]) {
-  expect read_file_bytes("db") == new_bytes
-  expect read_file_bytes("db.progress") is none
-}
-
 test "apply gives the new file, and a second apply changes nothing" with scenarios {
   with_files(old_text, new_text, () => {
     _ = make_patch(room: each(1, 2, 100))
@@ -103,18 +82,6 @@ test "either file may be empty, or the start of the other" with scenarios {
   })
 }
 
-// Joins slices of the old bytes from anywhere, with some fresh bytes and zeros between them.
-fn rearranged(edit rng: random.Rng, old_bytes: [u8]) -> List<u8> {
-  var new_bytes = List<u8>()
-  for _ in 0..rng.below(16) {
-    new_bytes.extend(old_bytes[rng.below(old_bytes.size + 1)..].first_items(rng.below(80)))
-    if rng.chance(0.3) { new_bytes.extend(rng.bytes(rng.below(9))) }
-    if rng.chance(0.1) { new_bytes.grow_by(rng.below(40), 0) }
-  }
-
-  new_bytes
-}
-
 test "any rearrangement is patched, at any page size and scratch size" (seed: u32) with scenarios {
   var rng = random.new(seed)
   old_bytes = rng.bytes(rng.below(300))
@@ -125,17 +92,6 @@ test "any rearrangement is patched, at any page size and scratch size" (seed: u3
     expect run_command("apply db patch").exit_code == 0
     expect_patched(new_bytes)
   })
-}
-
-fn every_file() -> Map<Text, List<u8>> { main_host().edit_disk((edit disk) => copy disk.files) }
-
-// Expects a refusal whose one line has these words, and that no file has changed.
-fn expect_refusal(command: Str, words: Str) {
-  before = every_file()
-  result = run_command(command)
-  expect result.exit_code == 1 and result.stdout == "" and result.stderr.contains(words)
-  expect result.stderr.lines().size == 1
-  expect every_file() == before
 }
 
 test "a different starting file is refused, even if the patch doesn't read the difference"
@@ -187,55 +143,6 @@ test "a patch that's sealed but wrong is refused, with its reason" with scenario
   })
 }
 
-// More than `apply` makes on these files.
-const max_file_operations = 150
-
-// With room for two pages, `apply` has saved a record by this file operation, and has pages left to
-// write.
-const halfway_operation = 70
-
-// With that room, db is neither the old file nor the new one at this change to the disk.
-const halfway_change = 28
-
-// Pauses the command before this one of its file operations, and runs `meanwhile`. The second
-// result is none if the command ended first.
-fn pause_at<T>(
-  operation: Int,
-  command: Str,
-  meanwhile: concurrent fn() -> T,
-) -> (CommandResult, T?) {
-  sim.pause_at_file_operation(operation, 1m, () => run_command(command), _ => meanwhile())
-}
-
-// Runs the rest of the test once for each file operation at which the command can be paused.
-fn pause_anywhere<T>(
-  command: Str,
-  meanwhile: concurrent fn() -> T,
-  max_operations: Int = max_file_operations,
-) -> (CommandResult, T?) {
-  operation = each(1..=max_operations)
-  (result, seen) = pause_at(operation, command, meanwhile)
-
-  // Otherwise the command has later moments, which no run tries.
-  if operation == max_operations { expect seen is none }
-  (result, seen)
-}
-
-// Returns what the command did when this one of its changes to the disk failed.
-fn fail_at(change: Int, command: Str) -> CommandResult {
-  main_host().edit_disk((edit disk) => disk.failing_changes = [change])
-  result = run_command(command)
-  main_host().edit_disk((edit disk) => disk.failing_changes = [])
-  result
-}
-
-// Changes the page that stays, as a program that ignores the lock might. Returns what db held.
-fn meddle() -> List<u8> {
-  before = read_file_bytes("db") else panic("db is never removed")
-  main_host().run_function(() => io.open_to_write("db").write_at(32, "?"))
-  before
-}
-
 test "another program's write is noticed, unless the file was already finished" with scenarios {
   with_files(old_text, new_text, () => {
     _ = make_patch(room: 100)
@@ -276,9 +183,6 @@ fn restore(restoring: Restoring) -> List<u8> {
 
   before
 }
-
-// Unlike `read_file_bytes`, it follows a link.
-fn read_database() -> List<u8> { main_host().run_function(() => io.read("db")) }
 
 test "however and whenever the old file is put back, success means that db was the new one"
     with scenarios {
@@ -363,15 +267,6 @@ test "whatever fails, running apply again finishes the patch for good" with scen
     power_loss()
     expect_patched(new_bytes)
   })
-}
-
-// Makes the disk fail when the database is neither the old file nor the new one.
-fn stop_halfway() -> CommandResult {
-  result = fail_at(halfway_change, "apply db patch")
-  expect read_file_bytes("db") is some(mixed)
-    and not mixed.starts_with(old_text)
-    and mixed != new_text.bytes
-  result
 }
 
 test "a failure partway says to apply the patch again" with scenarios {
@@ -559,71 +454,6 @@ test "a journal with changes in it stops apply, check and make, and a quiet one 
   })
 }
 
-// How far the patch had got before a test's command.
-type Stage = not_begun | stopped | record_damaged | finished | another_file
-
-fn reach(stage: Stage) {
-  _ = make_patch(room: 2)
-  if stage is :stopped | :record_damaged { _ = stop_halfway() }
-  if stage is :record_damaged { write_file("db.progress", "") }
-  if stage is :finished { write_file("db", new_text) }
-  if stage is :another_file { write_file("db", "something else") }
-}
-
-// Expects what `check` and then `apply` do at this stage, when nothing stands in their way.
-fn expect_usual_outcome(stage: Stage, name: Str = "db") {
-  (checked, applied) = match stage {
-    :not_begun => ("ready to patch\n", "patched\n")
-    :stopped => ("ready to resume, with 2 of 5 pages built\n", "patched\n")
-    :finished => ("already up to date\n", "already up to date\n")
-    :record_damaged | :another_file => {
-      reason = if stage is :record_damaged { "record is damaged" } else { "is for a file of 40" }
-      for command in ["check", "apply"] { expect_refusal("{command} {name} patch", reason) }
-      return
-    }
-  }
-
-  expect run_command("check {name} patch") == CommandResult { stdout: checked }
-  expect run_command("apply {name} patch") == CommandResult { stdout: applied }
-  expect_patched(new_text)
-}
-
-// What a file beside the database may hold.
-type Beside = absent | empty | zeroed(rest: List<u8>) | written(first: NotZero, rest: List<u8>)
-type NotZero = u8 where it != 0
-
-data Neighbors { wal: Beside, journal: Beside, shm: Beside }
-
-// Saves these files beside `name`, and returns the names of the journals that are pending.
-fn Neighbors.put_beside(self, name: Str) -> List<Text> {
-  var pending = List<Text>()
-  for (ending, beside) in [("wal", @wal), ("journal", @journal), ("shm", @shm)] {
-    path = "{name}-{ending}"
-    match beside {
-      :absent => {}
-      :empty => write_file(path, "")
-      :zeroed(rest) => write_file(path, concat(["\0", rest]))
-      :written(first, rest) => write_file(path, concat([[first], rest]))
-    }
-
-    if beside is :written(_, _) and ending != "shm" { pending.push(path) }
-  }
-
-  pending
-}
-
-// Returns the name to give a command for this file. A link's own "journal" means nothing.
-fn name_for(file: Path, by_link: Bool) -> Text {
-  if not by_link { return file.display() }
-  main_host().run_function(() => file_details.make_symlink(file, at: "link"))
-  write_file("link-wal", "not its journal")
-  "link"
-}
-
-fn files_beside(name: Str) -> List<List<u8>?> {
-  ["wal", "journal", "shm"].map(ending => read_file_bytes("{name}-{ending}"))
-}
-
 test "a database is patched just when no journal is pending, and its journals are left alone" (
   stage: Stage,
   neighbors: Neighbors,
@@ -707,25 +537,6 @@ test "a file whose name leaves no room for a journal's has none" with scenarios 
     write_file(name, new_text)
     if each(false, true) { write_file("patch", "an earlier patch") }
     expect run_command("make old {name} patch").exit_code == 0
-  })
-}
-
-// A lock that another program takes on the database.
-type OtherLock = flock | range(at: Offset, count: Count)
-type Offset = Int where 0 <= it <= 1 << 62
-type Count = Int where 1 <= it <= 1 << 61
-
-// Returns the file that holds the lock, or none if it's kept out.
-fn OtherLock.try_to_take(self, shared: Bool, on: Path = "db") -> io.File? {
-  main_host().run_function(() => {
-    file = io.open_to_write(on, create: false)
-    mode: system.Lock = if shared { :shared } else { :exclusive }
-    is_taken = match self {
-      :flock => FileControl.flock(file.handle, mode) is :done
-      :range(at, count) => Disk.lock(file.handle, at, count, mode) is :done
-    }
-
-    if is_taken { file } else { none }
   })
 }
 
@@ -854,10 +665,6 @@ test "make does without locks on ranges if the disk has none, but not if one fai
   options = MakeOptions { page_size: none, inventory: none }
   make("old", "old", "patch", options) catch io.Error(e) { expect e.reason == reason }
   expect Fs.files.has("patch") == (reason != :other)
-}
-
-fn hard_link(file: Path, at: Path) {
-  main_host().run_function(() => file_details.make_hard_link(file, at))
 }
 
 test "a backup that's a hard link keeps the old file" with scenarios {
@@ -1001,13 +808,6 @@ test "an inventory is taken whatever the record is, and adds only its own file" 
   })
 }
 
-fn expect_usage(command: Str, words: Str) {
-  before = every_file()
-  result = run_command(command)
-  expect result.exit_code == 2 and result.stdout == "" and result.stderr.contains(words)
-  expect every_file() == before
-}
-
 test "an inventory replaces nothing" with scenarios {
   with_files(old_text, new_text, () => {
     main_host().run_function(() => {
@@ -1062,15 +862,6 @@ test "an inventory doesn't become a journal, the record or its draft, by any rou
 
 test "an inventory is written whole or not at all" with scenarios {
   with_files(old_text, new_text, () => check_all_or_nothing("inventory db inv --page-size 8"))
-}
-
-// Takes db's inventory, and makes the patch called repair from it. Returns what make printed.
-fn make_repair(room: Size = 2, page_size: PageSize = 8, editions: Str = "old new") -> Text {
-  expect run_command("inventory db inv --page-size {page_size}").exit_code == 0
-  scratch = progress.scratch_for(room, page_size)
-  made = run_command("make {editions} repair --inventory inv --scratch {scratch}")
-  expect made.exit_code == 0 and made.stderr == ""
-  made.stdout
 }
 
 test "a repair copies from pages of either edition, and sends what only an unknown page had"
@@ -1216,20 +1007,6 @@ test "a database that's given as the inventory is refused without being read"
   Fs.files["db"] = List.filled(1 << 20, u8(7))
   expect inventory.load("db") fails BadInventory.not_an_inventory
   expect bytes_read() <= 1 << 16
-}
-
-// A record that isn't the patch's own.
-type Blocking = garbled | other_patch | misfit
-
-fn Blocking.put_in_the_way(self, patch: Str = "patch") {
-  id = sha256.sha256(read_file_bytes(patch) else panic("the patch was made"))
-  record = match self {
-    :garbled => return write_file("db.progress", "garbled\n")
-    :other_patch => progress.Record { patch: [0; 32], step_count: 5 }
-    :misfit => progress.Record { patch: id, step_count: 5, built: 99 }
-  }
-
-  main_host().run_function(() => progress.save("db", record))
 }
 
 test "a record is only abandoned on request, and for the patch's starting file or its finished one"
@@ -1401,37 +1178,6 @@ test "a database with two damaged pages and a damaged record is repaired" with s
   })
 }
 
-// Four editions, which grow, shrink and grow again.
-const weekly_texts: List<Str> = [
-  old_text,
-  new_text,
-  "Fulmar..Copepod.Bivalve.Grebe",
-  "Copepod.Bivalve.Fulmar..Grebe...Halibut.Isopod..Jellyfish",
-]
-
-const weeks = "week1 week2 week3"
-
-// Runs a test's commands with the editions v0 to v3, the patches between them, and db, a copy of
-// v0. Each patch has its own page size and scratch size.
-fn with_weeks(scene: fn()) {
-  with_files(old_text, new_text, () => {
-    for number, edition in weekly_texts { write_file("v{number}", edition) }
-    for (week, page_size, room) in [(1, 8, 2), (2, 16, 1), (3, 12, 100)] {
-      options = "--page-size {page_size} --scratch {progress.scratch_for(room, page_size)}"
-      expect run_command("make v{week - 1} v{week} week{week} {options}").exit_code == 0
-    }
-
-    scene()
-  })
-}
-
-// What `apply` prints for the weeks, if the first `done` had nothing left to do.
-fn lines_after(done: Int) -> Text {
-  [1, 2, 3]
-    .map(week => "week{week}: {if week <= done { "already up to date" } else { "patched" }}\n")
-    .join("")
-}
-
 test "two weeks are applied with one command" with scenarios {
   with_files("alpha\n", "bravo\n", () => {
     files: List<(Str, Str)> = [
@@ -1509,13 +1255,6 @@ test "a missing patch stops the command before any starts" with scenarios {
     expect run_command("apply db week1 gone") == failure(3, "\"gone\": no such file or folder")
     expect every_file() == before
   })
-}
-
-// More than `apply` makes for the three weeks.
-const max_weekly_operations = 470
-
-fn pause_weeks_anywhere<T>(command: Str, meanwhile: concurrent fn() -> T) -> (CommandResult, T?) {
-  pause_anywhere(command, meanwhile, max_weekly_operations)
 }
 
 test "no other program gets a lock between two patches" with scenarios {
