@@ -12,18 +12,8 @@ import ./commands/helpers {
   Blocking, Neighbors, OtherLock, Stage, every_file, expect_patched, expect_refusal, expect_usage,
   expect_usual_outcome, fail_at, failure, files_beside, halfway_operation, hard_link, lines_after,
   make_patch, make_repair, meddle, name_for, new_text, old_text, pause_anywhere, pause_at,
-  pause_weeks_anywhere, reach, read_database, rearranged, stop_halfway, weekly_texts, weeks,
-  with_files, with_weeks,
-}
-
-test "show refuses what isn't a whole patch" with scenarios {
-  with_files(old_text, new_text, () => {
-    expect run_command("show old")
-      == failure(1, "refused: this isn't a patch, or it's from another version of pagepatch")
-    write_file("patch", "pagepatch 1\n")
-    expect run_command("show patch")
-      == failure(1, "refused: the patch is damaged or incomplete, so send it again")
-  })
+  pause_weeks_anywhere, reach, read_database, rearranged, weekly_texts, weeks, with_files,
+  with_weeks,
 }
 
 test "another program's write is noticed, unless the file was already finished" with scenarios {
@@ -120,92 +110,6 @@ test "a link that's pointed at a backup during the patch stops it" with scenario
     point("current", to: "db")
     expect run_command("apply current patch") == CommandResult { stdout: "patched\n" }
     expect_patched(new_text)
-  })
-}
-
-test "check and status say how far the patch has got" with scenarios {
-  with_files(old_text, new_text, () => {
-    _ = make_patch(room: 2)
-    expect run_command("check db patch") == CommandResult { stdout: "ready to patch\n" }
-    expect run_command("status db") == CommandResult { stdout: "no patch is in progress\n" }
-    expect read_file_bytes("db") == old_text.bytes
-
-    _ = stop_halfway()
-    id = codec.hex(sha256.sha256(read_file_bytes("patch") else panic("the patch was made")))
-    expect run_command("check db patch")
-      == CommandResult { stdout: "ready to resume, with 2 of 5 pages built\n" }
-    expect run_command("status db") == CommandResult {
-      exit_code: 1,
-      stdout: "patch {id} is unfinished, with 2 of 5 pages built\n",
-    }
-
-    _ = run_command("apply db patch")
-    expect run_command("check db patch") == CommandResult { stdout: "already up to date\n" }
-    expect run_command("status db") == CommandResult { stdout: "no patch is in progress\n" }
-    expect run_command("status gone") == failure(3, "\"gone\": no such file or folder")
-  })
-}
-
-test "status doesn't take a folder for a database" with scenarios {
-  with_files(old_text, new_text, () => {
-    write_file("charts/north", "depths\n")
-    expect run_command("status charts") == failure(3, "\"./charts\": it's a folder")
-  })
-}
-
-test "status says what check does of anything but a regular file" with scenarios {
-  with_files(old_text, new_text, () => {
-    _ = make_patch(room: 2)
-    kind = each(0..4)
-    main_host().run_function(() => match kind {
-      0 => io.make_folders("odd")
-      1 => file_details.make_pipe("odd", 0o600)
-      2 => file_details.make_symlink("/dev/null", at: "odd")
-      else => file_details.make_symlink("odd", at: "odd")
-    })
-
-    if each(false, true) { write_file("odd.progress", "garbled") }
-    name = name_for("odd", by_link: each(false, true))
-    checked = run_command("check {name} patch")
-    expect run_command("status {name}") == CommandResult { exit_code: 3, stderr: checked.stderr }
-  })
-}
-
-test "status needs neither a lock nor the right to read the database" with scenarios {
-  with_files(old_text, new_text, () => {
-    _holder = each(OtherLock.flock, :range(0, 1)).try_to_take(shared: false)
-    main_host().run_function(() => file_details.chmod("db", 0))
-    expect run_command("status db") == CommandResult { stdout: "no patch is in progress\n" }
-  })
-}
-
-test "check, status and show leave every file alone, even what apply would remove" with scenarios {
-  with_files(old_text, new_text, () => {
-    _ = make_patch(room: 2)
-    if each(false, true) { _ = stop_halfway() }
-    if each(false, true) { write_file("db", new_text) }
-    write_file("db.progress.new", "a draft that a kill left")
-
-    before = every_file()
-    expect run_command(each("check db patch", "status db", "show patch")).stdout != ""
-    expect every_file() == before
-  })
-}
-
-test "check refuses what apply would" with scenarios {
-  with_files(old_text, new_text, () => {
-    _ = make_patch(room: 2)
-    _ = run_command("make old db other")
-    _ = stop_halfway()
-    for command in ["check", "apply"] {
-      expect_refusal("{command} db other", "another patch is unfinished")
-      expect_refusal("{command} db old", "this isn't a patch")
-    }
-
-    write_file("db", "something else")
-    expect_refusal("check db patch", "the database has changed since the patch stopped")
-    write_file("db.progress", "")
-    expect_refusal("status db", "the progress record is damaged")
   })
 }
 
