@@ -1,15 +1,12 @@
 // These tests stop the patch at each of its changes to a simulated disk.
-import file_details
 import random
 import sha256
 import system { FakeDisk }
-import ./chain
 import ./inventory { Inventory }
 import ./location { Replaced }
 import ./making
 import ./patch { Piece, Source, Step, id_of }
-import ./patch_file { LoadedPatch, Refused }
-import ./survey { Refusal }
+import ./sparse_files { Block, disk_block_size, report_holes }
 
 with Fs, Disk, FileInfo, FileControl = FakeDisk.new()
 
@@ -281,37 +278,9 @@ test "a patch fits in the space that it asks for, and is refused with a byte les
   expect_finished(update)
 }
 
-// What a block of the old file is. A hole reads as zeros too, but takes no disk until it's written.
-type Block = hole | zeros | filled
-
-const disk_block_size = 4096
-
-// Saves the old file as db. In the new one, the blocks that `is_changed` picks are noise.
 fn set_up_sparse(blocks: [Block], page_bytes: Int, is_changed: fn(Int) -> Bool) -> Update {
-  var rng = random.new(1), new_bytes = List<u8>()
-  database = io.open_to_write("db")
-  database.resize(blocks.size * disk_block_size)
-  for index, block in blocks {
-    var bytes = List.filled(disk_block_size, u8(0))
-    if block is :filled { bytes[rng.below(bytes.size)] = 1 }
-    if block is not :hole { database.write_at(index * disk_block_size, bytes) }
-    new_bytes.extend(if is_changed(index) { rng.bytes(disk_block_size) } else { bytes })
-  }
-
-  io.save("new", new_bytes)
-  made = making.make(database, io.open("new"), page_bytes, room: 2)
-  io.remove("new")
-  Update { old_bytes: io.read("db"), new_bytes, schedule: made.schedule, id: [1; 32] }
-}
-
-// The fake disk gives holes no space, but counts them among a file's blocks. A real one doesn't.
-fn report_holes(blocks: [Block], patches: Int = 1) {
-  var metadata = file_details.metadata_of(io.open("db"))
-  metadata.blocks = blocks.count(block => block is not :hole) * disk_block_size / 512
-
-  // For each patch, a run asks once to count the file's names, and once to count its blocks. With
-  // several, it counts the blocks for the first one again.
-  for _ in 0..2 * patches + Int(patches > 1) { FileInfo.stat_of.answer_next(:ok(metadata)) }
+  (new_bytes, schedule) = sparse_files.set_up(blocks, page_bytes, is_changed)
+  Update { old_bytes: io.read("db"), new_bytes, schedule, id: [1; 32] }
 }
 
 test "a sparse database is refused if the disk hasn't room to fill its holes" {
@@ -348,58 +317,6 @@ test "holes that the patch leaves alone need no space" {
   report_holes(blocks)
   _ = run(update)
   expect_finished(update)
-}
-
-test "a later patch needs space for the holes that earlier ones fill or cut off, and no others" {
-  blocks: List<Block> = [:hole, :hole, :hole, :filled, :hole]
-  update = set_up_sparse(blocks, disk_block_size, index => index == 0)
-  var rng = random.new(2), editions = List<List<u8>>()
-  editions.push(update.new_bytes)
-  editions.push(update.new_bytes[..4 * disk_block_size])
-  editions.push(concat([editions[1], rng.bytes(3 * disk_block_size)]))
-  editions[2][disk_block_size] = 1
-
-  schedules = [0, 1].map(at => {
-    io.save("old", editions[at])
-    io.save("new", editions[at + 1])
-    making.make(io.open("old"), io.open("new"), disk_block_size, room: 2).schedule
-  })
-
-  // The file ends up two blocks longer, and only its third block is still a hole.
-  needed = (2 + 3) * disk_block_size + schedules[1].scratch_size()
-  Fs.free_bytes = needed - 1
-  patches = [("first", update.schedule), ("second", schedules[0]), ("third", schedules[1])].map(
-    ((name, schedule)) => LoadedPatch { label: :named(name), schedule, id: [1; 32] }
-  )
-  report_holes(blocks, patches: 3)
-  expect chain.plan(io.open("db"), "db", patches, abandon: false) fails Refused {
-    patch: :named("third"),
-    reason: :surveyed(:no_space(needed, free: needed - 1)),
-  }
-}
-
-test "however many patches there are, no block is read twice in looking for holes" {
-  blocks = List.filled(20, Block.hole)
-  update = set_up_sparse(blocks, disk_block_size, index => index == 0)
-  var bytes = copy update.new_bytes, patches = List<LoadedPatch>()
-  patches.push(LoadedPatch { schedule: update.schedule, id: update.id })
-
-  // Two blocks stay as they are, so a rehearsal never reads just one.
-  for block in 1..blocks.size - 2 {
-    io.save("old", bytes)
-    bytes[block * disk_block_size] = 1
-    io.save("new", bytes)
-    made = making.make(io.open("old"), io.open("new"), disk_block_size, room: 2)
-    patches.push(LoadedPatch { schedule: made.schedule, id: update.id })
-  }
-
-  report_holes(blocks, patches: patches.size)
-  before = Disk.read_at.calls.size
-  expect chain.plan(io.open("db"), "db", patches, abandon: false) == 0
-
-  // The first patch's own survey reads its block once more.
-  expect Disk.read_at.calls[before..].count(call => call.result == :ok(disk_block_size))
-    == patches.size + 1
 }
 
 test "a change by another program after the survey isn't reported as success" {
