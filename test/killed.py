@@ -2,32 +2,12 @@
 # Patches a vacuumed SQLite database with the built program, $PROGRAM, and kills it over and over.
 import filecmp
 import os
-import random
 import shutil
-import sqlite3
 import subprocess
-import time
 
-PROGRAM = os.environ["PROGRAM"]
+from helpers import PROGRAM, change, each_kill, size_of_folder
+
 SCRATCH = 512 * 1024
-rng = random.Random(1)
-
-
-def change(name, *statements):
-    database = sqlite3.connect(name, isolation_level=None)
-    database.create_function("noise", 0, lambda: rng.randbytes(rng.randrange(20, 400)))
-    for statement in statements:
-        database.execute(statement)
-    database.close()
-
-
-def saved_record():
-    try:
-        stat = os.stat("ship/db.progress")
-    except FileNotFoundError:
-        return None
-    return stat.st_ino, stat.st_mtime_ns
-
 
 change(
     "old",
@@ -50,27 +30,8 @@ assert os.path.getsize("patch") < os.path.getsize("new") / 5
 os.mkdir("ship")
 shutil.copy("old", "ship/db")
 allowed = max(os.path.getsize("old"), os.path.getsize("new")) + SCRATCH
-kills = 0
-while True:
-    record = saved_record()
-    process = subprocess.Popen([PROGRAM, "apply", "ship/db", "patch"], stdout=subprocess.DEVNULL)
+for _ in each_kill("ship/db", ["patch"], most_records=2, most_delay=0.005):
+    assert size_of_folder("ship") <= allowed
 
-    # A run's first record repeats the last run's round, and its second is a new one.
-    for _ in range(rng.randint(1, 2)):
-        while process.poll() is None and saved_record() == record:
-            time.sleep(0.0002)
-        record = saved_record()
-
-    time.sleep(rng.random() * 0.005)
-    process.kill()
-    if process.wait() == 0:
-        break
-
-    assert process.returncode == -9, process.returncode
-    assert sum(entry.stat().st_size for entry in os.scandir("ship")) <= allowed
-    kills += 1
-
-print(f"killed {kills} times")
-assert kills > 0
 assert filecmp.cmp("ship/db", "new", shallow=False)
 assert os.listdir("ship") == ["db"]

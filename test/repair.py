@@ -2,23 +2,12 @@
 # Repairs a real SQLite database with the built program, $PROGRAM. It runs in an empty folder.
 import filecmp
 import os
-import random
 import shutil
-import sqlite3
 import subprocess
-import time
 
-PROGRAM = os.environ["PROGRAM"]
+from helpers import PROGRAM, change, each_kill, kill_after, saved_record
+
 PAGE = 4096
-rng = random.Random(1)
-
-
-def change(name, *statements):
-    database = sqlite3.connect(name, isolation_level=None)
-    database.create_function("noise", 0, lambda: rng.randbytes(rng.randrange(20, 400)))
-    for statement in statements:
-        database.execute(statement).fetchall()
-    database.close()
 
 
 def run(command, exit_code=0):
@@ -36,32 +25,10 @@ def make_repair(editions="old new"):
     return int(summary.splitlines()[6].split()[1].replace(",", ""))
 
 
-def saved_record():
-    try:
-        stat = os.stat("db.progress")
-    except FileNotFoundError:
-        return None
-    return stat.st_ino, stat.st_mtime_ns
-
-
-# Kills the command after it has saved this many records. Returns false if it finished first.
-def kill_after(records, command):
-    record = saved_record()
-    process = subprocess.Popen([PROGRAM, *command.split()], stdout=subprocess.DEVNULL)
-    for _ in range(records):
-        while process.poll() is None and saved_record() == record:
-            time.sleep(0.0002)
-        record = saved_record()
-
-    process.kill()
-    assert process.wait() in (0, -9), process.returncode
-    return process.returncode != 0
-
-
 # On a busy machine the kill may come too late. Returns whether half the pages or more were left.
 def kill_early():
     shutil.copy("old", "db")
-    if not kill_after(10, "apply db week") or saved_record() is None:
+    if not kill_after(10, "db", ["week"]) or saved_record("db") is None:
         return False
     words = run("status db", exit_code=1).replace(",", "").split()
     built, total = int(words[-5]), int(words[-3])
@@ -107,12 +74,8 @@ with open("db.progress", "w") as record:
 make_repair()
 assert os.path.getsize("repair") <= week + 256 * 1024
 run("apply db repair", exit_code=1)
-kills = 0
-while kill_after(rng.randint(1, 4), "apply db repair --abandon"):
-    kills += 1
+for _ in each_kill("db", ["repair", "--abandon"], most_records=4):
     if not filecmp.cmp("db", "new", shallow=False):
         assert "is unfinished" in run("status db", exit_code=1)
 
-print(f"killed {kills} times")
-assert kills > 0
 expect_repaired()

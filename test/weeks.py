@@ -3,33 +3,14 @@
 # empty folder.
 import filecmp
 import os
-import random
 import select
 import shutil
 import sqlite3
 import subprocess
-import time
 
-PROGRAM = os.environ["PROGRAM"]
+from helpers import PROGRAM, change, each_kill, size_of_folder
+
 WEEKS = ["week1", "week2", "week3"]
-COMMAND = [PROGRAM, "apply", "ship/db", *WEEKS]
-rng = random.Random(1)
-
-
-def change(name, *statements):
-    database = sqlite3.connect(name, isolation_level=None)
-    database.create_function("noise", 0, lambda: rng.randbytes(rng.randrange(20, 400)))
-    for statement in statements:
-        database.execute(statement)
-    database.close()
-
-
-def saved_record():
-    try:
-        stat = os.stat("ship/db.progress")
-    except FileNotFoundError:
-        return None
-    return stat.st_ino, stat.st_mtime_ns
 
 
 def expect_caught_up():
@@ -58,7 +39,7 @@ os.mkdir("ship")
 shutil.copy("v0", "ship/db")
 count = "select count(*) from samples"
 last_count = sqlite3.connect("v3").execute(count).fetchall()
-with subprocess.Popen(COMMAND, stdout=subprocess.PIPE, text=True) as process:
+with subprocess.Popen([PROGRAM, "apply", "ship/db", *WEEKS], stdout=subprocess.PIPE, text=True) as process:
     select.select([process.stdout], [], [])
     reader = sqlite3.connect("ship/db", timeout=0)
     while True:
@@ -72,26 +53,10 @@ with subprocess.Popen(COMMAND, stdout=subprocess.PIPE, text=True) as process:
 assert process.returncode == 0
 expect_caught_up()
 
-# The same command is killed over and over. A run's second record is a new one.
+# The same command is killed over and over.
 shutil.copy("v0", "ship/db")
 allowed = max(os.path.getsize(f"v{week}") for week in range(4)) + 512 * 1024
-kills = 0
-while True:
-    record = saved_record()
-    process = subprocess.Popen(COMMAND, stdout=subprocess.DEVNULL)
-    for _ in range(rng.randint(1, 8)):
-        while process.poll() is None and saved_record() == record:
-            time.sleep(0.0002)
-        record = saved_record()
+for _ in each_kill("ship/db", WEEKS, most_records=8):
+    assert size_of_folder("ship") <= allowed
 
-    process.kill()
-    if process.wait() == 0:
-        break
-
-    assert process.returncode == -9, process.returncode
-    assert sum(entry.stat().st_size for entry in os.scandir("ship")) <= allowed
-    kills += 1
-
-print(f"killed {kills} times")
-assert kills > 0
 expect_caught_up()
