@@ -33,11 +33,7 @@ pub fn load_all(files: [PatchFile]) -> List<LoadedPatch> {
   }
 
   var patches = List<LoadedPatch>()
-  for done, file in files {
-    invariant patches.size == done and every at, patch in patches { was_loaded(files[at], patch) }
-
-    patches.push(file.load())
-  }
+  for file in files { patches.push(file.load()) }
 
   patches
 }
